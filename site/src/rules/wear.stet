@@ -1,0 +1,172 @@
+// Projects a tube's wall loss from its readings, and judges whether it will last.
+import json { Json }
+import time { Date }
+
+// A tube that lasts is still worth watching if it ends the run this near its limit, in points.
+pub const watch_margin = 10
+
+// Losses are percentages of the nominal wall.
+pub type Loss = Int where 0 <= it <= 100, "Enter a whole percentage from 0 to 100."
+pub type LossLimit = Int where 1 <= it <= 100, "Enter a whole percentage from 1 to 100."
+
+pub table Inspection | label: Str {
+  earlier            | "Earlier"
+  latest             | "Latest"
+}
+
+pub data Schedule { installed: Date, earlier: Date, latest: Date, shutdown: Date }
+  where are_in_order(installed, earlier, latest, shutdown)
+
+Schedule is Json
+
+pub fn are_in_order(installed: Date, earlier: Date, latest: Date, shutdown: Date) -> Bool {
+  installed.day_number() < earlier.day_number() < latest.day_number() < shutdown.day_number()
+}
+
+pub fn Schedule.date_of(self, inspection: Inspection) -> Date {
+  if inspection == :earlier { @earlier } else { @latest }
+}
+
+// How many days the bundle has been in service on a date.
+pub fn Schedule.age_on(self, date: Date) -> Int { date.day_number() - @installed.day_number() }
+
+// A missing reading is none, and never zero.
+pub data Readings { earlier: Loss? = none, latest: Loss? = none }
+Readings is Json
+
+pub fn Readings.at(self, inspection: Inspection) -> Loss? {
+  if inspection == :earlier { @earlier } else { @latest }
+}
+
+// A straight line that starts from `loss` at `age`, and rises by `gain` points every `days`.
+pub data Trend { age: Int, loss: Loss, gain: Loss, days: Int } where days >= 1
+
+// Returns none for a tube that was never measured, since nothing is known about it.
+pub fn trend_of(readings: Readings, schedule: Schedule) -> Trend? {
+  claim (result is none) == (readings.earlier is none and readings.latest is none)
+
+  earlier_age = schedule.age_on(schedule.earlier)
+  latest = readings.latest else return since_new(try readings.earlier, earlier_age)
+
+  // Without an earlier reading, all of the loss may be recent, which gives the fastest rate.
+  earlier = readings.earlier else 0
+  age = schedule.age_on(schedule.latest)
+
+  // A wall doesn't grow back, so a lower second reading doesn't cancel the first.
+  if latest <= earlier { return since_new(earlier, age) }
+
+  recent = Trend { age, loss: latest, gain: latest - earlier, days: age - earlier_age }
+  if recent.gain * age > latest * recent.days { recent } else { since_new(latest, age) }
+}
+
+fn since_new(loss: Loss, age: Int) -> Trend { Trend { age, loss, gain: loss, days: age } }
+
+// The fraction is dropped, so this reaches a limit on the very day that the exact line does.
+pub fn Trend.loss_at(self, age: Int) -> Loss {
+  claim result >= @loss
+
+  min(100, @loss + @gain * max(0, age - @age) / @days)
+}
+
+// The bundle's age when the loss first reaches the limit, or none if it never does.
+pub fn Trend.age_at_limit(self, limit: LossLimit) -> Int? {
+  if @loss >= limit { return @age }
+  if @gain == 0 { return none }
+  @age + ((limit - @loss) * @days).ceil_div(@gain)
+}
+
+pub proof fn limit_date_agrees_with_projection(trend: Trend, limit: LossLimit, age: Int) {
+  require age >= trend.age
+  claim (trend.loss_at(age) >= limit) == (trend.age_at_limit(limit) is some(due) and due <= age)
+}
+
+pub fn Trend.points_a_year(self) -> F64 { F64(@gain) * 365.25 / F64(@days) }
+
+pub table Verdict | label: Str      | needs_plug: Bool | will_last: Bool {
+  spent           | "At limit"      | true             | false
+  failing         | "Won’t last"    | true             | false
+  uninspected     | "Not inspected" | false            | false
+  watch           | "Watch"         | false            | true
+  sound           | "Will last"     | false            | true
+}
+
+pub fn verdict_of(readings: Readings, schedule: Schedule, limit: LossLimit) -> Verdict {
+  // An uninspected tube is never assumed sound, however good it was the time before.
+  claim if readings.latest is none { not result.will_last }
+  claim if readings.latest is not none { result != :uninspected }
+
+  // Nor can any later reading clear a tube that was once measured at the limit.
+  claim (result == :spent)
+    == ((readings.earlier else 0) >= limit or (readings.latest else 0) >= limit)
+
+  trend = trend_of(readings, schedule) else return :uninspected
+  projected = trend.loss_at(schedule.age_on(schedule.shutdown))
+  if trend.loss >= limit { return :spent }
+  if projected >= limit { return :failing }
+  if readings.latest is none { return :uninspected }
+  if projected > 0 and projected >= limit - watch_margin { :watch } else { :sound }
+}
+
+// Whether `gain` points every `days` stays within `room` points for `run` days. It has no division,
+// so no rounding can favor a tube.
+spec fn stays_within(gain: Int, days: Int, run: Int, room: Int) -> Bool { gain * run < room * days }
+
+// A tube is passed just when it stays under the limit at both its recent and its lifetime rate.
+pub proof fn lasts_at_both_rates(
+  earlier: Loss,
+  latest: Loss,
+  schedule: Schedule,
+  limit: LossLimit,
+) {
+  spec life = schedule.latest.day_number() - schedule.installed.day_number()
+  spec gap = schedule.latest.day_number() - schedule.earlier.day_number()
+  spec run = schedule.shutdown.day_number() - schedule.latest.day_number()
+  spec worst = max(earlier, latest)
+  spec room = limit - worst
+  claim verdict_of(Readings { earlier, latest }, schedule, limit).will_last
+    == (stays_within(latest - earlier, gap, run, room) and stays_within(worst, life, run, room))
+
+  trend = trend_of(Readings { earlier, latest }, schedule) else return
+  projection_is_exact(trend, limit, schedule.age_on(schedule.shutdown))
+  if latest > earlier and (latest - earlier) * life > latest * gap {
+    prove trend.gain == latest - earlier and trend.days == gap
+    slower_wear_lasts(worst, life, latest - earlier, gap, run, room)
+  } else {
+    prove trend.gain == worst and trend.days == life
+    slower_wear_lasts(latest - earlier, gap, worst, life, run, room)
+  }
+}
+
+// A tube that passes on its latest reading alone would pass whenever that loss had happened.
+pub proof fn a_missing_reading_never_helps(
+  earlier: Loss,
+  latest: Loss,
+  schedule: Schedule,
+  limit: LossLimit,
+) {
+  require earlier <= latest
+  require verdict_of(Readings { latest }, schedule, limit).will_last
+  claim verdict_of(Readings { earlier, latest }, schedule, limit).will_last
+
+  lasts_at_both_rates(0, latest, schedule, limit)
+  lasts_at_both_rates(earlier, latest, schedule, limit)
+}
+
+proof fn projection_is_exact(trend: Trend, limit: LossLimit, age: Int) {
+  require age >= trend.age
+  claim (trend.loss_at(age) < limit)
+    == stays_within(trend.gain, trend.days, age - trend.age, limit - trend.loss)
+}
+
+proof fn slower_wear_lasts(
+  gain: Int,
+  days: Int,
+  fast_gain: Int,
+  fast_days: Int,
+  run: Int,
+  room: Int,
+) {
+  require days >= 1 and fast_days >= 1 and run >= 0
+  require gain * fast_days <= fast_gain * days
+  claim if stays_within(fast_gain, fast_days, run, room) { stays_within(gain, days, run, room) }
+}
