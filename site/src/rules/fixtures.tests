@@ -1,6 +1,8 @@
 // Values that the tests share.
 import time { Date }
-import ./wear { Schedule }
+import ./job { Job, TubeSide }
+import ./layout { Layout, TubeId }
+import ./wear { Loss, Schedule }
 
 pub fn new_year(year: Int) -> Date { Date.of(year, 1, 1) else panic("that's a date") }
 
@@ -10,4 +12,29 @@ pub const round_schedule = Schedule {
   earlier: new_year(2023),
   latest: new_year(2027),
   shutdown: new_year(2031),
+}
+
+pub fn id(row: Int, tube: Int) -> TubeId { TubeId { row, tube } }
+
+// Pass 1 has rows of 10 and 10, and pass 2 has rows of 15 and 15. The limits allow 3 plugs in the
+// first, 4 in the second, and 5 in all.
+pub fn blank_job() -> Job {
+  Job {
+    tag: "E-1",
+    layout: Layout { rows: [10, 10, 15, 15], partitions: [2] },
+    schedule: round_schedule,
+    tube_side: TubeSide { flow: 36, bore: 20 },
+  }
+}
+
+// Every tube reads 4% and then 6%, which makes 8% at the shutdown.
+pub fn sound_job() -> Job {
+  var job = blank_job()
+  measure(edit job, job.layout.ids(), 4, 6)
+  job
+}
+
+pub fn measure(edit job: Job, ids: [TubeId], earlier: Loss?, latest: Loss?) {
+  job.mark(ids, :reading(:earlier, earlier))
+  job.mark(ids, :reading(:latest, latest))
 }

@@ -1,0 +1,50 @@
+// The two ends of the bundle, each as someone sees it who stands facing it.
+import ./job { Job }
+import ./layout { Point, TubeId }
+import ./survey { Tube, tubes_of }
+
+pub table End | label: Str  | first_tube_side: Str {
+  front       | "Front end" | "left"
+  rear        | "Rear end"  | "right"
+}
+
+// Walking round to the rear swaps left and right, and leaves the top at the top.
+pub fn End.seen(self, point: Point) -> Point {
+  if self == :front { point } else { Point { x: -point.x, y: point.y } }
+}
+
+pub data Spot { at: Point, tube: Tube }
+
+pub fn spots(tubes: [Tube], end: End) -> List<Spot> {
+  tubes.map(tube => Spot { at: end.seen(tube.center), tube })
+}
+
+pub data EndMaps { front: List<Spot>, rear: List<Spot> }
+
+pub fn end_maps(job: Job) -> EndMaps {
+  // Each plugged tube is on both maps under its own number.
+  claim every id: TubeId {
+    if job.record(id).plug != :open { shows_plug(result.front, id) and shows_plug(result.rear, id) }
+  }
+
+  // The maps are mirror images, tube for tube.
+  claim result.front.size == result.rear.size
+  claim every i in 0..result.front.size {
+    (front, rear) = (result.front[i], result.rear[i])
+    rear.tube == front.tube and rear.at.x == -front.at.x and rear.at.y == front.at.y
+  }
+
+  // A crew can't be sent to the wrong tube: no number is used twice, and no open tube has a plug.
+  claim every later in 0..result.front.size {
+    every earlier in 0..later { result.front[earlier].tube.id != result.front[later].tube.id }
+  }
+
+  claim every spot in result.front { spot.tube.plug == job.record(spot.tube.id).plug }
+
+  tubes = tubes_of(job)
+  EndMaps { front: spots(tubes, :front), rear: spots(tubes, :rear) }
+}
+
+spec fn shows_plug(map: [Spot], id: TubeId) -> Bool {
+  any spot in map { spot.tube.id == id and spot.tube.plug != :open }
+}

@@ -1,0 +1,100 @@
+// A job is all that's known about one exchanger. It's what gets saved, and what Undo restores.
+import json { Json }
+import ./layout { Layout, TubeId }
+import ./wear { Inspection, Loss, LossLimit, Readings, Schedule }
+
+pub type Tenths = Decimal(1)
+pub type Hundredths = Decimal(2)
+
+pub type Share = Tenths where 0 <= it <= 100, "Enter a percentage from 0 to 100."
+pub type Quantity = Hundredths where it > 0, "Enter a number above zero."
+
+pub table Plug | label: Str {
+  open         | "Open"
+  planned      | "Plug now"
+  existing     | "Plugged before"
+}
+
+Plug is Json
+
+pub data Record { readings: Readings = Readings {}, plug: Plug = :open }
+Record is Json
+
+pub data Limits {
+  wall_loss: LossLimit = 50,
+  // The most that may be plugged, as a percentage of one pass's tubes and of all the tubes.
+  per_pass: Share = 15,
+  bundle: Share = 10,
+  // In meters a second.
+  velocity: Quantity = 2.4,
+}
+
+Limits is Json
+
+// The flow is in cubic meters an hour, and the tubes' inside diameter is in millimeters.
+pub data TubeSide { flow: Quantity, bore: Quantity }
+TubeSide is Json
+
+pub data Job {
+  tag: Text,
+  service: Text = "",
+  layout: Layout,
+  schedule: Schedule,
+  limits: Limits = Limits {},
+  tube_side: TubeSide,
+  records: Map<TubeId, Record> = Map(),
+}
+  // A plug on a tube that the layout doesn't have would be on neither map.
+  where records.all((id, _) => layout.has(id))
+
+Job is Json
+
+pub fn Job.record(self, id: TubeId) -> Record { @records.get(id) else Record {} }
+
+// What a brush does to a tube. A reading of none erases the one that was there.
+pub type Mark = reading(Inspection, Loss?) | plug(Plug)
+
+pub fn Record.marked(self, mark: Mark) -> Record {
+  match mark {
+    :reading(:earlier, loss) => Record { ..self, readings: Readings { ..@readings, earlier: loss } }
+    :reading(:latest, loss) => Record { ..self, readings: Readings { ..@readings, latest: loss } }
+    // Brushing over an old plug mustn't put it on the list of plugs to fit.
+    :plug(:planned) if @plug == :existing => self
+    :plug(plug) => Record { ..self, plug }
+  }
+}
+
+// Marks each of these tubes that the layout has, and no other.
+pub fn Job.mark(edit self, ids: [TubeId], mark: Mark) {
+  claim every id: TubeId {
+    before = (old self).record(id)
+    @record(id) == if ids.has(id) and @layout.has(id) { before.marked(mark) } else { before }
+  }
+
+  var records = @records
+  for done, id in ids {
+    invariant every other: TubeId {
+      is_marked = ids[..done].has(other) and @layout.has(other)
+      (records.get(other) else Record {})
+        == if is_marked { @record(other).marked(mark) } else { @record(other) }
+    }
+
+    if not @layout.has(id) { continue }
+    record = @record(id).marked(mark)
+    if record == (Record {}) { _ = records.swap_remove(id) } else { records[id] = record }
+  }
+
+  // allow(slow-guard): The records are checked once for a whole stroke.
+  @records = records
+}
+
+// Records stay with their numbers, and those that the new layout has no tube for are dropped.
+pub fn Job.with_layout(self, layout: Layout) -> Job {
+  claim every id: TubeId {
+    if layout.has(id) { result.record(id) == @record(id) }
+  }
+
+  var records = @records
+  records.retain((id, _) => layout.has(id))
+  Job { ..self, layout, records }
+}

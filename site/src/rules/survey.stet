@@ -1,0 +1,33 @@
+// The survey is a job tube by tube. Every map, list and total is made from it.
+import ./job { Job, Plug }
+import ./layout { Point, TubeId, comes_before }
+import ./wear { Loss, Readings, Trend, Verdict, trend_of, verdict_of }
+
+pub data Tube {
+  key id: TubeId,
+  pass: Int,
+  center: Point,
+  readings: Readings,
+  plug: Plug,
+  trend: Trend?,
+  verdict: Verdict,
+}
+
+pub fn Tube.is_plugged(self) -> Bool { @plug != :open }
+
+pub fn tube_of(job: Job, id: TubeId) -> Tube {
+  require job.layout.has(id)
+
+  record = job.record(id)
+  Tube {
+    id,
+    pass: job.layout.pass_of(id),
+    center: job.layout.center_of(id),
+    readings: record.readings,
+    plug: record.plug,
+    trend: trend_of(record.readings, job.schedule),
+    verdict: verdict_of(record.readings, job.schedule, job.limits.wall_loss),
+  }
+}
+
+pub fn tubes_of(job: Job) -> List<Tube> { job.layout.ids().map(id => tube_of(job, id)) }
