@@ -15,6 +15,10 @@ pub data Tube {
 
 pub fn Tube.is_plugged(self) -> Bool { @plug != :open }
 
+pub fn Tube.is_open_but_condemned(self) -> Bool { @plug == :open and @verdict.needs_plug }
+
+pub fn Tube.is_open_but_uninspected(self) -> Bool { @plug == :open and @verdict == :uninspected }
+
 pub fn tube_of(job: Job, id: TubeId) -> Tube {
   require job.layout.has(id)
 
