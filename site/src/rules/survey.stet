@@ -6,6 +6,7 @@ import ./wear { Loss, Readings, Trend, Verdict, trend_of, verdict_of }
 pub data Tube {
   key id: TubeId,
   pass: Int,
+  column: Int,
   center: Point,
   readings: Readings,
   plug: Plug,
@@ -26,6 +27,7 @@ pub fn tube_of(job: Job, id: TubeId) -> Tube {
   Tube {
     id,
     pass: job.layout.pass_of(id),
+    column: job.layout.column_of(id),
     center: job.layout.center_of(id),
     readings: record.readings,
     plug: record.plug,

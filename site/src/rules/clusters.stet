@@ -1,0 +1,79 @@
+// Finds patches of damaged tubes. A patch points to a shared cause, such as an inlet jet or
+// deposits. Those act on the shell side, so a patch may cross a pass partition.
+import ./survey { Tube }
+
+pub const least_cluster_size = 3
+
+// `unknown_neighbors` are the open, uninspected tubes that touch it, which are the ones to probe
+// first.
+pub data Cluster { key number: Int, tubes: List<Tube>, unknown_neighbors: List<Tube> }
+
+pub fn Cluster.name(self) -> Text { "C{@number}" }
+
+pub fn Cluster.passes(self) -> List<Int> {
+  Set.of(@tubes.map(tube => tube.pass)).into_list().sorted()
+}
+
+// An old plug counts, since it marks where a tube has already failed.
+fn is_damaged(tube: Tube) -> Bool {
+  tube.verdict.needs_plug or tube.verdict == :watch or tube.plug == :existing
+}
+
+// The clusters come largest first.
+pub fn clusters_of(tubes: [Tube]) -> List<Cluster> {
+  lattice = Lattice(tubes)
+  var is_taken = List.filled(tubes.size, false)
+  var patches = List<List<Int>>()
+  for start, tube in tubes {
+    if is_taken[start] or not is_damaged(tube) { continue }
+    patch = lattice.spread_from(start, edit is_taken)
+    if patch.size >= least_cluster_size { patches.push(patch) }
+  }
+
+  patches.sort_by(patch => -patch.size)
+  List.filled_by(patches.size, index => lattice.cluster(index + 1, patches[index]))
+}
+
+// In here, a tube is known by its index in `tubes`.
+type Lattice { tubes: [Tube], by_row_and_column: Map<(Int, Int), Int> }
+
+fn Lattice.new(tubes: [Tube]) -> Lattice {
+  var by_row_and_column = Map<(Int, Int), Int>()
+  for index, tube in tubes { by_row_and_column[(tube.id.row, tube.column)] = index }
+  Lattice { tubes, by_row_and_column }
+}
+
+const neighbor_steps = [(-1, -1), (-1, 1), (0, -2), (0, 2), (1, -1), (1, 1)]
+
+fn Lattice.neighbors(self, index: Int) -> List<Int> {
+  tube = @tubes[index]
+  neighbor_steps.filter_map(
+    ((down, across)) => @by_row_and_column.get((tube.id.row + down, tube.column + across))
+  )
+}
+
+fn Lattice.spread_from(self, start: Int, edit is_taken: List<Bool>) -> List<Int> {
+  var patch = List<Int>(), waiting: List<Int> = [start]
+  is_taken[start] = true
+  while waiting.pop() is some(index) {
+    patch.push(index)
+    for next in @neighbors(index) {
+      if is_taken[next] or not is_damaged(@tubes[next]) { continue }
+      is_taken[next] = true
+      waiting.push(next)
+    }
+  }
+
+  patch.sorted()
+}
+
+fn Lattice.cluster(self, number: Int, patch: [Int]) -> Cluster {
+  touching = Set.of(patch.flat_map(index => @neighbors(index))).into_list().sorted()
+  Cluster {
+    number,
+    tubes: patch.map(index => @tubes[index]),
+    unknown_neighbors: touching
+      .map(index => @tubes[index])
+      .filter(tube => tube.is_open_but_uninspected()),
+  }
+}
