@@ -82,12 +82,13 @@ pub proof fn limit_date_agrees_with_projection(trend: Trend, limit: LossLimit, a
 
 pub fn Trend.points_a_year(self) -> F64 { F64(@gain) * 365.25 / F64(@days) }
 
-pub table Verdict | label: Str      | needs_plug: Bool | will_last: Bool {
-  spent           | "At limit"      | true             | false
-  failing         | "Won’t last"    | true             | false
-  uninspected     | "Not inspected" | false            | false
-  watch           | "Watch"         | false            | true
-  sound           | "Will last"     | false            | true
+// The symbols let a map be read without its colors.
+pub table Verdict | label: Str      | symbol: Str | needs_plug: Bool | will_last: Bool {
+  spent           | "At limit"      | "×"         | true             | false
+  failing         | "Won’t last"    | "!"         | true             | false
+  uninspected     | "Not inspected" | "?"         | false            | false
+  watch           | "Watch"         | "•"         | false            | true
+  sound           | "Will last"     | ""          | false            | true
 }
 
 pub fn verdict_of(readings: Readings, schedule: Schedule, limit: LossLimit) -> Verdict {

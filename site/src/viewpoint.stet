@@ -1,0 +1,38 @@
+// How the person is looking at the bundle. None of this is saved.
+import time { Date }
+import ./rules/end_map { End }
+import ./rules/lens { Lens }
+import ./workspace
+
+pub table Layer | label: Str {
+  earlier       | "Earlier inspection"
+  latest        | "Latest inspection"
+  forecast      | "Wear forecast"
+  plan          | "Plugging plan"
+}
+
+pub var layer = Layer.forecast
+pub var end = End.front
+
+// How far the forecast has been moved from the next shutdown.
+var months_off = 0
+
+live schedule = workspace.job.schedule
+pub live months_in_run = (@schedule.shutdown.day_number() - @schedule.latest.day_number()) / 30 + 1
+pub live months_past_shutdown = @months_off.clamp(-@months_in_run, @months_in_run)
+
+pub live forecast_date: Date = {
+  moved = @schedule.shutdown.plus_months(@months_past_shutdown) else @schedule.shutdown
+  if moved < @schedule.latest { @schedule.latest } else { moved }
+}
+
+pub live lens: Lens = match @layer {
+  :earlier => :measured(:earlier)
+  :latest => :measured(:latest)
+  :forecast => :projected(@schedule.age_on(@forecast_date))
+  :plan => :plan
+}
+
+pub fn show_layer(chosen: Layer) { @layer = chosen }
+pub fn face(chosen: End) { @end = chosen }
+pub fn move_forecast(months: Int) { @months_off = months }

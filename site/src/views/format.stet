@@ -1,0 +1,9 @@
+// How dates and quantities are written.
+import time { Date }
+
+const months = ["Jan", "Feb", "Mar", "Apr", "May", "Jun", "Jul", "Aug", "Sep", "Oct", "Nov", "Dec"]
+
+pub fn month(date: Date) -> Text { "{months[date.month - 1]} {date.year}" }
+
+// The month is spelled, since a printout may go to a crew who would read 5/1 another way.
+pub fn day(date: Date) -> Text { "{date.day} {month(date)}" }

@@ -1,0 +1,33 @@
+// The key to a map's colors and symbols.
+import ../rules/job { Plug }
+import ../rules/lens { Lens, shades }
+import ../rules/wear { LossLimit, Verdict }
+
+pub view Legend(lens: Lens, limit: LossLimit) {
+  <ul class="legend" aria-label="Key">
+    if lens is :plan {
+      for verdict in [Verdict.sound, :watch, :failing, :spent] {
+        <li><Swatch class="verdict-{verdict.name}" symbol={verdict.symbol}/>{verdict.label}</li>
+      }
+    } else {
+      <li>
+        "0"
+        <span class="ramp">
+          for shade in 0..=shades { <i class="shade-{shade}"></i> }
+        </span>
+        "{limit}% wall loss, the limit"
+      </li>
+    }
+    <li><Swatch class="verdict-uninspected" symbol="?"/>"Not inspected"</li>
+    for plug in [Plug.planned, :existing] {
+      <li><Swatch class="{plug.name}" class.plug={lens is not :measured(_)}/>{plug.label}</li>
+    }
+  </ul>
+}
+
+view Swatch(symbol: Str = "", ...svg) {
+  <svg class="tube swatch" viewBox="-15 -15 30 30" aria-hidden="true" ...>
+    <circle r="13"/>
+    <text>{symbol}</text>
+  </svg>
+}

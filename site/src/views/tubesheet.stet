@@ -1,0 +1,111 @@
+// Draws one end of the bundle. The screen and the printout both use this.
+import ../rules/end_map { End, Spot }
+import ../rules/job { Job }
+import ../rules/layout { Layout }
+import ../rules/lens { Face, Lens, shade_of }
+import ../rules/plate { Plate, flange_width, tube_radius }
+import ../rules/review { PassReview }
+import ../rules/wear { LossLimit }
+
+const bolt_count = 36
+
+// `children` are drawn over the tubes, and `underlay` beneath them.
+pub view Tubesheet(
+  job: Job,
+  plate: Plate,
+  spots: List<Spot>,
+  passes: List<PassReview>,
+  end: End,
+  lens: Lens,
+  underlay: view(),
+  children: view(),
+  ...svg,
+) {
+  live tubes = spots.map(spot => spot.tube)
+
+  reach = plate.reach()
+  <svg class="tubesheet" viewBox="{-reach} {-reach} {2 * reach} {2 * reach}" ...>
+    <Flange plate={plate}/>
+    <Partitions plate={plate} layout={job.layout}/>
+    underlay()
+    for spot in spots key spot.tube.id {
+      <TubeEnd
+        spot={spot}
+        face={lens.face(spot.tube, job.limits.wall_loss)}
+        limit={job.limits.wall_loss}
+      />
+    }
+    for spot in spots.filter(it => it.tube.id.tube == 1) key spot.tube.id {
+      x = spot.at.x + (if end == :front { -28 } else { 28 })
+      <text class="row-number" x={x} y={spot.at.y}>"{spot.tube.id.row}"</text>
+    }
+    for pass in passes {
+      at = end.seen(plate.pass_label_at(job.layout, @tubes, pass.number))
+      <g class="pass-label" class.over={pass.excess > 0} transform="translate({at.x} {at.y})">
+        <rect x="-38" y="-16" width="76" height="32" rx="16"/>
+        <text>"Pass {pass.number}"</text>
+      </g>
+    }
+    children()
+  </svg>
+}
+
+view Flange(plate: Plate) {
+  <circle class="flange" r={plate.radius + flange_width}/>
+  <circle class="plate" r={plate.radius}/>
+
+  // The first bolt's place is left for the mark.
+  for bolt in 1..bolt_count {
+    <circle
+      class="bolt"
+      cy={-plate.bolt_circle()}
+      r="8"
+      transform="rotate({bolt * 360 / bolt_count})"
+    />
+  }
+  <g class="top-mark" transform="translate(0 {-plate.bolt_circle()})">
+    <path d="M0 -18 l8 13 h-16 z"/>
+    <text y="8">"TOP"</text>
+  </g>
+}
+
+view Partitions(plate: Plate, layout: Layout) {
+  for row in layout.partitions {
+    y = (layout.row_y(row) + layout.row_y(row + 1)) / 2
+    half = plate.half_width_at(y)
+    <line class="partition" x1={-half} x2={half} y1={y} y2={y}/>
+  }
+  if layout.is_split {
+    <line class="partition" y1={-plate.radius} y2={plate.radius}/>
+  }
+}
+
+view TubeEnd(spot: Spot, face: Face, limit: LossLimit) {
+  id = spot.tube.id
+
+  <g
+    class="tube {spot.tube.plug.name} {face_class(face, limit)}"
+    data-tube="{id.row}-{id.tube}"
+    transform="translate({spot.at.x} {spot.at.y})"
+  >
+    <circle r={tube_radius}/>
+    match face {
+      :unknown => <text>"?"</text>
+      :loss(loss) => <text>"{loss}"</text>
+      :judged(verdict) => <text>{verdict.symbol}</text>
+      :plug => {
+        <text y="-5">"{id.row}"</text>
+        <text y="5.5">"{id.tube}"</text>
+      }
+    }
+  </g>
+}
+
+fn face_class(face: Face, limit: LossLimit) -> HtmlName {
+  match face {
+    :unknown => "verdict-uninspected"
+    :loss(loss) => "shade-{shade_of(loss, limit)}"
+    :judged(verdict) => "verdict-{verdict.name}"
+    :plug => "plug"
+  }
+}

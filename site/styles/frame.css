@@ -1,0 +1,21 @@
+/* The top bar, and the columns under it. */
+.app { --bar-height: 3.5rem; }
+
+.top-bar {
+  display: flex;
+  align-items: center;
+  gap: 0.25rem;
+  min-height: var(--bar-height);
+  padding: 0.5rem 1rem;
+  border-bottom: 1px solid var(--border);
+}
+
+.top-bar hgroup { display: flex; flex: 1; align-items: baseline; gap: 0 0.75rem; min-width: 0; }
+.top-bar hgroup > * { margin: 0; overflow: hidden; text-overflow: ellipsis; white-space: nowrap; }
+.top-bar h1 { font-size: 1.2rem; }
+
+.workbench { display: grid; grid-template-columns: minmax(0, 1fr) 25rem; }
+
+@media (max-width: 1050px) {
+  .workbench { grid-template-columns: minmax(0, 1fr); }
+}

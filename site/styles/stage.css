@@ -1,0 +1,56 @@
+/* The dark panel that holds the map and its controls. */
+.stage {
+  display: grid;
+  grid-template: auto minmax(0, 1fr) / minmax(0, 1fr);
+  height: calc(100dvh - var(--bar-height));
+  min-height: 38rem;
+  color: var(--foreground);
+  background: radial-gradient(circle at 58% 50%, #1b2730, #0c1217 75%);
+}
+
+.stage [role="tablist"] { margin: 0; padding: 0.25rem 1rem 0; }
+
+.stage-body {
+  display: grid;
+  grid-template: minmax(0, 1fr) auto / 13rem minmax(0, 1fr);
+  margin: 0;
+  padding: 0;
+}
+
+.controls {
+  display: flex;
+  flex-direction: column;
+  grid-row: span 2;
+  gap: 1.1rem;
+  padding: 1rem;
+  overflow-y: auto;
+}
+
+.controls > div { display: grid; align-content: start; gap: 0.35rem; }
+.controls small { color: var(--muted-foreground); }
+.controls .segmented { display: flex; width: 100%; }
+.controls .segmented button { flex: 1; padding-inline: 0.25rem; }
+
+.controls h2 {
+  color: var(--muted-foreground);
+  font-size: 0.7rem;
+  letter-spacing: 0.08em;
+  text-transform: uppercase;
+}
+
+.caption p { font-size: 1.5rem; font-weight: 600; line-height: 1.1; }
+.ends { margin-top: auto; }
+
+/* The map has to stay square, since the pointer is placed by its width and height. */
+.map-frame { container-type: size; display: grid; place-items: center; }
+#map { width: min(100cqw, 100cqh); height: min(100cqw, 100cqh); }
+
+.stage .legend { padding: 0.25rem 1rem 0.75rem; }
+
+@media (max-width: 700px) {
+  .stage { height: auto; min-height: 0; }
+  .stage [role="tab"] { flex: 1; height: auto; padding: 0.4rem 0; white-space: normal; }
+  .stage-body { display: flex; flex-direction: column; }
+  .map-frame { order: -2; aspect-ratio: 1; }
+  .stage .legend { order: -1; }
+}
