@@ -1,11 +1,15 @@
+import widgets/tooltips
+import ./views/sidebar { Sidebar }
 import ./views/stage { Stage }
-import ./workspace
+import ./views/top_bar { TopBar }
 
 view Page() {
   <div class="app">
-    <header class="top-bar">
-      <hgroup><h1>{workspace.job.tag}</h1><p>{workspace.job.service}</p></hgroup>
-    </header>
-    <main class="workbench"><Stage/></main>
+    <TopBar/>
+    <main class="workbench">
+      <Stage/>
+      <Sidebar/>
+    </main>
+    <tooltips.Tooltips/>
   </div>
 }

@@ -1,5 +1,6 @@
 import test_tabs { css, open_tab }
-import ./driving { classes, tube }
+import ./driving { classes, concerns, face, open_job, tube }
+import ./rules/fixtures { id, measure, sound_job }
 
 with test_tabs
 
@@ -13,4 +14,72 @@ test "the first visit shows the sample, from either end" {
   expect from_front.starts_with("translate(-")
   tab.click("Rear end")
   expect tab.attribute(tube("12-4"), "transform") == from_front.replace("(-", "(")
+}
+
+test "each layer shows its own figure for a tube" {
+  var job = sound_job()
+  measure(edit job, [id(1, 1)], 10, 30)
+  measure(edit job, [id(1, 2)], 2, none)
+  tab = open_job(job)
+  expect (face(tab, "1-1"), face(tab, "1-2"), face(tab, "1-3")) == ("50", "?", "8")
+  expect classes(tab, "1-1") == "tube open shade-10"
+
+  tab.click("Earlier inspection")
+  expect (face(tab, "1-1"), face(tab, "1-2")) == ("10", "2") and tab.is_visible("1 Jan 2023")
+  tab.click("Latest inspection")
+  expect (face(tab, "1-1"), face(tab, "1-2")) == ("30", "?") and tab.is_visible("1 Jan 2027")
+  tab.click("Plugging plan")
+  expect (face(tab, "1-1"), face(tab, "1-2"), face(tab, "1-3")) == ("!", "?", "")
+}
+
+test "the slider moves the forecast, but not the date that tubes are judged by" {
+  var job = sound_job()
+  measure(edit job, [id(1, 1)], 10, 30)
+  tab = open_job(job)
+  tab.type("Forecast date", "-24")
+  expect tab.is_visible("1 Jan 2029") and face(tab, "1-1") == "40"
+  tab.type("Forecast date", "-49")
+  expect tab.is_visible("1 Jan 2027") and face(tab, "1-1") == "30"
+  expect concerns(tab) == ["1 open tube won’t last to the next shutdown."]
+  tab.click("Back to the shutdown")
+  expect face(tab, "1-1") == "50"
+}
+
+test "plugging the worn tubes shows what each pass loses, and can be undone" {
+  var job = sound_job()
+  measure(edit job, [id(1, 1), id(1, 2), id(1, 3), id(2, 9)], 10, 30)
+  job.mark([id(4, 1)], :plug(:existing))
+  tab = open_job(job)
+  tab.click("Plug them")
+  expect concerns(tab) == ["Pass 1 is 1 plug over its limit."]
+  expect tab.texts(css(".gauge strong")) == ["20.0%", "3.4%", "10.0%"]
+  expect tab.texts(css(".gauge p span")) == [
+    "4 of 20 plugged, 3 allowed", "1.99 m/s (+25.0%)",
+    "1 of 30 plugged, 4 allowed", "1.10 m/s (+3.4%)",
+    "5 of 50 plugged, 5 allowed", "Tube friction +35.4%",
+  ]
+  expect tab.texts(css(".gauge.over h3")) == ["Pass 1"]
+  expect tab.texts(css("#map .pass-label.over")) == ["Pass 1"]
+
+  tab.click("Undo")
+  expect concerns(tab) == ["4 open tubes won’t last to the next shutdown."]
+  tab.click("Redo")
+  tab.reload()
+  expect face(tab, "2-9") == "2-9" and tab.is_disabled("Undo")
+}
+
+test "one uninspected tube keeps a plan from passing" {
+  var job = sound_job()
+  expect open_job(job).is_visible("This plan passes every check")
+  measure(edit job, [id(3, 3)], 0, none)
+  tab = open_job(job)
+  expect not tab.is_visible("This plan passes every check")
+  expect concerns(tab)
+    == ["1 open tube missed the latest inspection, and can’t be counted as sound."]
+}
+
+test "a save that can't be read is reported" {
+  tab = open_tab("/")
+  tab.store(:unsent, "job", "\{")
+  expect tab.has_text(css(".sidebar"), "couldn’t be read")
 }

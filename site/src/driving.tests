@@ -1,5 +1,20 @@
 // Steps that the page tests share.
-import test_tabs { BrowserTab, css }
+import json
+import test_tabs { BrowserTab, css, open_tab }
+import ./rules/job { Job }
+
+pub fn open_job(job: Job) -> BrowserTab {
+  tab = open_tab("/")
+  tab.store(:unsent, "job", json.encode(job))
+  tab
+}
+
+pub fn concerns(tab: BrowserTab) -> List<Text> { tab.texts(css(".sidebar .findings li span")) }
+
+// What's written in a tube on the working map.
+pub fn face(tab: BrowserTab, number: Str) -> Text {
+  tab.texts(css("#map [data-tube='{number}'] text")).join("-")
+}
 
 // The working map's tube with this number.
 pub fn tube(number: Str) -> Text { css("#map [data-tube='{number}']") }

@@ -7,3 +7,6 @@ pub fn month(date: Date) -> Text { "{months[date.month - 1]} {date.year}" }
 
 // The month is spelled, since a printout may go to a crew who would read 5/1 another way.
 pub fn day(date: Date) -> Text { "{date.day} {month(date)}" }
+
+// A ratio of 1.25 is written as +25.0%.
+pub fn rise(ratio: F64) -> Text { "+{((ratio - 1.0) * 100.0).to_fixed(1)}%" }

@@ -1,0 +1,24 @@
+// The results beside the map.
+import ../workspace
+import ./findings { Findings }
+import ./passes { Passes }
+
+pub view Sidebar() {
+  <aside class="sidebar" aria-label="Results">
+    if workspace.is_save_unreadable {
+      <p class="alert danger" role="alert">
+        "The job saved in this browser couldn’t be read, so this is the sample."
+      </p>
+    }
+    <Findings review={workspace.review}>
+      view remedy(concern) {
+        if concern is :condemned_open(count) {
+          <button class="small" on.click={workspace.plug_condemned()}>
+            if count == 1 { "Plug it" } else { "Plug them" }
+          </button>
+        }
+      }
+    </Findings>
+    <Passes/>
+  </aside>
+}
