@@ -1,6 +1,8 @@
 // How the person is looking at the bundle. None of this is saved.
 import time { Date }
 import ./rules/end_map { End }
+import ./rules/layout { TubeId }
+import ./rules/survey { Tube }
 import ./rules/lens { Lens }
 import ./workspace
 
@@ -13,6 +15,9 @@ pub table Layer | label: Str {
 
 pub var layer = Layer.forecast
 pub var end = End.front
+
+var selected_id: TubeId? = none
+pub live selected: Tube? = workspace.tubes.first_where(tube => @selected_id == tube.id)
 
 // How far the forecast has been moved from the next shutdown.
 var months_off = 0
@@ -35,4 +40,5 @@ pub live lens: Lens = match @layer {
 
 pub fn show_layer(chosen: Layer) { @layer = chosen }
 pub fn face(chosen: End) { @end = chosen }
+pub fn select(id: TubeId?) { @selected_id = id }
 pub fn move_forecast(months: Int) { @months_off = months }

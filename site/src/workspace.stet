@@ -13,7 +13,19 @@ var history = History<Job>.new(max_steps: 200)
 // Undo would erase what another tab has just done, so its steps are dropped then.
 live store = storage.slot("job", sample_job(), area: :unsent, on.outside_change: @history.clear())
 
-pub live job = @store.value
+// A stroke shows at once, but isn't saved until it ends, so that it's one step to undo.
+data Stroke { mark: Mark, ids: Set<TubeId> = Set() }
+
+var stroke: Stroke? = none
+
+pub live saved_job = @store.value
+
+pub live job = if @stroke is some(stroke) {
+  marked(@saved_job, stroke.ids.keys(), stroke.mark)
+} else {
+  @saved_job
+}
+
 pub live tubes = tubes_of(@job)
 pub live review = review_of(@job, @tubes)
 pub live clusters = clusters_of(@tubes)
@@ -23,16 +35,32 @@ pub live can_undo = @history.can_undo()
 pub live can_redo = @history.can_redo()
 
 pub fn replace_job(next: Job) {
-  if next == @store.value { return }
-  @history.record(@store.value)
+  if next == @saved_job { return }
+  @history.record(@saved_job)
   @store.set(next)
 }
 
-pub fn mark_tubes(ids: [TubeId], mark: Mark) {
-  var next = copy @store.value
-  next.mark(ids, mark)
-  replace_job(next)
+fn marked(take base: Job, ids: [TubeId], mark: Mark) -> Job {
+  base.mark(ids, mark)
+  base
 }
+
+pub fn mark_tubes(ids: [TubeId], mark: Mark) { replace_job(marked(@saved_job, ids, mark)) }
+
+pub fn begin_stroke(mark: Mark) { @stroke = Stroke { mark } }
+
+pub fn extend_stroke(ids: [TubeId]) {
+  for id in ids {
+    if edit @stroke is some(stroke) { stroke.ids.add(id) }
+  }
+}
+
+pub fn finish_stroke() {
+  finished = @stroke.take() else return
+  mark_tubes(finished.ids.keys(), finished.mark)
+}
+
+pub fn drop_stroke() { @stroke = none }
 
 pub fn plug_condemned() {
   mark_tubes(
@@ -42,11 +70,11 @@ pub fn plug_condemned() {
 }
 
 pub fn undo_change() {
-  var restored = copy @store.value
+  var restored = copy @saved_job
   if @history.undo(edit restored) { @store.set(restored) }
 }
 
 pub fn redo_change() {
-  var restored = copy @store.value
+  var restored = copy @saved_job
   if @history.redo(edit restored) { @store.set(restored) }
 }

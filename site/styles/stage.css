@@ -41,6 +41,30 @@
 .caption p { font-size: 1.5rem; font-weight: 600; line-height: 1.1; }
 .ends { margin-top: auto; }
 
+.controls .tools { gap: 0.15rem; }
+.tools button { justify-content: start; }
+.tools button[aria-pressed="true"] { color: white; background: #0f7c8a; }
+
+.loss-picker label { grid-template-columns: 1fr 3.5rem; align-items: center; }
+.quick-losses { display: grid; grid-template-columns: repeat(4, 1fr); gap: 0.25rem; }
+.quick-losses [aria-pressed="true"] { box-shadow: 0 0 0 2px white; }
+
+.quick-losses button {
+  padding: 0.25rem 0;
+  border-radius: 5px;
+  color: var(--ink);
+  background: var(--paint);
+  font-weight: 600;
+  text-align: center;
+}
+
+#map.has-brush { cursor: crosshair; touch-action: none; }
+#map .footprint { fill: none; stroke: white; stroke-width: 1.5; }
+#map .selection { fill: none; stroke: #4de3ff; stroke-width: 4; }
+#map .map-tag { fill: white; font-size: 17px; font-weight: 700; }
+#map .map-tag rect { fill: #05090c; stroke: #93a5b3; }
+#map :is(.footprint, .selection, .map-tag) { pointer-events: none; }
+
 /* The map has to stay square, since the pointer is placed by its width and height. */
 .map-frame { container-type: size; display: grid; place-items: center; }
 #map { width: min(100cqw, 100cqh); height: min(100cqw, 100cqh); }

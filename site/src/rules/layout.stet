@@ -33,6 +33,10 @@ pub spec fn is_in_order(ids: [TubeId]) -> Bool {
 // A point on the tubesheet, measured rightward and downward from its center.
 pub data Point { x: Int, y: Int }
 
+pub fn Point.squared_distance_to(self, other: Point) -> Int {
+  (@x - other.x).pow(2) + (@y - other.y).pow(2)
+}
+
 pub table Corner | label: Str     | is_bottom: Bool | is_right: Bool {
   top_left       | "Top left"     | false           | false
   top_right      | "Top right"    | false           | true

@@ -20,6 +20,15 @@ pub fn Plate.bolt_circle(self) -> Int { @radius + flange_width / 2 }
 // Half of the drawing's width.
 pub fn Plate.reach(self) -> Int { @radius + flange_width + 20 }
 
+// The point that's these fractions of the way across and down the drawing.
+pub fn Plate.point_at(self, across: F64, down: F64) -> Point {
+  width = 2 * @reach()
+  Point {
+    x: ((across - 0.5) * F64(width)).round().to_int_clamped(-width, width),
+    y: ((down - 0.5) * F64(width)).round().to_int_clamped(-width, width),
+  }
+}
+
 pub fn Plate.half_width_at(self, y: Int) -> Int { root(@radius * @radius - y * y) }
 
 // A pass is labeled on the flange, level with its middle and on its own side.

@@ -46,7 +46,7 @@ pub fn sample_job() -> Job {
 }
 
 fn Patch.loss_at(self, point: Point) -> F64 {
-  distance = F64((point.x - @center.x).pow(2) + (point.y - @center.y).pow(2)).sqrt()
+  distance = F64(point.squared_distance_to(@center)).sqrt()
   @depth * max(0.0, 1.0 - distance / @radius).pow(1.3)
 }
 

@@ -1,14 +1,30 @@
 // The map that the person works on.
 import ../rules/clusters { Cluster }
 import ../rules/end_map { spots }
-import ../rules/plate { Plate }
+import ../painting
+import ../rules/layout { Point }
+import ../rules/picking { Brush, tube_at }
+import ../rules/plate { Plate, tube_radius }
+import ../rules/survey { Tube }
 import ../viewpoint
 import ../workspace
 import ./tubesheet { Tubesheet }
 
 live plate = Plate.around(workspace.tubes)
 
+// Turns the pointer's place on either end's map into a point as seen from the front.
+fn point_under(event: PointerEvent) -> Point {
+  viewpoint.end.seen(@plate.point_at(event.x / event.width, event.y / event.height))
+}
+
 pub view WorkingMap() {
+  var pointer_at: Point? = none
+  live hovered: Tube? = if @pointer_at is some(point) {
+    tube_at(workspace.tubes, point)
+  } else {
+    none
+  }
+
   <Tubesheet
     id="map"
     role="img"
@@ -19,13 +35,43 @@ pub view WorkingMap() {
     passes={workspace.review.passes}
     end={viewpoint.end}
     lens={viewpoint.lens}
+    class.has-brush={painting.tool != :select}
+    on.pointerdown={if event.button == 0 { painting.press(event.id, point_under(event)) }}
+    on.pointermove={
+      @pointer_at = point_under(event)
+      painting.move(event.id, point_under(event))
+    }
+    on.pointerup={painting.release(event.id)}
+    on.pointercancel={painting.cancel()}
+    on.pointerleave={@pointer_at = none}
   >
     view underlay() {
       if viewpoint.lens is not :measured(_) {
         for cluster in workspace.clusters { <Outline cluster={cluster}/> }
       }
     }
+    if viewpoint.selected is some(tube) { <Ring class="selection" tube={tube}/> }
+    if @hovered is some(tube) { <Footprint middle={tube}/> }
   </Tubesheet>
+}
+
+// Rings the tubes that a press would reach, and names the one under the pointer.
+view Footprint(middle: Tube) {
+  brush = if painting.tool == :select { Brush.single } else { painting.brush }
+
+  for tube in brush.covers(workspace.tubes, middle) { <Ring class="footprint" tube={tube}/> }
+
+  at = viewpoint.end.seen(middle.center)
+
+  <g class="map-tag" transform="translate({at.x} {at.y - 34})">
+    <rect x="-30" y="-13" width="60" height="26" rx="6"/>
+    <text>{middle.id.label()}</text>
+  </g>
+}
+
+view Ring(tube: Tube, ...circle) {
+  at = viewpoint.end.seen(tube.center)
+  <circle cx={at.x} cy={at.y} r={tube_radius + 3} .../>
 }
 
 // Wide dots merge into a blob, and narrower ones on top of them leave just its edge.

@@ -6,6 +6,7 @@ import ../workspace
 import ./format
 import ./legend { Legend }
 import ./map { WorkingMap }
+import ./toolbox { Toolbox }
 
 pub view Stage() {
   <section class="stage dark" aria-label="Map">
@@ -21,6 +22,7 @@ pub view Stage() {
     <tabs.Panel id="layers" class="stage-body">
       <div class="controls">
         <Caption/>
+        <Toolbox/>
         <Ends/>
       </div>
       <div class="map-frame"><WorkingMap/></div>
