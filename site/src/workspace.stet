@@ -2,7 +2,7 @@
 import storage
 import extra/undo { History }
 import ./rules/clusters { clusters_of }
-import ./rules/job { Job, Mark }
+import ./rules/job { Job, Mark, Plug }
 import ./rules/layout { TubeId }
 import ./rules/review { review_of }
 import ./rules/sample { sample_job }
@@ -46,6 +46,11 @@ fn marked(take base: Job, ids: [TubeId], mark: Mark) -> Job {
 }
 
 pub fn mark_tubes(ids: [TubeId], mark: Mark) { replace_job(marked(@saved_job, ids, mark)) }
+
+// Unlike a brush, this can turn an old plug into a planned one.
+pub fn set_plug(id: TubeId, plug: Plug) {
+  replace_job(marked(marked(@saved_job, [id], :plug(:open)), [id], :plug(plug)))
+}
 
 pub fn begin_stroke(mark: Mark) { @stroke = Stroke { mark } }
 

@@ -1,5 +1,6 @@
 /* The top bar, and the columns under it. */
 .app { --bar-height: 3.5rem; }
+.app :is(h1, h2, h3) { margin: 0; }
 
 .top-bar {
   display: flex;

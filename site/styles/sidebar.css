@@ -66,3 +66,38 @@
 .bar-condemned { background: #f5843c; }
 .bar-uninspected { background: repeating-linear-gradient(135deg, #8b6be8 0 2px, #d5c6ff 2px 4px); }
 .bar-limit { background: var(--foreground); }
+
+.inspector {
+  display: grid;
+  gap: 0.5rem;
+  padding: 0.75rem 0.85rem;
+  border: 1px solid var(--border);
+  border-radius: var(--radius);
+  background: var(--card);
+}
+
+.inspector h2 small { font-weight: 400; }
+.inspector ol { display: grid; gap: 0.35rem; margin: 0; padding-left: 1.2rem; }
+.tube-fields { display: grid; grid-template-columns: 1fr 1fr 1.5fr; gap: 0.5rem; }
+.tube-fields label { gap: 0.15rem; min-width: 0; font-size: 0.8rem; }
+
+.figures { display: flex; justify-content: space-between; gap: 0.5rem; margin: 0; }
+.figures dt { color: var(--muted-foreground); font-size: 0.75rem; font-weight: 400; }
+.figures dd { margin: 0; font-weight: 600; }
+
+.verdict-badge {
+  padding: 0.1rem 0.6rem;
+  border-radius: 1rem;
+  color: var(--ink);
+  background: var(--paint);
+  font-size: 0.8rem;
+  font-weight: 600;
+  white-space: nowrap;
+}
+
+.wear-chart { width: 100%; fill: var(--muted-foreground); font-size: 11.5px; }
+.wear-chart .past-limit { fill: #d92b45; fill-opacity: 0.12; }
+.wear-chart .axis { stroke: var(--muted-foreground); }
+.wear-chart .history { fill: none; stroke: var(--primary-text); stroke-width: 2.5; }
+.wear-chart .projection { stroke: var(--primary-text); stroke-width: 2.5; stroke-dasharray: 6 4; }
+.wear-chart :is(circle, .reading) { fill: var(--foreground); }

@@ -45,7 +45,6 @@
 .tools button { justify-content: start; }
 .tools button[aria-pressed="true"] { color: white; background: #0f7c8a; }
 
-.loss-picker label { grid-template-columns: 1fr 3.5rem; align-items: center; }
 .quick-losses { display: grid; grid-template-columns: repeat(4, 1fr); gap: 0.25rem; }
 .quick-losses [aria-pressed="true"] { box-shadow: 0 0 0 2px white; }
 

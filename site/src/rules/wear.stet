@@ -30,6 +30,8 @@ pub fn Schedule.date_of(self, inspection: Inspection) -> Date {
 // How many days the bundle has been in service on a date.
 pub fn Schedule.age_on(self, date: Date) -> Int { date.day_number() - @installed.day_number() }
 
+pub fn Schedule.age_at(self, inspection: Inspection) -> Int { @age_on(@date_of(inspection)) }
+
 // A missing reading is none, and never zero.
 pub data Readings { earlier: Loss? = none, latest: Loss? = none }
 Readings is Json

@@ -1,5 +1,6 @@
 // How dates and quantities are written.
 import time { Date }
+import ../rules/wear { Verdict }
 
 const months = ["Jan", "Feb", "Mar", "Apr", "May", "Jun", "Jul", "Aug", "Sep", "Oct", "Nov", "Dec"]
 
@@ -10,3 +11,8 @@ pub fn day(date: Date) -> Text { "{date.day} {month(date)}" }
 
 // A ratio of 1.25 is written as +25.0%.
 pub fn rise(ratio: F64) -> Text { "+{((ratio - 1.0) * 100.0).to_fixed(1)}%" }
+
+pub fn due(date: Date?, verdict: Verdict) -> Text {
+  if verdict == :spent { return "Already" }
+  month(date else return "Not in sight")
+}

@@ -1,6 +1,7 @@
 // The results beside the map.
 import ../workspace
 import ./findings { Findings }
+import ./inspector { Inspector }
 import ./passes { Passes }
 
 pub view Sidebar() {
@@ -20,5 +21,6 @@ pub view Sidebar() {
       }
     </Findings>
     <Passes/>
+    <Inspector/>
   </aside>
 }

@@ -1,0 +1,37 @@
+// What's reported about a tube's future. The inspector, the lists and the exports all use this.
+import time { Date }
+import ./job { Job }
+import ./survey { Tube }
+import ./wear { Loss }
+
+// `due` is when the tube reaches its limit. It's none if that has happened, or never will.
+pub data Outlook { at_shutdown: Loss, points_a_year: F64, due: Date? }
+
+// An uninspected tube has no outlook, since any figure would be read as a pass. Nor has one that's
+// already out of service.
+pub fn outlook_of(tube: Tube, job: Job) -> Outlook? {
+  claim if tube.verdict == :uninspected { result is none }
+
+  if tube.verdict == :uninspected or tube.plug == :existing { return none }
+  trend = try tube.trend
+  due_age = if tube.verdict == :spent { none } else { trend.age_at_limit(job.limits.wall_loss) }
+  Outlook {
+    at_shutdown: trend.loss_at(job.schedule.age_on(job.schedule.shutdown)),
+    points_a_year: trend.points_a_year(),
+    due: if due_age is some(age) { job.schedule.installed.plus_days(age) } else { none },
+  }
+}
+
+// Explains any assumption that the tube's verdict rests on.
+pub fn caveat_of(tube: Tube) -> Str? {
+  if tube.plug == :existing { return "This tube is already out of service." }
+  match (tube.readings.earlier, tube.readings.latest) {
+    (none, none) => "Never measured, so it can’t be counted as sound."
+    (_, none) =>
+      "Missed at the latest inspection. An old reading can condemn a tube, but can’t clear it."
+    (none, _) => "With no earlier reading, all of its loss is taken to be recent."
+    (some(earlier), some(latest)) if latest < earlier =>
+      "The readings disagree, so the higher one is used."
+    else => none
+  }
+}

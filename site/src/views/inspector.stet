@@ -1,0 +1,73 @@
+// The selected tube, with fields for its exact readings.
+import ../rules/job { Plug }
+import ../rules/outlook { Outlook, caveat_of, outlook_of }
+import ../rules/survey { Tube }
+import ../rules/wear { Inspection, Verdict }
+import ../viewpoint
+import ../workspace
+import ./format
+import ./wear_chart { WearChart }
+
+pub view Inspector() {
+  <section class="inspector">
+    if viewpoint.selected is some(tube) {
+      <Details key={tube.id} tube={tube}/>
+    } else {
+      <h2>"How to use it"</h2>
+      <ol>
+        <li>
+          "Describe the bundle under "
+          <b>"Setup"</b>
+          ", or start a new one under "
+          <b>"File"</b> "."
+        </li>
+        <li>"Paint or import the wall loss from both inspections."</li>
+        <li>"Select any tube to see its forecast, and plug those that won’t last."</li>
+        <li>"Print the list, with a map for each end."</li>
+      </ol>
+    }
+  </section>
+}
+
+view Details(tube: Tube) {
+  job = workspace.job
+
+  <header>
+    <h2>"Tube {tube.id.label()} " <small>"in pass {tube.pass}"</small></h2>
+    <VerdictBadge verdict={tube.verdict}/>
+  </header>
+  <div class="tube-fields">
+    for inspection in Inspection.all {
+      <label>
+        "{inspection.label} loss, %"
+        <input
+          inputmode="numeric"
+          placeholder="None"
+          value={tube.readings.at(inspection)}
+          on.change={workspace.mark_tubes([tube.id], :reading(inspection, value))}
+        />
+      </label>
+    }
+    <label>
+      "State"
+      <select value={tube.plug} on.change={workspace.set_plug(tube.id, value)}>
+        for plug in Plug.all { <option value={plug.name}>{plug.label}</option> }
+      </select>
+    </label>
+  </div>
+  <WearChart tube={tube} schedule={job.schedule} limit={job.limits.wall_loss}/>
+  if outlook_of(tube, job) is some(outlook) { <Figures outlook={outlook} verdict={tube.verdict}/> }
+  if caveat_of(tube) is some(caveat) { <small class="caveat">{caveat}</small> }
+}
+
+view Figures(outlook: Outlook, verdict: Verdict) {
+  <dl class="figures">
+    <div><dt>"Wear rate"</dt><dd>"{outlook.points_a_year.to_fixed(1)}% a year"</dd></div>
+    <div><dt>"At the shutdown"</dt><dd>"{outlook.at_shutdown}%"</dd></div>
+    <div><dt>"Reaches its limit"</dt><dd>{format.due(outlook.due, verdict)}</dd></div>
+  </dl>
+}
+
+pub view VerdictBadge(verdict: Verdict) {
+  <span class="verdict-badge verdict-{verdict.name}">{verdict.label}</span>
+}
