@@ -42,3 +42,8 @@ pub fn show_layer(chosen: Layer) { @layer = chosen }
 pub fn face(chosen: End) { @end = chosen }
 pub fn select(id: TubeId?) { @selected_id = id }
 pub fn move_forecast(months: Int) { @months_off = months }
+
+pub fn bring_into_view(id: TubeId) {
+  @selected_id = id
+  Window.scroll_to("top")
+}

@@ -30,6 +30,9 @@ pub live tubes = tubes_of(@job)
 pub live review = review_of(@job, @tubes)
 pub live clusters = clusters_of(@tubes)
 
+// The lists follow this, so they aren't rebuilt at each move of a brush.
+pub live saved_tubes = tubes_of(@saved_job)
+
 pub live is_save_unreadable = @store.is_unreadable
 pub live can_undo = @history.can_undo()
 pub live can_redo = @history.can_redo()

@@ -62,6 +62,7 @@
 #map .selection { fill: none; stroke: #4de3ff; stroke-width: 4; }
 #map .map-tag { fill: white; font-size: 17px; font-weight: 700; }
 #map .map-tag rect { fill: #05090c; stroke: #93a5b3; }
+#map .cluster-name { font-size: 11px; }
 #map :is(.footprint, .selection, .map-tag) { pointer-events: none; }
 
 /* The map has to stay square, since the pointer is placed by its width and height. */

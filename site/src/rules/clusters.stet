@@ -1,5 +1,6 @@
 // Finds patches of damaged tubes. A patch points to a shared cause, such as an inlet jet or
 // deposits. Those act on the shell side, so a patch may cross a pass partition.
+import ./layout { Point }
 import ./survey { Tube }
 
 pub const least_cluster_size = 3
@@ -12,6 +13,15 @@ pub fn Cluster.name(self) -> Text { "C{@number}" }
 
 pub fn Cluster.passes(self) -> List<Int> {
   Set.of(@tubes.map(tube => tube.pass)).into_list().sorted()
+}
+
+pub fn Cluster.middle(self) -> Tube {
+  mean = Point {
+    x: @tubes.sum(tube => tube.center.x) / @tubes.size,
+    y: @tubes.sum(tube => tube.center.y) / @tubes.size,
+  }
+
+  @tubes.min_by(tube => tube.center.squared_distance_to(mean)) else panic("a cluster has tubes")
 }
 
 // An old plug counts, since it marks where a tube has already failed.

@@ -1,4 +1,5 @@
 // A job is all that's known about one exchanger. It's what gets saved, and what Undo restores.
+import fields
 import json { Json }
 import ./layout { Layout, TubeId }
 import ./wear { Inspection, Loss, LossLimit, Readings, Schedule }
@@ -16,6 +17,7 @@ pub table Plug | label: Str {
 }
 
 Plug is Json
+pub Plug is fields.Fields
 
 pub data Record { readings: Readings = Readings {}, plug: Plug = :open }
 Record is Json

@@ -1,5 +1,6 @@
 // The tube layout: which tubes there are, where each one sits, and which pass it belongs to.
 // Everything here is as seen from the front end.
+import fields
 import json { Json }
 
 pub const max_rows = 60
@@ -17,6 +18,7 @@ pub type RowSize = Int where 1 <= it <= max_row_size
 // A tube's number. Rows count from the top, and tubes from the left of the front end.
 pub data TubeId { row: Int, tube: Int }
 TubeId is Json
+pub TubeId is fields.Fields
 
 pub fn TubeId.label(self) -> Text { "{@row}-{@tube}" }
 

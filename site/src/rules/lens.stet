@@ -16,7 +16,10 @@ pub fn Lens.face(self, tube: Tube, limit: LossLimit) -> Face {
   }
 
   match self {
-    :measured(inspection) => :loss(tube.readings.at(inspection) else return :unknown)
+    :measured(inspection) => match tube.readings.at(inspection) {
+      some(loss) => :loss(loss)
+      none => if tube.is_plugged() { :plug } else { :unknown }
+    }
     _ if tube.is_plugged() => :plug
     :plan => if tube.verdict == :uninspected { :unknown } else { :judged(tube.verdict) }
     :projected(age) => {

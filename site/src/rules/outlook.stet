@@ -4,7 +4,8 @@ import ./job { Job }
 import ./survey { Tube }
 import ./wear { Loss }
 
-// `due` is when the tube reaches its limit. It's none if that has happened, or never will.
+// `due` is when the tube reaches its limit. For one that's there already, it's the day of its last
+// reading.
 pub data Outlook { at_shutdown: Loss, points_a_year: F64, due: Date? }
 
 // An uninspected tube has no outlook, since any figure would be read as a pass. Nor has one that's
@@ -14,7 +15,7 @@ pub fn outlook_of(tube: Tube, job: Job) -> Outlook? {
 
   if tube.verdict == :uninspected or tube.plug == :existing { return none }
   trend = try tube.trend
-  due_age = if tube.verdict == :spent { none } else { trend.age_at_limit(job.limits.wall_loss) }
+  due_age = trend.age_at_limit(job.limits.wall_loss)
   Outlook {
     at_shutdown: trend.loss_at(job.schedule.age_on(job.schedule.shutdown)),
     points_a_year: trend.points_a_year(),

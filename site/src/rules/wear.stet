@@ -1,4 +1,5 @@
 // Projects a tube's wall loss from its readings, and judges whether it will last.
+import fields
 import json { Json }
 import time { Date }
 
@@ -92,6 +93,8 @@ pub table Verdict | label: Str      | symbol: Str | needs_plug: Bool | will_last
   watch           | "Watch"         | "•"         | false            | true
   sound           | "Will last"     | ""          | false            | true
 }
+
+pub Verdict is fields.Fields
 
 pub fn verdict_of(readings: Readings, schedule: Schedule, limit: LossLimit) -> Verdict {
   // An uninspected tube is never assumed sound, however good it was the time before.

@@ -1,6 +1,7 @@
 // How dates and quantities are written.
 import time { Date }
-import ../rules/wear { Verdict }
+import ../rules/survey { Tube }
+import ../rules/wear { Loss, Verdict }
 
 const months = ["Jan", "Feb", "Mar", "Apr", "May", "Jun", "Jul", "Aug", "Sep", "Oct", "Nov", "Dec"]
 
@@ -16,3 +17,7 @@ pub fn due(date: Date?, verdict: Verdict) -> Text {
   if verdict == :spent { return "Already" }
   month(date else return "Not in sight")
 }
+
+pub fn loss(percent: Loss?) -> Text { "{percent else return "—"}%" }
+
+pub fn numbers(tubes: [Tube]) -> Text { tubes.map(tube => tube.id.label()).join(", ") }

@@ -2,7 +2,7 @@
 import ../rules/clusters { Cluster }
 import ../rules/end_map { spots }
 import ../painting
-import ../rules/layout { Point }
+import ../rules/layout { Point, row_height }
 import ../rules/picking { Brush, tube_at }
 import ../rules/plate { Plate, tube_radius }
 import ../rules/survey { Tube }
@@ -11,6 +11,7 @@ import ../workspace
 import ./tubesheet { Tubesheet }
 
 live plate = Plate.around(workspace.tubes)
+live clusters: List<Cluster> = if viewpoint.lens is :measured(_) { [] } else { workspace.clusters }
 
 // Turns the pointer's place on either end's map into a point as seen from the front.
 fn point_under(event: PointerEvent) -> Point {
@@ -46,10 +47,9 @@ pub view WorkingMap() {
     on.pointerleave={@pointer_at = none}
   >
     view underlay() {
-      if viewpoint.lens is not :measured(_) {
-        for cluster in workspace.clusters { <Outline cluster={cluster}/> }
-      }
+      for cluster in @clusters { <Outline cluster={cluster}/> }
     }
+    for cluster in @clusters { <ClusterName cluster={cluster}/> }
     if viewpoint.selected is some(tube) { <Ring class="selection" tube={tube}/> }
     if @hovered is some(tube) { <Footprint middle={tube}/> }
   </Tubesheet>
@@ -63,7 +63,7 @@ view Footprint(middle: Tube) {
 
   at = viewpoint.end.seen(middle.center)
 
-  <g class="map-tag" transform="translate({at.x} {at.y - 34})">
+  <g class="map-tag" transform="translate({at.x} {at.y - 34 - brush.rings * row_height})">
     <rect x="-30" y="-13" width="60" height="26" rx="6"/>
     <text>{middle.id.label()}</text>
   </g>
@@ -72,6 +72,17 @@ view Footprint(middle: Tube) {
 view Ring(tube: Tube, ...circle) {
   at = viewpoint.end.seen(tube.center)
   <circle cx={at.x} cy={at.y} r={tube_radius + 3} .../>
+}
+
+// The name goes just above the last tube of the cluster's top row, away from the row numbers.
+view ClusterName(cluster: Cluster) {
+  corner = cluster.tubes.last_where(tube => tube.id.row == cluster.tubes[0].id.row) else return
+  at = viewpoint.end.seen(corner.center)
+
+  <g class="map-tag cluster-name" transform="translate({at.x} {at.y - 16})">
+    <rect x="-12" y="-7" width="24" height="14" rx="7"/>
+    <text>{cluster.name()}</text>
+  </g>
 }
 
 // Wide dots merge into a blob, and narrower ones on top of them leave just its edge.
