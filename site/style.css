@@ -4,6 +4,7 @@
 @import "./styles/sidebar.css";
 @import "./styles/stage.css";
 @import "./styles/tubesheet.css";
+@import "./styles/printout.css";
 
 @palette { color: #0f7c8a; gray: cool }
 

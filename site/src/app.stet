@@ -1,12 +1,15 @@
 import widgets/tooltips
 import ./views/cluster_list { ClusterList }
 import ./views/tube_table { TubeTable }
+import ./viewpoint
+import ./workspace
+import ./views/printout { Printout }
 import ./views/sidebar { Sidebar }
 import ./views/stage { Stage }
 import ./views/top_bar { TopBar }
 
 view Page() {
-  <div class="app" id="top">
+  <div class="app" id="top" class.previewing={viewpoint.is_previewing}>
     <TopBar/>
     <main class="workbench">
       <Stage/>
@@ -14,6 +17,8 @@ view Page() {
       <TubeTable/>
       <ClusterList/>
     </main>
+    // This is always drawn, so the browser's own Print command gives the sheets too.
+    <Printout job={workspace.saved_job} tubes={workspace.saved_tubes}/>
     <tooltips.Tooltips/>
   </div>
 }

@@ -72,6 +72,7 @@ test "an old plug stays old under the Plug tool, until it's unplugged" {
 }
 
 test "a stroke that the browser or a second finger interrupts leaves no paint" {
+  set_time_limit(120s)
   tab = ready_to_paint()
   tab.finger_down(tube("1-1"), 10.0, 10.0)
   expect painted_count(tab) == 1

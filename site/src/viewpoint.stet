@@ -15,6 +15,7 @@ pub table Layer | label: Str {
 
 pub var layer = Layer.forecast
 pub var end = End.front
+pub var is_previewing = false
 
 var selected_id: TubeId? = none
 pub live selected: Tube? = workspace.tubes.first_where(tube => @selected_id == tube.id)
@@ -40,6 +41,7 @@ pub live lens: Lens = match @layer {
 
 pub fn show_layer(chosen: Layer) { @layer = chosen }
 pub fn face(chosen: End) { @end = chosen }
+pub fn set_previewing(is_on: Bool) { @is_previewing = is_on }
 pub fn select(id: TubeId?) { @selected_id = id }
 pub fn move_forecast(months: Int) { @months_off = months }
 

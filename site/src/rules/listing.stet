@@ -4,7 +4,7 @@ import time { Date }
 import ./job { Job, Plug }
 import ./layout { TubeId }
 import ./outlook { outlook_of }
-import ./survey { Tube }
+import ./survey { Tube, tubes_of }
 import ./wear { Loss, Verdict }
 
 pub data Entry {
@@ -34,4 +34,13 @@ pub fn entry_of(tube: Tube, job: Job) -> Entry {
     verdict: tube.verdict,
     plug: tube.plug,
   }
+}
+
+// The plugs to fit now, in the order of their numbers.
+pub fn plugging_list(job: Job) -> List<Entry> {
+  claim every id: TubeId {
+    result.any(entry => entry.id == id) == (job.record(id).plug == :planned)
+  }
+
+  tubes_of(job).filter(tube => tube.plug == :planned).map(tube => entry_of(tube, job))
 }

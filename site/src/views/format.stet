@@ -1,5 +1,6 @@
 // How dates and quantities are written.
 import time { Date }
+import ../rules/capacity { Flow }
 import ../rules/survey { Tube }
 import ../rules/wear { Loss, Verdict }
 
@@ -21,3 +22,8 @@ pub fn due(date: Date?, verdict: Verdict) -> Text {
 pub fn loss(percent: Loss?) -> Text { "{percent else return "—"}%" }
 
 pub fn numbers(tubes: [Tube]) -> Text { tubes.map(tube => tube.id.label()).join(", ") }
+
+pub fn velocity(flow: Flow?, pass: Int) -> Text {
+  speed = (flow else return "No flow").passes[pass - 1]
+  "{speed.velocity.to_fixed(2)} m/s ({rise(speed.speedup)})"
+}

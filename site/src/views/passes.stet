@@ -20,14 +20,9 @@ pub view Passes() {
         limit={limits.per_pass}
         is_over={pass.excess > 0}
       >
-        if review.flow is some(flow) {
-          speed = flow.passes[pass.number - 1]
-          <span class.danger={review.too_fast.has(pass.number)}>
-            "{speed.velocity.to_fixed(2)} m/s ({format.rise(speed.speedup)})"
-          </span>
-        } else {
-          <span class="danger">"No flow"</span>
-        }
+        <span class.danger={review.flow is none or review.too_fast.has(pass.number)}>
+          {format.velocity(review.flow, pass.number)}
+        </span>
       </Gauge>
     }
     <Gauge

@@ -1,0 +1,172 @@
+// The sheets that go to the crew: a plugging list, and a map of each end.
+import extra/data_table { Query, column }
+import ../rules/capacity { Tally }
+import ../rules/end_map { End, Spot, end_maps }
+import ../rules/job { Job, Share }
+import ../rules/layout { max_row_size, max_rows }
+import ../rules/listing { plugging_list }
+import ../rules/plate { Plate }
+import ../rules/review { Review, review_of }
+import ../rules/survey { Tube }
+import ./findings { Findings }
+import ./format
+import ./legend { Legend }
+import ./tube_table { cell_text }
+import ./tubesheet { Tubesheet }
+
+pub view Printout(job: Job, tubes: List<Tube>) {
+  live review = review_of(job, tubes)
+  live maps = end_maps(job)
+
+  <div class="printout light">
+    <section class="sheet">
+      <TitleBlock title="Plugging list" job={job}/>
+      <Findings review={@review}/>
+      <CapacityTable job={job} review={@review}/>
+      <PluggingList job={job}/>
+      <Numbers title="Plugged before" tubes={tubes.filter(tube => tube.plug == :existing)}/>
+      <Numbers
+        title="Left open, but won’t last"
+        tubes={tubes.filter(tube => tube.is_open_but_condemned())}
+      />
+      <Numbers
+        title="Left open, but not inspected"
+        tubes={tubes.filter(tube => tube.is_open_but_uninspected())}
+      />
+      <div class="signatures">
+        <span>"Prepared by"</span><span>"Plugged by"</span><span>"Checked by"</span>
+      </div>
+    </section>
+    <MapSheet job={job} review={@review} end={:front} spots={@maps.front}/>
+    <MapSheet job={job} review={@review} end={:rear} spots={@maps.rear}/>
+  </div>
+}
+
+view TitleBlock(title: Str, job: Job) {
+  <header class="title-block">
+    <div><h2>{title}</h2><p><b>{job.tag}</b> " {job.service}"</p></div>
+    <p>
+      "Inspected {format.day(job.schedule.earlier)} and {format.day(job.schedule.latest)}"
+      <br/>
+      "To run until {format.day(job.schedule.shutdown)}"
+      <br/>
+      "Limits: {job.limits.wall_loss}% wall loss, {job.limits.velocity} m/s"
+    </p>
+  </header>
+}
+
+view CapacityTable(job: Job, review: Review) {
+  <table class="capacity" aria-label="Capacity lost">
+    <thead>
+      <tr>
+        for heading in [
+          "Part", "Tubes", "Plugged", "Allowed", "Capacity lost", "Plugging limit", "Velocity",
+        ] {
+          <th scope="col">{heading}</th>
+        }
+      </tr>
+    </thead>
+    <tbody>
+      for pass in review.passes {
+        <CapacityRow
+          name="Pass {pass.number}"
+          tally={pass.tally}
+          limit={job.limits.per_pass}
+          excess={pass.excess}
+          velocity={format.velocity(review.flow, pass.number)}
+        />
+      }
+      <CapacityRow
+        name="Bundle"
+        tally={review.bundle}
+        limit={job.limits.bundle}
+        excess={review.bundle_excess}
+        velocity="—"
+      />
+    </tbody>
+  </table>
+}
+
+view CapacityRow(name: Str, tally: Tally, limit: Share, excess: Int, velocity: Str) {
+  <tr>
+    <th scope="row">{name}</th>
+    <td>"{tally.tubes}"</td>
+    <td>"{tally.plugged}"</td>
+    <td>"{tally.allowance(limit)}"</td>
+    <td>"{tally.lost()}%"</td>
+    <td>
+      if excess > 0 { <b class="danger">"OVER {limit}%"</b> } else { "Within {limit}%" }
+    </td>
+    <td>{velocity}</td>
+  </tr>
+}
+
+live list_columns = [
+  column("number", "Tube", sortable: false),
+  column("pass", "Pass", sortable: false),
+  column("earlier", "Earlier", sortable: false),
+  column("latest", "Latest", sortable: false),
+  column("at_shutdown", "At shutdown", sortable: false),
+  column("verdict", "Verdict", sortable: false),
+  column("front", "Front done", has_data: false),
+  column("rear", "Rear done", has_data: false),
+]
+
+// One page holds the largest bundle, so that every row is printed.
+const whole_list = Query { page_size: max_rows * max_row_size }
+
+view PluggingList(job: Job) {
+  live entries = plugging_list(job)
+  live table = data_table.table(@entries, entry => entry.number, @list_columns, whole_list)
+
+  <h3>"Plug {@entries.size.with_noun("tube", "tubes")} at both ends: {2 * @entries.size} plugs"</h3>
+  <data_table.Table
+    class="plugging-list"
+    table={@table}
+    label="Plugging list"
+    empty="No tubes are marked to plug."
+    cards={false}
+  >
+    view cell(entry, field) {
+      if field is "front" | "rear" {
+        <span class="tick-box"></span>
+      } else {
+        "{cell_text(entry, field)}"
+      }
+    }
+  </data_table.Table>
+}
+
+view Numbers(title: Str, tubes: List<Tube>) {
+  if not tubes.is_empty() {
+    <p class="numbers"><b>"{title} ({tubes.size}): "</b> {format.numbers(tubes)}</p>
+  }
+}
+
+view MapSheet(job: Job, review: Review, end: End, spots: List<Spot>) {
+  live tubes = spots.map(spot => spot.tube)
+
+  <section class="sheet sheet-{end.name}">
+    <TitleBlock title="{end.label} map" job={job}/>
+    <p class="bearings">
+      "Drawn as you face the {end.name} tubesheet. Rows count from the top, and "
+      <b>"tubes count from the {end.first_tube_side}"</b>
+      ". Each plug shows its row over its tube."
+      if not review.is_ready() {
+        <b class="danger">" This plan isn’t ready: see the plugging list."</b>
+      }
+    </p>
+    <Tubesheet
+      role="img"
+      aria-label="{end.label} map"
+      job={job}
+      plate={Plate.around(@tubes)}
+      spots={spots}
+      passes={review.passes}
+      end={end}
+      lens={:plan}
+    />
+    <Legend lens={:plan} limit={job.limits.wall_loss}/>
+    <Numbers title="Plug now" tubes={@tubes.filter(tube => tube.plug == :planned)}/>
+  </section>
+}

@@ -1,0 +1,70 @@
+import test_tabs { BrowserTab, css }
+import ../driving { open_job }
+import ../rules/fixtures { id, measure, sound_job }
+
+with test_tabs
+
+fn open_preview() -> BrowserTab {
+  var job = sound_job()
+  measure(edit job, [id(3, 14), id(4, 1)], 20, 40)
+  measure(edit job, [id(1, 2), id(2, 5)], none, none)
+  job.mark([id(3, 14), id(1, 2)], :plug(:planned))
+  job.mark([id(2, 1), id(2, 2), id(2, 3)], :plug(:existing))
+  tab = open_job(job)
+  tab.click("List and maps")
+  tab
+}
+
+fn rows(tab: BrowserTab, cells: Str, width: Int) -> List<Text> {
+  tab.texts(css(cells)).chunks(width).list().map(row => row.join(" | "))
+}
+
+test "the list has the new plugs in order, and names the tubes that are left in doubt" {
+  tab = open_preview()
+  expect tab.is_visible("Plug 2 tubes at both ends: 4 plugs")
+  expect rows(tab, ".plugging-list td:not(:has(.tick-box))", 6)
+    == ["1-2 | 1 | — | — | — | Not inspected", "3-14 | 2 | 20% | 40% | 60% | Won’t last"]
+  expect tab.texts(css(".numbers")) == [
+    "Plugged before (3): 2-1, 2-2, 2-3",
+    "Left open, but won’t last (1): 4-1",
+    "Left open, but not inspected (1): 2-5",
+    "Plug now (2): 1-2, 3-14",
+    "Plug now (2): 1-2, 3-14",
+  ]
+}
+
+test "the sheets check each pass and the bundle, and all carry the warning" {
+  tab = open_preview()
+  expect rows(tab, ".capacity tbody :is(th, td)", 7) == [
+    "Pass 1 | 20 | 4 | 3 | 20.0% | OVER 15.0% | 1.99 m/s (+25.0%)",
+    "Pass 2 | 30 | 1 | 4 | 3.4% | Within 15.0% | 1.10 m/s (+3.4%)",
+    "Bundle | 50 | 5 | 5 | 10.0% | Within 10.0% | —",
+  ]
+  expect tab.texts(css(".sheet")).count(sheet => sheet.contains("This plan isn’t ready")) == 3
+}
+
+test "each plug is on both printed maps under its number, mirrored" {
+  tab = open_preview()
+  for (end, sign, side) in [("front", 1, "left"), ("rear", -1, "right")] {
+    sheet = ".sheet-{end} .tubesheet"
+    expect rows(tab, "{sheet} .plug text", 2) == ["1 | 2", "2 | 1", "2 | 2", "2 | 3", "3 | 14"]
+    expect tab.attribute(css("{sheet} [data-tube='1-2']"), "transform")
+      == "translate({sign * -105} -46)"
+    expect tab.attribute(css("{sheet} [data-tube='3-14']"), "transform")
+      == "translate({sign * 195} 20)"
+    expect tab.attribute(css("{sheet} .row-number", text: "1"), "x") == "{sign * -163}"
+    expect tab.has_text(css(".sheet-{end} .bearings"), "tubes count from the {side}")
+  }
+}
+
+test "the browser's own Print gives the whole list and both maps, and no controls" {
+  var job = sound_job()
+  job.mark(job.layout.ids(), :plug(:planned))
+  tab = open_job(job)
+  expect not tab.is_visible(css(".sheet-rear"))
+
+  tab.set_printing(true)
+  expect tab.is_visible(css(".sheet-front")) and tab.is_visible(css(".sheet-rear"))
+  expect tab.count(css(".plugging-list tbody tr")) == 50
+  expect tab.has_text(css(".capacity"), "No flow") and not tab.is_visible(css("#map"))
+}

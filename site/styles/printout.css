@@ -1,0 +1,56 @@
+/* The printed sheets. They're meant to survive a black and white copier. */
+@page { margin: 12mm; }
+
+@media screen {
+  .app:not(.previewing) .printout, .previewing .workbench { display: none; }
+  .printout { padding: 1.5rem; overflow-x: auto; background: #46535d; }
+
+  .sheet {
+    width: 210mm;
+    margin: 0 auto 1.5rem;
+    padding: 12mm;
+    box-shadow: 0 4px 18px rgb(0 0 0 / 0.4);
+  }
+}
+
+@media print {
+  .top-bar, .workbench { display: none; }
+  .sheet + .sheet { break-before: page; }
+  .sheet :is(tr, .signatures) { break-inside: avoid; }
+}
+
+.sheet { color: black; background: white; font-size: 10pt; }
+.printout .sheet > * + * { margin-top: 4mm; }
+.sheet h3 { font-size: 12pt; break-after: avoid; }
+.sheet table { width: 100%; }
+.sheet table :is(th, td) { height: auto; padding: 0.8mm 2mm; color: black; font-size: 9.5pt; }
+.sheet .plugging-list td:first-child { font-weight: 700; }
+.tick-box { display: block; width: 3.6mm; height: 3.6mm; border: 1px solid black; }
+.numbers { font-size: 9pt; }
+
+.title-block {
+  display: flex;
+  align-items: end;
+  justify-content: space-between;
+  gap: 5mm;
+  padding-bottom: 2mm;
+  border-bottom: 2px solid black;
+}
+
+.title-block h2 { font-size: 22pt; }
+.title-block > p { flex: none; font-size: 9pt; text-align: right; }
+
+.signatures { display: flex; gap: 8mm; padding-top: 10mm; font-size: 8pt; }
+.signatures span { flex: 1; border-top: 1px solid black; }
+
+.sheet .tubesheet { width: 100%; max-height: 186mm; }
+.sheet :is(.flange, .plate, .bolt, .pass-label rect) { fill: white; stroke: black; stroke-width: 1.5; }
+.sheet .pass-label.over rect { fill: white; }
+.sheet .partition { stroke: black; stroke-width: 3; }
+.sheet :is(.top-mark, .row-number, .pass-label.over) { fill: black; }
+.sheet .tube { --paint: white; --ink: black; --rim: #777; }
+.sheet .tube circle { stroke-width: 1; }
+.sheet .tube:is(.verdict-failing, .verdict-spent) { --paint: #ffd9c7; --rim: black; }
+.sheet .tube.verdict-uninspected { --rim: black; }
+.sheet .tube.plug.planned { --paint: black; --ink: white; --rim: black; }
+.sheet .tube.plug.existing { --paint: #c4c4c4; --ink: black; --rim: black; }
