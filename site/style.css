@@ -1,5 +1,6 @@
 @import "stet/look";
 @import "./styles/frame.css";
+@import "./styles/forms.css";
 @import "./styles/lists.css";
 @import "./styles/sidebar.css";
 @import "./styles/stage.css";

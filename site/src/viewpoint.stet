@@ -45,6 +45,11 @@ pub fn set_previewing(is_on: Bool) { @is_previewing = is_on }
 pub fn select(id: TubeId?) { @selected_id = id }
 pub fn move_forecast(months: Int) { @months_off = months }
 
+// Forgets how the last job was being looked at.
+pub fn start_afresh(first_layer: Layer) {
+  (@layer, @end, @selected_id, @months_off) = (first_layer, :front, none, 0)
+}
+
 pub fn bring_into_view(id: TubeId) {
   @selected_id = id
   Window.scroll_to("top")

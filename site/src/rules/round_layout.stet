@@ -1,7 +1,10 @@
 // Fills a round shell with tubes, for someone who doesn't have the drawing's row counts to hand.
 import ./layout { Layout, RowSize, half_pitch, lane_width, row_height }
 
-pub type Across = Int where 8 <= it <= 50, "Enter a whole number from 8 to 50."
+pub const least_across = 8
+pub const most_across = 50
+
+pub type Across = Int where least_across <= it <= most_across
 
 pub table Arrangement | label: Str               | bands: Int | is_split: Bool {
   one                 | "1 pass"                 | 1          | false
@@ -33,7 +36,7 @@ pub fn round_layout(across: Across, arrangement: Arrangement) -> Layout {
 // Counts a row's columns within `reach` half pitches of the center line. Odd rows have the even
 // columns, and a vertical partition takes the one in the middle.
 fn row_size(reach: F64, row: Int, is_split: Bool) -> RowSize {
-  last = (reach - 0.25).floor().to_int_clamped(2, 50)
+  last = (reach - 0.25).floor().to_int_clamped(2, most_across)
   if row % 2 == 0 { return 2 * ((last + 1) / 2) }
   2 * (last / 2) + (if is_split { 0 } else { 1 })
 }

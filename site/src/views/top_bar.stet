@@ -1,7 +1,13 @@
 // The exchanger's name, and the commands that act on the whole job.
 import icons { Icon }
+import widgets/menus
 import ../viewpoint
 import ../workspace
+import ./setup { SetupDialog }
+
+type Form = setup | new_job
+
+var form: Form? = none
 
 pub view TopBar() {
   <header class="top-bar">
@@ -15,11 +21,25 @@ pub view TopBar() {
       </button>
     } else {
       <UndoButtons/>
+      <FileMenu/>
+      <button class="ghost" on.click={@form = :setup}>
+        <Icon name={icons.settings_2}/>"Setup"
+      </button>
       <button class="primary" on.click={viewpoint.set_previewing(true)}>
         <Icon name={icons.printer}/>"List and maps"
       </button>
     }
   </header>
+  if @form is some(form) {
+    <SetupDialog is_new={form == :new_job} on.close={@form = none}/>
+  }
+}
+
+view FileMenu() {
+  <menus.Menu class="ghost">
+    view label() { <Icon name={icons.folder_open}/>"File" }
+    <menus.MenuItem on.click={@form = :new_job}>"New exchanger…"</menus.MenuItem>
+  </menus.Menu>
 }
 
 view UndoButtons() {

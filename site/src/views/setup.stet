@@ -1,0 +1,92 @@
+// The form that describes an exchanger. Nothing changes until it's saved.
+import widgets/dialog
+import ../rules/draft { Draft }
+import ../rules/job { Job }
+import ../viewpoint
+import ../workspace
+import ./layout_fields { LayoutFields }
+
+pub view SetupDialog(is_new: Bool, on.close) {
+  var draft = if is_new { Draft {} } else { Draft.from_job(workspace.saved_job) }
+  var problem: Text? = none
+
+  fn save() {
+    described = @draft.job() catch refusal {
+      @problem = refusal.message
+      return
+    }
+
+    if is_new {
+      workspace.replace_job(described)
+      viewpoint.start_afresh(:earlier)
+    } else {
+      kept = workspace.saved_job.with_layout(described.layout)
+      workspace.replace_job(Job { ..described, records: kept.records })
+    }
+
+    on.close()
+  }
+
+  <dialog.AlertDialog class="setup" aria-label="Exchanger setup" on.close={on.close()}>
+    <form on.submit={save()} on.input={@problem = none}>
+      <h2>
+        if is_new { "New exchanger" } else { "Exchanger setup" }
+      </h2>
+      <div class="field-row">
+        <label>"Tag" <input value={edit @draft.tag}/></label>
+        <label>"Service" <input value={edit @draft.service}/></label>
+        <label>"Tube-side flow, m³/h" <input inputmode="decimal" value={edit @draft.flow}/></label>
+        <label>"Tube bore, mm" <input inputmode="decimal" value={edit @draft.bore}/></label>
+      </div>
+      <LayoutFields draft={edit @draft}/>
+      <DateFields draft={edit @draft}/>
+      <LimitFields draft={edit @draft}/>
+      <footer>
+        if @problem is some(problem) {
+          <p class="danger" role="alert">{problem}</p>
+        } else {
+          <p role="status">{consequence(@draft, is_new, workspace.saved_job)}</p>
+        }
+        <button type="button" on.click={on.close()}>"Cancel"</button>
+        <button class="primary">"Save"</button>
+      </footer>
+    </form>
+  </dialog.AlertDialog>
+}
+
+// Says what saving would do to the work that's already there.
+fn consequence(draft: Draft, is_new: Bool, job: Job) -> Text {
+  if is_new {
+    return "This replaces {job.tag}. To keep that, save it to a file first."
+  }
+
+  layout = draft.layout() catch _ { return "" }
+  if layout == job.layout or job.records.is_empty() { return "" }
+  dropped = job.records.count((id, _) => not layout.has(id))
+  kept = "Readings and plugs stay with their tube numbers."
+  if dropped == 0 {
+    kept
+  } else {
+    "{kept} Those of {dropped.with_noun("tube", "tubes")} will be dropped."
+  }
+}
+
+view DateFields(edit draft: Draft) {
+  <h3>"Dates"</h3>
+  <div class="field-row">
+    <label>"Tubes new on" <input type="date" value={edit @draft.installed}/></label>
+    <label>"Earlier inspection on" <input type="date" value={edit @draft.earlier}/></label>
+    <label>"Latest inspection on" <input type="date" value={edit @draft.latest}/></label>
+    <label>"Next shutdown on" <input type="date" value={edit @draft.shutdown}/></label>
+  </div>
+}
+
+view LimitFields(edit draft: Draft) {
+  <h3>"Limits " <small>"from your own site’s standard"</small></h3>
+  <div class="field-row">
+    <label>"Wall loss, %" <input inputmode="numeric" value={edit @draft.wall_loss}/></label>
+    <label>"Plugged in a pass, %" <input inputmode="decimal" value={edit @draft.per_pass}/></label>
+    <label>"Plugged in all, %" <input inputmode="decimal" value={edit @draft.bundle}/></label>
+    <label>"Velocity, m/s" <input inputmode="decimal" value={edit @draft.velocity}/></label>
+  </div>
+}
