@@ -1,3 +1,4 @@
+import widgets/toasts
 import widgets/tooltips
 import ./views/cluster_list { ClusterList }
 import ./views/tube_table { TubeTable }
@@ -19,6 +20,7 @@ view Page() {
     </main>
     // This is always drawn, so the browser's own Print command gives the sheets too.
     <Printout job={workspace.saved_job} tubes={workspace.saved_tubes}/>
+    <toasts.ToastList/>
     <tooltips.Tooltips/>
   </div>
 }

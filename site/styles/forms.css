@@ -5,6 +5,8 @@ dialog.setup { width: 52rem; max-width: calc(100vw - 1rem); }
 .setup h3 small { color: var(--muted-foreground); font-weight: 400; }
 .setup footer p { flex: 1 1 12rem; align-self: center; margin: 0; }
 
+.import textarea { min-height: 7rem; max-height: 14rem; }
+
 .field-row { display: grid; grid-template-columns: repeat(auto-fit, minmax(9rem, 1fr)); gap: 0.7rem; }
 
 .layout-fields { display: grid; gap: 0.7rem 1.5rem; }

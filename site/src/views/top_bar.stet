@@ -3,9 +3,10 @@ import icons { Icon }
 import widgets/menus
 import ../viewpoint
 import ../workspace
+import ./import_dialog { ImportDialog }
 import ./setup { SetupDialog }
 
-type Form = setup | new_job
+type Form = setup | new_job | readings
 
 var form: Form? = none
 
@@ -30,8 +31,11 @@ pub view TopBar() {
       </button>
     }
   </header>
-  if @form is some(form) {
-    <SetupDialog is_new={form == :new_job} on.close={@form = none}/>
+  match @form {
+    some(:setup) => <SetupDialog is_new={false} on.close={@form = none}/>
+    some(:new_job) => <SetupDialog is_new={true} on.close={@form = none}/>
+    some(:readings) => <ImportDialog on.close={@form = none}/>
+    none => {}
   }
 }
 
@@ -39,6 +43,7 @@ view FileMenu() {
   <menus.Menu class="ghost">
     view label() { <Icon name={icons.folder_open}/>"File" }
     <menus.MenuItem on.click={@form = :new_job}>"New exchanger…"</menus.MenuItem>
+    <menus.MenuItem on.click={@form = :readings}>"Import readings…"</menus.MenuItem>
   </menus.Menu>
 }
 

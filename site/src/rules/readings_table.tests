@@ -1,0 +1,37 @@
+import ./fixtures { blank_job }
+
+fn listed(text: Str) -> List<Text> {
+  read_results(text, blank_job().layout)
+    .map((id, loss) => "{id.label()} {loss.map(it => "{it}") else "none"}")
+}
+
+fn refusal(text: Str) -> Text {
+  _ = listed(text) catch problem { return problem.message }
+  panic("it should be refused")
+}
+
+test "results are read from commas, semicolons or a spreadsheet's tabs" {
+  expect listed("Row,Tube,Loss\r\n1,2,35\r\n\r\n4,15,NDD\r\n") == ["1-2 35", "4-15 0"]
+  expect listed("1;2;35,1\n1;3;") == ["1-2 36", "1-3 none"]
+  expect listed("1\t2\t35 %\n\t\t\n") == ["1-2 35"]
+}
+
+test "a tube that's listed twice keeps its deepest flaw" {
+  expect listed("1,1,20\n1,1,45\n1,1,30\n1,1,") == ["1-1 45"]
+}
+
+test "a bad line is named" {
+  expect refusal("1,1,5\n1,11,5") == "Line 2: this bundle has no tube 1-11."
+  expect refusal("1,1,101") == "Line 1: “101” isn’t a loss from 0 to 100."
+  expect refusal("1,1,blocked") == "Line 1: “blocked” isn’t a loss from 0 to 100."
+  expect refusal("1,1,0.6") == "Line 1: “0.6” looks like a fraction. Write 35 for 35%."
+  expect refusal("1,1") == "Line 1: give just the row, the tube and the loss."
+  expect refusal("tube,row,loss\n2,1,5") == "Line 1: the row and the tube have to be whole numbers."
+  expect refusal("") == "There are no readings to import."
+}
+
+test "any text is read or refused" (text: Text) {
+  layout = blank_job().layout
+  results = read_results(text, layout) catch _ { return }
+  expect results.all((id, _) => layout.has(id))
+}
