@@ -1,3 +1,4 @@
+import widgets/dialog
 import widgets/toasts
 import widgets/tooltips
 import ./views/cluster_list { ClusterList }
@@ -20,6 +21,7 @@ view Page() {
     </main>
     // This is always drawn, so the browser's own Print command gives the sheets too.
     <Printout job={workspace.saved_job} tubes={workspace.saved_tubes}/>
+    <dialog.ConfirmDialog/>
     <toasts.ToastList/>
     <tooltips.Tooltips/>
   </div>

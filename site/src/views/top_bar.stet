@@ -1,6 +1,7 @@
 // The exchanger's name, and the commands that act on the whole job.
 import icons { Icon }
 import widgets/menus
+import ../job_files
 import ../viewpoint
 import ../workspace
 import ./import_dialog { ImportDialog }
@@ -40,11 +41,35 @@ pub view TopBar() {
 }
 
 view FileMenu() {
+  // A new key replaces the field, so that the same file can be chosen again.
+  var files_chosen = 0
+
   <menus.Menu class="ghost">
     view label() { <Icon name={icons.folder_open}/>"File" }
     <menus.MenuItem on.click={@form = :new_job}>"New exchanger…"</menus.MenuItem>
+    <menus.MenuItem on.click={Window.click_match("#job-file", 0)}>
+      "Open a job file…"
+    </menus.MenuItem>
+    <menus.MenuItem on.click={job_files.open_sample()}>"Open the sample"</menus.MenuItem>
+    <menus.MenuItem on.click={job_files.save_job()}>"Save job to a file"</menus.MenuItem>
+    <hr/>
     <menus.MenuItem on.click={@form = :readings}>"Import readings…"</menus.MenuItem>
+    <menus.MenuItem on.click={job_files.export_list()}>
+      "Export plugging list as CSV"
+    </menus.MenuItem>
   </menus.Menu>
+  <input
+    type="file"
+    id="job-file"
+    hidden
+    aria-label="Job file"
+    accept=".json"
+    key={@files_chosen}
+    on.change={
+      for file in event.files { job_files.open_file(file) }
+      @files_chosen += 1
+    }
+  />
 }
 
 view UndoButtons() {

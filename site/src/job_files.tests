@@ -1,0 +1,49 @@
+import test_tabs { BrowserTab, css }
+import ./driving { face, open_job }
+import ./rules/fixtures { id, measure, sound_job }
+
+with test_tabs
+
+fn open_planned_job() -> BrowserTab {
+  var job = sound_job()
+  measure(edit job, [id(3, 14)], 20, 40)
+  measure(edit job, [id(1, 2)], 3, none)
+  job.mark([id(3, 14), id(1, 2)], :plug(:planned))
+  job.mark([id(2, 2)], :plug(:existing))
+  open_job(job)
+}
+
+fn pick(tab: BrowserTab, item: Str) {
+  tab.click("File")
+  tab.click(item)
+}
+
+test "a job that's saved to a file can be opened again" {
+  tab = open_planned_job()
+  pick(tab, "Save job to a file")
+  [saved] = tab.downloads() else panic("there should be one download")
+  expect saved.name == "E-1 job.json"
+
+  pick(tab, "Open the sample")
+  tab.click("Replace")
+  expect tab.texts(css("h1")) == ["E-2104 (sample)"]
+  tab.add_file(saved.name, "application/json", saved.body)
+  tab.type(css("#job-file"), saved.name)
+  expect tab.texts(css("h1")) == ["E-1"] and face(tab, "3-14") == "3-14"
+}
+
+test "work isn't replaced without consent, or by a file that isn't a job" {
+  tab = open_planned_job()
+  pick(tab, "Open the sample")
+  tab.click("Cancel")
+  tab.add_file("notes.json", "application/json", "[]".bytes)
+  tab.type(css("#job-file"), "notes.json")
+  expect tab.is_visible("notes.json isn’t a job that this page can read.")
+  expect tab.texts(css("h1")) == ["E-1"]
+}
+
+test "the plugging list is exported for a spreadsheet" {
+  tab = open_planned_job()
+  pick(tab, "Export plugging list as CSV")
+  expect tab.downloads()[0].text().lines()[1..] == ["1,2,1,3,,", "3,14,2,20,40,60"]
+}
