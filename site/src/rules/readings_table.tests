@@ -1,4 +1,4 @@
-import ./fixtures { blank_job }
+import ./fixtures { blank_job, id }
 
 fn listed(text: Str) -> List<Text> {
   read_results(text, blank_job().layout)
@@ -30,8 +30,9 @@ test "a bad line is named" {
   expect refusal("") == "There are no readings to import."
 }
 
-test "any text is read or refused" (text: Text) {
-  layout = blank_job().layout
-  results = read_results(text, layout) catch _ { return }
-  expect results.all((id, _) => layout.has(id))
+test "no text that follows a reading can lower it" (loss: Loss, rest: Text) {
+  results = read_results("1,1,{loss}\n{rest}", blank_job().layout) catch _ { return }
+  imported = with_results(blank_job(), :latest, results)
+  expect (imported.record(id(1, 1)).readings.latest else -1) >= loss
+  expect results.all((tube, _) => imported.layout.has(tube))
 }
