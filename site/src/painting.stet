@@ -76,3 +76,9 @@ pub fn cancel() {
   @drag = none
   workspace.drop_stroke()
 }
+
+// Uses the tool on the selected tube, for someone at the keyboard.
+pub fn dab() {
+  covered = @brush.covers(workspace.tubes, viewpoint.selected else return)
+  workspace.mark_tubes(covered.map(tube => tube.id), @mark else return)
+}

@@ -1,4 +1,4 @@
-import test_tabs { BrowserTab, css, open_tab }
+import test_tabs { BrowserTab, css, open_tab, wait }
 import ./driving { classes, face, open_job, tube }
 import ./rules/fixtures { blank_job, sound_job }
 
@@ -97,4 +97,18 @@ test "two tabs keep each other's plugs, and neither can undo the other's" {
 
   expect first.count(css("#map .plug")) == 2 and second.count(css("#map .plug")) == 2
   expect first.is_disabled("Undo")
+}
+
+test "a zoomed map is painted under the pointer, and only the Select tool pans it" {
+  tab = ready_to_paint()
+  tab.click("Zoom in")
+  wait(1s)
+  before = tab.bounding_box(tube("3-7"))
+  tab.drag(tube("3-7"), tube("3-9"))
+  expect painted_count(tab) == 3 and face(tab, "3-9") == "20"
+  expect tab.bounding_box(tube("3-7")).overlaps(before)
+
+  tab.click("Select")
+  tab.drag(tube("3-7"), tube("3-10"))
+  expect painted_count(tab) == 3 and not tab.bounding_box(tube("3-7")).overlaps(before)
 }

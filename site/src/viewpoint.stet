@@ -1,7 +1,8 @@
 // How the person is looking at the bundle. None of this is saved.
 import time { Date }
 import ./rules/end_map { End }
-import ./rules/layout { TubeId }
+import ./rules/layout { Point, TubeId }
+import ./rules/picking { step_from }
 import ./rules/survey { Tube }
 import ./rules/lens { Lens }
 import ./workspace
@@ -44,6 +45,12 @@ pub fn face(chosen: End) { @end = chosen }
 pub fn set_previewing(is_on: Bool) { @is_previewing = is_on }
 pub fn select(id: TubeId?) { @selected_id = id }
 pub fn move_forecast(months: Int) { @months_off = months }
+
+// The direction is as it's seen on the screen, from whichever end.
+pub fn step(direction: Point) {
+  from = @selected else return select(workspace.tubes[0].id)
+  if step_from(workspace.tubes, from, @end.seen(direction)) is some(next) { select(next.id) }
+}
 
 // Forgets how the last job was being looked at.
 pub fn start_afresh(first_layer: Layer) {

@@ -66,7 +66,8 @@
 #map :is(.footprint, .selection, .map-tag) { pointer-events: none; }
 
 /* The map has to stay square, since the pointer is placed by its width and height. */
-.map-frame { container-type: size; display: grid; place-items: center; }
+.map-frame { container-type: size; }
+.map-frame .zoomable-frame { border: 0; background: none; }
 #map { width: min(100cqw, 100cqh); height: min(100cqw, 100cqh); }
 
 .stage .legend { padding: 0.25rem 1rem 0.75rem; }

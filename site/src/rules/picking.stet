@@ -44,3 +44,15 @@ fn steps_between(a: Tube, b: Tube) -> Int {
   (rows, columns) = ((a.id.row - b.id.row).abs(), (a.column - b.column).abs())
   rows + max(0, columns - rows) / 2
 }
+
+// The next tube along a row, or the nearest one in the next row. It's none past the bundle's edge.
+pub fn step_from(tubes: [Tube], from: Tube, direction: Point) -> Tube? {
+  row = tubes.filter(tube => tube.id.row == from.id.row + direction.y)
+  if direction.y == 0 {
+    return row.first_where(tube => tube.id.tube == from.id.tube + direction.x)
+  }
+
+  // Two tubes are equally near, so lean each way in turn, or the steps would drift sideways.
+  lean = if from.id.row % 2 == 0 { 1 } else { -1 }
+  row.min_by(tube => (tube.center.x - from.center.x - lean).abs())
+}

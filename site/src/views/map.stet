@@ -18,6 +18,27 @@ fn point_under(event: PointerEvent) -> Point {
   viewpoint.end.seen(@plate.point_at(event.x / event.width, event.y / event.height))
 }
 
+fn hear_press(event: PointerEvent) {
+  if event.button != 0 { return }
+
+  // The frame round the map would take a stroke for a pan.
+  if painting.tool != :select { event.stop_propagation() }
+  painting.press(event.id, point_under(event))
+}
+
+fn hear_key(event: KeyEvent) {
+  match event.key {
+    "ArrowLeft" => viewpoint.step(Point { x: -1, y: 0 })
+    "ArrowRight" => viewpoint.step(Point { x: 1, y: 0 })
+    "ArrowUp" => viewpoint.step(Point { x: 0, y: -1 })
+    "ArrowDown" => viewpoint.step(Point { x: 0, y: 1 })
+    " " | "Enter" => painting.dab()
+    else => return
+  }
+
+  event.prevent_default()
+}
+
 pub view WorkingMap() {
   var pointer_at: Point? = none
   live hovered: Tube? = if @pointer_at is some(point) {
@@ -28,8 +49,9 @@ pub view WorkingMap() {
 
   <Tubesheet
     id="map"
-    role="img"
-    aria-label="Tube map"
+    role="application"
+    aria-label="Tube map. The arrows select a tube, and Space uses the tool."
+    tabindex="0"
     job={workspace.job}
     plate={@plate}
     spots={spots(workspace.tubes, viewpoint.end)}
@@ -37,7 +59,8 @@ pub view WorkingMap() {
     end={viewpoint.end}
     lens={viewpoint.lens}
     class.has-brush={painting.tool != :select}
-    on.pointerdown={if event.button == 0 { painting.press(event.id, point_under(event)) }}
+    on.keydown={hear_key(event)}
+    on.pointerdown={hear_press(event)}
     on.pointermove={
       @pointer_at = point_under(event)
       painting.move(event.id, point_under(event))
@@ -53,6 +76,11 @@ pub view WorkingMap() {
     if viewpoint.selected is some(tube) { <Ring class="selection" tube={tube}/> }
     if @hovered is some(tube) { <Footprint middle={tube}/> }
   </Tubesheet>
+  <p class="sr-only" role="status">
+    if viewpoint.selected is some(tube) {
+      "{tube.id.label()}: {tube.verdict.label}. {tube.plug.label}."
+    }
+  </p>
 }
 
 // Rings the tubes that a press would reach, and names the one under the pointer.

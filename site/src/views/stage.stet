@@ -1,4 +1,5 @@
 // The map, with the controls that choose what it shows.
+import extra/zoomable { Zoomable }
 import widgets/tabs
 import ../rules/end_map { End }
 import ../viewpoint { Layer }
@@ -25,7 +26,7 @@ pub view Stage() {
         <Toolbox/>
         <Ends/>
       </div>
-      <div class="map-frame"><WorkingMap/></div>
+      <div class="map-frame"><Zoomable label="Tubesheet" fills={true}><WorkingMap/></Zoomable></div>
       <Legend lens={viewpoint.lens} limit={workspace.job.limits.wall_loss}/>
     </tabs.Panel>
   </section>

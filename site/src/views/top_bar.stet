@@ -1,6 +1,7 @@
 // The exchanger's name, and the commands that act on the whole job.
 import icons { Icon }
 import widgets/menus
+import ../commands
 import ../job_files
 import ../viewpoint
 import ../workspace
@@ -23,6 +24,14 @@ pub view TopBar() {
       </button>
     } else {
       <UndoButtons/>
+      <button
+        class="ghost icon wide-only"
+        aria-label="Keys"
+        data-tip="Keys"
+        on.click={commands.set_help(true)}
+      >
+        <Icon name={icons.keyboard}/>
+      </button>
       <FileMenu/>
       <button class="ghost" on.click={@form = :setup}>
         <Icon name={icons.settings_2}/>"Setup"
