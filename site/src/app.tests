@@ -83,3 +83,11 @@ test "a save that can't be read is reported" {
   tab.store(:unsent, "job", "\{")
   expect tab.has_text(css(".sidebar"), "couldn’t be read")
 }
+
+test "the page fits a phone, with its name showing" {
+  set_time_limit(120s)
+  tab = open_job(sound_job())
+  tab.resize(390, 800)
+  expect not tab.overflows_horizontally(css("html"))
+  expect tab.bounding_box(css("h1")).width > 20.0
+}

@@ -1,5 +1,6 @@
 // How the person is looking at the bundle. None of this is saved.
 import time { Date }
+import ./rules/clusters { Cluster }
 import ./rules/end_map { End }
 import ./rules/layout { Point, TubeId }
 import ./rules/picking { step_from }
@@ -17,6 +18,9 @@ pub table Layer | label: Str {
 pub var layer = Layer.forecast
 pub var end = End.front
 pub var is_previewing = false
+
+// The map zooms back out whenever this changes.
+pub var reframings = 0
 
 var selected_id: TubeId? = none
 pub live selected: Tube? = workspace.tubes.first_where(tube => @selected_id == tube.id)
@@ -40,6 +44,9 @@ pub live lens: Lens = match @layer {
   :plan => :plan
 }
 
+// Clusters come from the forecast, so they aren't drawn over bare readings.
+pub live clusters: List<Cluster> = if @lens is :measured(_) { [] } else { workspace.clusters }
+
 pub fn show_layer(chosen: Layer) { @layer = chosen }
 pub fn face(chosen: End) { @end = chosen }
 pub fn set_previewing(is_on: Bool) { @is_previewing = is_on }
@@ -55,9 +62,11 @@ pub fn step(direction: Point) {
 // Forgets how the last job was being looked at.
 pub fn start_afresh(first_layer: Layer) {
   (@layer, @end, @selected_id, @months_off) = (first_layer, :front, none, 0)
+  @reframings += 1
 }
 
 pub fn bring_into_view(id: TubeId) {
   @selected_id = id
+  @reframings += 1
   Window.scroll_to("top")
 }

@@ -3,6 +3,8 @@ dialog.setup { width: 52rem; max-width: calc(100vw - 1rem); }
 .setup form { gap: 0.7rem; max-width: none; }
 .setup h3 { padding-top: 0.7rem; border-top: 1px solid var(--border); font-size: 1rem; }
 .setup h3 small { color: var(--muted-foreground); font-weight: 400; }
+.setup textarea { min-height: 3rem; }
+.setup footer { position: sticky; bottom: -1.5rem; margin-bottom: -1.5rem; padding-block: 0.7rem; background: var(--popover); }
 .setup footer p { flex: 1 1 12rem; align-self: center; margin: 0; }
 
 .import textarea { min-height: 7rem; max-height: 14rem; }

@@ -15,7 +15,21 @@
 .top-bar hgroup > * { margin: 0; overflow: hidden; text-overflow: ellipsis; white-space: nowrap; }
 .top-bar h1 { font-size: 1.2rem; }
 
+.page-name {
+  margin: 0 0.6rem 0 0.3rem;
+  padding-right: 0.85rem;
+  border-right: 1px solid var(--border);
+  color: var(--primary-text);
+  font-weight: 600;
+}
+
 .workbench { display: grid; grid-template-columns: minmax(0, 1fr) 25rem; }
+
+@media (max-width: 850px) {
+  .top-bar { flex-wrap: wrap; justify-content: space-between; }
+  .top-bar hgroup { flex-basis: calc(100% - 3rem); padding-left: 0.25rem; }
+  .page-name { display: none; }
+}
 
 @media (max-width: 1050px) {
   .workbench { grid-template-columns: minmax(0, 1fr); }

@@ -42,6 +42,7 @@
 .ends { margin-top: auto; }
 
 .controls .tools { gap: 0.15rem; }
+.tools h2 { padding-bottom: 0.2rem; }
 .tools button { justify-content: start; }
 .tools button[aria-pressed="true"] { color: white; background: #0f7c8a; }
 
@@ -68,7 +69,8 @@
 /* The map has to stay square, since the pointer is placed by its width and height. */
 .map-frame { container-type: size; }
 .map-frame .zoomable-frame { border: 0; background: none; }
-#map { width: min(100cqw, 100cqh); height: min(100cqw, 100cqh); }
+#map { width: min(100cqw, 100cqh); height: min(100cqw, 100cqh); margin: auto; outline: none; }
+#map:focus-visible .flange { stroke: #4de3ff; }
 
 .stage .legend { padding: 0.25rem 1rem 0.75rem; }
 
@@ -78,4 +80,6 @@
   .stage-body { display: flex; flex-direction: column; }
   .map-frame { order: -2; aspect-ratio: 1; }
   .stage .legend { order: -1; }
+  .tools { grid-template-columns: 1fr 1fr; }
+  .tools h2 { grid-column: span 2; }
 }

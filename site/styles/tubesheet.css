@@ -61,5 +61,6 @@
 
 .legend li { display: flex; align-items: center; gap: 0.35rem; margin: 0; }
 .swatch { width: 1.2rem; height: 1.2rem; }
+.cluster-key { --paint: transparent; --rim: #f4f7fa; }
 .ramp { display: flex; overflow: hidden; border-radius: 3px; }
 .ramp i { width: 0.65rem; height: 0.75rem; background: var(--paint); }

@@ -3,7 +3,7 @@ import ../rules/job { Plug }
 import ../rules/lens { Lens, shades }
 import ../rules/wear { LossLimit, Verdict }
 
-pub view Legend(lens: Lens, limit: LossLimit) {
+pub view Legend(lens: Lens, limit: LossLimit, has_clusters: Bool = false) {
   <ul class="legend" aria-label="Key">
     if lens is :plan {
       for verdict in [Verdict.sound, :watch, :failing, :spent] {
@@ -22,6 +22,7 @@ pub view Legend(lens: Lens, limit: LossLimit) {
     for plug in [Plug.planned, :existing] {
       <li><Swatch class="{plug.name}" class.plug={lens is not :measured(_)}/>{plug.label}</li>
     }
+    if has_clusters { <li><Swatch class="cluster-key"/>"Cluster"</li> }
   </ul>
 }
 

@@ -11,7 +11,6 @@ import ../workspace
 import ./tubesheet { Tubesheet }
 
 live plate = Plate.around(workspace.tubes)
-live clusters: List<Cluster> = if viewpoint.lens is :measured(_) { [] } else { workspace.clusters }
 
 // Turns the pointer's place on either end's map into a point as seen from the front.
 fn point_under(event: PointerEvent) -> Point {
@@ -70,9 +69,9 @@ pub view WorkingMap() {
     on.pointerleave={@pointer_at = none}
   >
     view underlay() {
-      for cluster in @clusters { <Outline cluster={cluster}/> }
+      for cluster in viewpoint.clusters { <Outline cluster={cluster}/> }
     }
-    for cluster in @clusters { <ClusterName cluster={cluster}/> }
+    for cluster in viewpoint.clusters { <ClusterName cluster={cluster}/> }
     if viewpoint.selected is some(tube) { <Ring class="selection" tube={tube}/> }
     if @hovered is some(tube) { <Footprint middle={tube}/> }
   </Tubesheet>

@@ -26,8 +26,14 @@ pub view Stage() {
         <Toolbox/>
         <Ends/>
       </div>
-      <div class="map-frame"><Zoomable label="Tubesheet" fills={true}><WorkingMap/></Zoomable></div>
-      <Legend lens={viewpoint.lens} limit={workspace.job.limits.wall_loss}/>
+      <div class="map-frame">
+        <Zoomable key={viewpoint.reframings} label="Tubesheet" fills={true}><WorkingMap/></Zoomable>
+      </div>
+      <Legend
+        lens={viewpoint.lens}
+        limit={workspace.job.limits.wall_loss}
+        has_clusters={not viewpoint.clusters.is_empty()}
+      />
     </tabs.Panel>
   </section>
 }

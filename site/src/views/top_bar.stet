@@ -14,6 +14,8 @@ var form: Form? = none
 
 pub view TopBar() {
   <header class="top-bar">
+    <img src="/icon.svg" width="30" height="30" alt=""/>
+    <span class="page-name">"Tube Plugging Map"</span>
     <hgroup><h1>{workspace.job.tag}</h1><p>{workspace.job.service}</p></hgroup>
     if viewpoint.is_previewing {
       <button class="ghost" on.click={viewpoint.set_previewing(false)}>
