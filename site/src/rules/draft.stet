@@ -47,6 +47,15 @@ pub fn Draft.from_job(job: Job) -> Draft {
   }
 }
 
+pub fn Draft.for_next_inspection(job: Job) -> Draft {
+  Draft {
+    ..Draft.from_job(job),
+    earlier: job.schedule.latest,
+    latest: job.schedule.shutdown,
+    shutdown: none,
+  }
+}
+
 pub fn Draft.fill_round(edit self, across: Across, arrangement: Arrangement) {
   @rows = write_rows(round_layout(across, arrangement))
   @is_split = arrangement.is_split

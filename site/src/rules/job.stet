@@ -100,3 +100,26 @@ pub fn Job.with_layout(self, layout: Layout) -> Job {
   records.retain((id, _) => layout.has(id))
   Job { ..self, layout, records }
 }
+
+// Moves on one inspection. The plugs have been fitted, and each tube's deepest reading so far
+// becomes its earlier one.
+pub fn Job.rolled_over(self) -> Job {
+  claim every id: TubeId { result.record(id).readings.latest is none }
+  claim every id: TubeId {
+    (result.record(id).plug == :open) == (@record(id).plug == :open)
+  }
+
+  var records = @records
+  for _, edit record in records { record = record.rolled_over() }
+  Job { ..self, records }
+}
+
+fn Record.rolled_over(self) -> Record {
+  is_latest_deeper = (@readings.latest else -1) >= (@readings.earlier else -1)
+  Record {
+    readings: Readings {
+      earlier: if is_latest_deeper { @readings.latest } else { @readings.earlier },
+    },
+    plug: if @plug == :open { :open } else { :existing },
+  }
+}

@@ -6,8 +6,19 @@ import ../viewpoint
 import ../workspace
 import ./layout_fields { LayoutFields }
 
-pub view SetupDialog(is_new: Bool, on.close) {
-  var draft = if is_new { Draft {} } else { Draft.from_job(workspace.saved_job) }
+pub table Purpose | title: Str {
+  revise          | "Exchanger setup"
+  new_job         | "New exchanger"
+  next_inspection | "Next inspection"
+}
+
+pub view SetupDialog(purpose: Purpose, on.close) {
+  var draft = match purpose {
+    :revise => Draft.from_job(workspace.saved_job)
+    :new_job => Draft {}
+    :next_inspection => Draft.for_next_inspection(workspace.saved_job)
+  }
+
   var problem: Text? = none
 
   fn save() {
@@ -16,22 +27,13 @@ pub view SetupDialog(is_new: Bool, on.close) {
       return
     }
 
-    if is_new {
-      workspace.replace_job(described)
-      viewpoint.start_afresh(:earlier)
-    } else {
-      kept = workspace.saved_job.with_layout(described.layout)
-      workspace.replace_job(Job { ..described, records: kept.records })
-    }
-
+    adopt(described, purpose)
     on.close()
   }
 
-  <dialog.AlertDialog class="setup" aria-label="Exchanger setup" on.close={on.close()}>
+  <dialog.AlertDialog class="setup" aria-label={purpose.title} on.close={on.close()}>
     <form on.submit={save()} on.input={@problem = none}>
-      <h2>
-        if is_new { "New exchanger" } else { "Exchanger setup" }
-      </h2>
+      <h2>{purpose.title}</h2>
       <div class="field-row">
         <label>"Tag" <input value={edit @draft.tag}/></label>
         <label>"Service" <input value={edit @draft.service}/></label>
@@ -45,7 +47,7 @@ pub view SetupDialog(is_new: Bool, on.close) {
         if @problem is some(problem) {
           <p class="danger" role="alert">{problem}</p>
         } else {
-          <p role="status">{consequence(@draft, is_new, workspace.saved_job)}</p>
+          <p role="status">{consequence(@draft, purpose, workspace.saved_job)}</p>
         }
         <button type="button" on.click={on.close()}>"Cancel"</button>
         <button class="primary">"Save"</button>
@@ -54,9 +56,28 @@ pub view SetupDialog(is_new: Bool, on.close) {
   </dialog.AlertDialog>
 }
 
+fn adopt(described: Job, purpose: Purpose) {
+  kept = workspace.saved_job.with_layout(described.layout)
+  match purpose {
+    :revise => workspace.replace_job(Job { ..described, records: kept.records })
+    :new_job => {
+      workspace.replace_job(described)
+      viewpoint.start_afresh(:earlier)
+    }
+    :next_inspection => {
+      workspace.replace_job(Job { ..described, records: kept.rolled_over().records })
+      viewpoint.start_afresh(:latest)
+    }
+  }
+}
+
 // Says what saving would do to the work that's already there.
-fn consequence(draft: Draft, is_new: Bool, job: Job) -> Text {
-  if is_new {
+fn consequence(draft: Draft, purpose: Purpose, job: Job) -> Text {
+  if purpose == :next_inspection {
+    return "The readings so far become the earlier ones, and planned plugs count as fitted."
+  }
+
+  if purpose == :new_job {
     return "This replaces {job.tag}. To keep that, save it to a file first."
   }
 

@@ -1,5 +1,5 @@
 import test_tabs { css }
-import ../driving { concerns, face, open_job }
+import ../driving { classes, concerns, face, open_job }
 import ../rules/fixtures { id, measure, sound_job }
 
 with test_tabs
@@ -76,4 +76,21 @@ test "a new exchanger starts with every tube uninspected" {
   tubes = tab.count(css("#map .tube"))
   expect concerns(tab)
     == ["{tubes} open tubes missed the latest inspection, and can’t be counted as sound."]
+}
+
+test "the next inspection keeps the plugs and the deepest readings, and trusts no tube" {
+  var job = sound_job()
+  measure(edit job, [id(1, 1)], 30, 12)
+  job.mark([id(2, 1)], :plug(:planned))
+  tab = open_job(job)
+  tab.click("File")
+  tab.click("Start the next inspection…")
+  tab.type("Next shutdown on", "2033-01-01")
+  tab.click("Save")
+  expect tab.is_visible("1 Jan 2031") and classes(tab, "2-1") == "tube existing plug"
+  expect concerns(tab)
+    == ["49 open tubes missed the latest inspection, and can’t be counted as sound."]
+
+  tab.click("Earlier inspection")
+  expect tab.is_visible("1 Jan 2027") and (face(tab, "1-1"), face(tab, "1-2")) == ("30", "6")
 }

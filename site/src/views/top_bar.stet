@@ -6,9 +6,9 @@ import ../job_files
 import ../viewpoint
 import ../workspace
 import ./import_dialog { ImportDialog }
-import ./setup { SetupDialog }
+import ./setup { Purpose, SetupDialog }
 
-type Form = setup | new_job | readings
+type Form = setup(Purpose) | readings
 
 var form: Form? = none
 
@@ -35,7 +35,7 @@ pub view TopBar() {
         <Icon name={icons.keyboard}/>
       </button>
       <FileMenu/>
-      <button class="ghost" on.click={@form = :setup}>
+      <button class="ghost" on.click={@form = :setup(:revise)}>
         <Icon name={icons.settings_2}/>"Setup"
       </button>
       <button class="primary" on.click={viewpoint.set_previewing(true)}>
@@ -44,8 +44,7 @@ pub view TopBar() {
     }
   </header>
   match @form {
-    some(:setup) => <SetupDialog is_new={false} on.close={@form = none}/>
-    some(:new_job) => <SetupDialog is_new={true} on.close={@form = none}/>
+    some(:setup(purpose)) => <SetupDialog purpose={purpose} on.close={@form = none}/>
     some(:readings) => <ImportDialog on.close={@form = none}/>
     none => {}
   }
@@ -57,13 +56,16 @@ view FileMenu() {
 
   <menus.Menu class="ghost">
     view label() { <Icon name={icons.folder_open}/>"File" }
-    <menus.MenuItem on.click={@form = :new_job}>"New exchanger…"</menus.MenuItem>
+    <menus.MenuItem on.click={@form = :setup(:new_job)}>"New exchanger…"</menus.MenuItem>
     <menus.MenuItem on.click={Window.click_match("#job-file", 0)}>
       "Open a job file…"
     </menus.MenuItem>
     <menus.MenuItem on.click={job_files.open_sample()}>"Open the sample"</menus.MenuItem>
     <menus.MenuItem on.click={job_files.save_job()}>"Save job to a file"</menus.MenuItem>
     <hr/>
+    <menus.MenuItem on.click={@form = :setup(:next_inspection)}>
+      "Start the next inspection…"
+    </menus.MenuItem>
     <menus.MenuItem on.click={@form = :readings}>"Import readings…"</menus.MenuItem>
     <menus.MenuItem on.click={job_files.export_list()}>
       "Export plugging list as CSV"
