@@ -44,7 +44,7 @@
 .signatures { display: flex; gap: 8mm; padding-top: 10mm; font-size: 8pt; }
 .signatures span { flex: 1; border-top: 1px solid black; }
 
-.sheet .tubesheet { width: 100%; max-height: 186mm; }
+.sheet .tubesheet { width: 100%; }
 .sheet :is(.flange, .plate, .bolt, .pass-label rect) { fill: white; stroke: black; stroke-width: 1.5; }
 .sheet .pass-label.over rect { fill: white; }
 .sheet .partition { stroke: black; stroke-width: 3; }

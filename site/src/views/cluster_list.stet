@@ -2,7 +2,7 @@
 import ../rules/clusters { Cluster, least_cluster_size }
 import ../viewpoint
 import ../workspace
-import ./format
+import ./tube_numbers { TubeNumbers }
 
 pub view ClusterList() {
   <section class="clusters">
@@ -37,7 +37,7 @@ view ClusterCard(cluster: Cluster) {
     </p>
     if not cluster.unknown_neighbors.is_empty() {
       <p class="probe">
-        "Touching it but not inspected: {format.numbers(cluster.unknown_neighbors)}."
+        "Touching it but not inspected: " <TubeNumbers tubes={cluster.unknown_neighbors}/> "."
       </p>
     }
   </article>

@@ -1,7 +1,6 @@
 // How dates and quantities are written.
 import time { Date }
 import ../rules/capacity { Flow }
-import ../rules/survey { Tube }
 import ../rules/wear { Loss, Verdict }
 
 const months = ["Jan", "Feb", "Mar", "Apr", "May", "Jun", "Jul", "Aug", "Sep", "Oct", "Nov", "Dec"]
@@ -20,8 +19,6 @@ pub fn due(date: Date?, verdict: Verdict) -> Text {
 }
 
 pub fn loss(percent: Loss?) -> Text { "{percent else return "—"}%" }
-
-pub fn numbers(tubes: [Tube]) -> Text { tubes.map(tube => tube.id.label()).join(", ") }
 
 pub fn velocity(flow: Flow?, pass: Int) -> Text {
   speed = (flow else return "No flow").passes[pass - 1]

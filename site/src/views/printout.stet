@@ -11,6 +11,7 @@ import ../rules/survey { Tube }
 import ./findings { Findings }
 import ./format
 import ./legend { Legend }
+import ./tube_numbers { TubeNumbers }
 import ./tube_table { cell_text }
 import ./tubesheet { Tubesheet }
 
@@ -139,7 +140,7 @@ view PluggingList(job: Job) {
 
 view Numbers(title: Str, tubes: List<Tube>) {
   if not tubes.is_empty() {
-    <p class="numbers"><b>"{title} ({tubes.size}): "</b> {format.numbers(tubes)}</p>
+    <p class="numbers"><b>"{title} ({tubes.size}): "</b> <TubeNumbers tubes={tubes}/></p>
   }
 }
 
