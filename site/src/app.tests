@@ -1,6 +1,7 @@
 import test_tabs { css, open_tab }
 import ./driving { classes, concerns, face, open_job, tube }
-import ./rules/fixtures { id, measure, sound_job }
+import ./rules/fixtures { id, measure, new_year, sound_job }
+import ./rules/layout { Layout }
 
 with test_tabs
 
@@ -90,4 +91,37 @@ test "the page fits a phone, with its name showing" {
   tab.resize(390, 800)
   expect not tab.overflows_horizontally(css("html"))
   expect tab.bounding_box(css("h1")).width > 20.0
+}
+
+test "random use never breaks the page" {
+  set_time_limit(120s)
+  open_job(sound_job()).run_random_steps(150)
+}
+
+test "the smallest bundle and the longest run can be shown" {
+  var job = sound_job().with_layout(Layout { rows: [1] })
+  job.schedule.shutdown = new_year(9999)
+  tab = open_job(job)
+  tab.click("Show tube 1-1")
+  expect face(tab, "1-1") == "100"
+  tab.click("Plug it")
+  expect concerns(tab) == [
+    "Pass 1 is 1 plug over its limit.",
+    "The bundle is 1 plug over its limit.",
+    "A pass is fully plugged, so nothing can flow.",
+  ]
+}
+
+test "a pass's bar shows its plugs, and the tubes that may yet need them" {
+  var job = sound_job()
+  job.mark([id(1, 1)], :plug(:planned))
+  measure(edit job, [id(1, 1), id(1, 2), id(1, 3)], 10, 30)
+  measure(edit job, job.layout.ids()[10..17], none, none)
+  tab = open_job(job)
+  for (part, style) in [
+    ("plugged", "width: 10"), ("condemned", "width: 20"), ("uninspected", "width: 70"),
+    ("limit", "left: 30"),
+  ] {
+    expect tab.attribute(css(".gauge:first-of-type .bar-{part}"), "style") == "{style}%;"
+  }
 }

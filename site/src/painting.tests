@@ -44,6 +44,7 @@ test "nothing is painted while the loss isn't a valid number" {
   tab.type("Loss to paint, %", each("", "120"))
   tab.click(tube("1-1"))
   expect painted_count(tab) == 0 and tab.is_visible("Enter 0 to 100 to paint.")
+  expect tab.value("Loss to paint, %") != "20"
 }
 
 test "a plug that's placed from the rear is on the same tube from the front" {

@@ -148,3 +148,9 @@ pub fn Layout.center_of(self, id: TubeId) -> Point {
   lane = if @is_split { column.clamp(-1, 1) * (lane_width / 2) } else { 0 }
   Point { x: column * half_pitch + lane, y: @row_y(id.row) }
 }
+
+// From the front, the numbers rise to the right along a row, and its tubes never overlap.
+pub proof fn numbers_rise_to_the_right(layout: Layout, a: TubeId, b: TubeId) {
+  require layout.has(a) and layout.has(b) and a.row == b.row and a.tube < b.tube
+  claim layout.center_of(b).x >= layout.center_of(a).x + 2 * half_pitch
+}

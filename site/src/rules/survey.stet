@@ -36,4 +36,19 @@ pub fn tube_of(job: Job, id: TubeId) -> Tube {
   }
 }
 
-pub fn tubes_of(job: Job) -> List<Tube> { job.layout.ids().map(id => tube_of(job, id)) }
+pub fn tubes_of(job: Job) -> List<Tube> {
+  claim every id: TubeId { result.any(tube => tube.id == id) == job.layout.has(id) }
+
+  // No tube falls outside the passes, where it would escape their limit.
+  claim every tube in result { 1 <= tube.pass <= job.layout.pass_count() }
+
+  // Each tube is judged by its own readings, and isn't passed without a latest one.
+  claim every tube in result { tube.readings == job.record(tube.id).readings }
+  claim every tube in result {
+    if tube.verdict.will_last {
+      job.records.get(tube.id) is some(record) and record.readings.latest is not none
+    }
+  }
+
+  job.layout.ids().map(id => tube_of(job, id))
+}
