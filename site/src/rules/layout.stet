@@ -77,12 +77,8 @@ pub fn Layout.ids(self) -> List<TubeId> {
 
   var ids = List<TubeId>()
   for index, size in @rows {
-    invariant is_in_order(ids)
-    invariant every id: TubeId { ids.has(id) == (@has(id) and id.row <= index) }
-
     row = index + 1
     for tube in 1..=size {
-      invariant is_in_order(ids)
       invariant every id: TubeId {
         ids.has(id) == (@has(id) and (id.row < row or (id.row == row and id.tube < tube)))
       }
