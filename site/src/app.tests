@@ -125,3 +125,13 @@ test "a pass's bar shows its plugs, and the tubes that may yet need them" {
     expect tab.attribute(css(".gauge:first-of-type .bar-{part}"), "style") == "{style}%;"
   }
 }
+
+test "the bundle is flagged when it's over its limit and no pass is" {
+  var job = sound_job()
+  job.mark(job.layout.ids()[17..23], :plug(:planned))
+  tab = open_job(job)
+  expect concerns(tab) == ["The bundle is 1 plug over its limit."]
+  expect tab.texts(css(".gauge.over h3")) == ["Bundle"]
+  tab.click("List and maps")
+  expect tab.texts(css(".capacity .danger")) == ["OVER 10.0%"]
+}

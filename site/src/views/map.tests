@@ -1,0 +1,25 @@
+import test_tabs { css }
+import ../driving { open_job }
+import ../rules/fixtures { sound_job }
+import ../rules/layout { Layout }
+
+with test_tabs
+
+test "a pass's label and the selection follow their tubes to the other end" {
+  tab = open_job(sound_job()
+    .with_layout(Layout { rows: [4, 4, 4], partitions: [1], is_split: true }))
+  tab.click("Show tube 1-1")
+  for (end, is_on_left) in [("Front end", true), ("Rear end", false)] {
+    tab.click(end)
+    label_place = tab.attribute(css("#map .pass-label", text: "Pass 1"), "transform") else ""
+    expect label_place.starts_with("translate(-") == is_on_left
+    expect tab.attribute(css("#map .selection"), "cx") == (if is_on_left { "-67" } else { "67" })
+  }
+}
+
+test "a partition is drawn midway between its rows" {
+  tab = open_job(sound_job().with_layout(Layout { rows: [4, 5, 4], partitions: [1] }))
+  expect ["1", "2"].map(row => tab.attribute(css("#map .row-number", text: row), "y") else "")
+    == ["-33", "7"]
+  expect tab.attribute(css("#map .partition"), "y1") == "-13"
+}
