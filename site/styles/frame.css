@@ -26,8 +26,9 @@
 .workbench { display: grid; grid-template-columns: minmax(0, 1fr) 25rem; }
 
 @media (max-width: 850px) {
-  .top-bar { flex-wrap: wrap; justify-content: space-between; }
-  .top-bar hgroup { flex-basis: calc(100% - 3rem); padding-left: 0.25rem; }
+  .top-bar { flex-wrap: wrap; justify-content: space-between; gap: 0.4rem 0; padding-inline: 0.5rem; }
+  .top-bar h1 { flex: none; max-width: 100%; }
+  .top-bar hgroup { flex-basis: calc(100% - 3rem); padding-left: 0.5rem; }
   .page-name { display: none; }
 }
 
