@@ -27,6 +27,11 @@ pub fn end_maps(job: Job) -> EndMaps {
     if job.record(id).plug != :open { shows_plug(result.front, id) and shows_plug(result.rear, id) }
   }
 
+  // The front map is the one that matches the layout, so the two can't be swapped.
+  claim every spot in result.front {
+    job.layout.has(spot.tube.id) and spot.at == job.layout.center_of(spot.tube.id)
+  }
+
   // The maps are mirror images, tube for tube.
   claim result.front.size == result.rear.size
   claim every i in 0..result.front.size {

@@ -45,6 +45,10 @@ pub fn tubes_of(job: Job) -> List<Tube> {
   // Each tube is judged by its own readings, and isn't passed without a latest one.
   claim every tube in result { tube.readings == job.record(tube.id).readings }
   claim every tube in result {
+    tube.verdict == verdict_of(tube.readings, job.schedule, job.limits.wall_loss)
+  }
+
+  claim every tube in result {
     if tube.verdict.will_last {
       job.records.get(tube.id) is some(record) and record.readings.latest is not none
     }
