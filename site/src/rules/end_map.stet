@@ -1,6 +1,7 @@
 // The two ends of the bundle, each as someone sees it who stands facing it.
 import ./job { Job }
 import ./layout { Point, TubeId }
+import ./lens { Face, Lens }
 import ./survey { Tube, tubes_of }
 
 pub table End | label: Str  | first_tube_side: Str {
@@ -19,13 +20,25 @@ pub fn spots(tubes: [Tube], end: End) -> List<Spot> {
   tubes.map(tube => Spot { at: end.seen(tube.center), tube })
 }
 
+pub const printed_lens = Lens.plan
+
 pub data EndMaps { front: List<Spot>, rear: List<Spot> }
 
 pub fn end_maps(job: Job) -> EndMaps {
-  // Each plugged tube is on both maps under its own number.
+  // Each plugged tube is drawn as a plug on both maps, under its own number.
   claim every id: TubeId {
-    if job.record(id).plug != :open { shows_plug(result.front, id) and shows_plug(result.rear, id) }
+    if job.record(id).plug != :open {
+      shows_plug(result.front, id, job) and shows_plug(result.rear, id, job)
+    }
   }
+
+  // Every other tube is drawn too, and nothing on either map misleads the crew.
+  claim every id: TubeId {
+    result.front.any(spot => spot.tube.id == id) == job.layout.has(id)
+  }
+
+  claim every spot in result.front { is_truthful(spot, job) }
+  claim every spot in result.rear { is_truthful(spot, job) }
 
   // The front map is the one that matches the layout, so the two can't be swapped.
   claim every spot in result.front {
@@ -50,6 +63,24 @@ pub fn end_maps(job: Job) -> EndMaps {
   EndMaps { front: spots(tubes, :front), rear: spots(tubes, :rear) }
 }
 
-spec fn shows_plug(map: [Spot], id: TubeId) -> Bool {
-  any spot in map { spot.tube.id == id and spot.tube.plug != :open }
+spec fn printed_face(spot: Spot, job: Job) -> Face {
+  printed_lens.face(spot.tube, job.limits.wall_loss)
+}
+
+spec fn shows_plug(map: [Spot], id: TubeId, job: Job) -> Bool {
+  any spot in map {
+    spot.tube.id == id and spot.tube.plug != :open and printed_face(spot, job) == :plug(id)
+  }
+}
+
+// Whether the job's record bears out what's printed in a tube.
+spec fn is_truthful(spot: Spot, job: Job) -> Bool {
+  record = job.record(spot.tube.id)
+  match printed_face(spot, job) {
+    :plug(number) => record.plug != :open and number == spot.tube.id
+    :unknown => record.plug == :open and record.readings.latest is none
+    :judged(:sound | :watch) => record.plug == :open and record.readings.latest is not none
+    :judged(:failing | :spent) => record.plug == :open
+    :judged(:uninspected) | :loss(_) => false
+  }
 }

@@ -1,4 +1,5 @@
 // Decides how each tube is painted, for each way of looking at the bundle.
+import ./layout { TubeId }
 import ./survey { Tube }
 import ./wear { Inspection, Loss, LossLimit, Verdict }
 
@@ -7,9 +8,31 @@ pub const shades = 10
 
 pub type Lens = measured(Inspection) | projected(age: Int) | plan
 
-pub type Face = unknown | loss(Loss) | judged(Verdict) | plug
+// A plug is drawn with the number that it holds.
+pub type Face = unknown | loss(Loss) | judged(Verdict) | plug(TubeId)
 
 pub fn Lens.face(self, tube: Tube, limit: LossLimit) -> Face {
+  // Only a plugged tube shows a plug, and the number on it is the tube's own.
+  claim if result is :plug(number) { tube.plug != :open and number == tube.id }
+
+  // On the plan and the forecast, a plugged tube always shows as a plug.
+  claim if tube.plug != :open and self is not :measured(_) { result == :plug(tube.id) }
+
+  // On the plan, an open tube shows its own verdict.
+  claim if self is :plan and tube.plug == :open {
+    if tube.verdict == :uninspected { result == :unknown } else { result == :judged(tube.verdict) }
+  }
+
+  claim if result is :judged(_) { self is :plan }
+
+  // An inspection's map shows just the readings that were taken then.
+  claim every loss: Loss {
+    if self is :measured(inspection) {
+      reading = if inspection == :latest { tube.readings.latest } else { tube.readings.earlier }
+      (result == :loss(loss)) == (reading == loss)
+    }
+  }
+
   // No forecast paints an uninspected tube as being under its limit.
   claim if self is :projected(_) and tube.readings.latest is none and result is :loss(loss) {
     loss >= limit
@@ -18,9 +41,9 @@ pub fn Lens.face(self, tube: Tube, limit: LossLimit) -> Face {
   match self {
     :measured(inspection) => match tube.readings.at(inspection) {
       some(loss) => :loss(loss)
-      none => if tube.is_plugged() { :plug } else { :unknown }
+      none => if tube.is_plugged() { :plug(tube.id) } else { :unknown }
     }
-    _ if tube.is_plugged() => :plug
+    _ if tube.is_plugged() => :plug(tube.id)
     :plan => if tube.verdict == :uninspected { :unknown } else { :judged(tube.verdict) }
     :projected(age) => {
       trend = tube.trend else return :unknown

@@ -96,6 +96,10 @@ pub table Verdict | label: Str      | symbol: Str | needs_plug: Bool | will_last
 
 pub Verdict is fields.Fields
 
+claim every a: Verdict {
+  every b: Verdict { a == b or (a.symbol != b.symbol and a.label != b.label) }
+}
+
 pub fn verdict_of(readings: Readings, schedule: Schedule, limit: LossLimit) -> Verdict {
   // An uninspected tube is never assumed sound, however good it was the time before.
   claim if readings.latest is none { not result.will_last }

@@ -1,7 +1,7 @@
 // The sheets that go to the crew: a plugging list, and a map of each end.
 import extra/data_table { Query, column }
 import ../rules/capacity { Tally }
-import ../rules/end_map { End, Spot, end_maps }
+import ../rules/end_map { End, Spot, end_maps, printed_lens }
 import ../rules/job { Job, Share }
 import ../rules/layout { max_row_size, max_rows }
 import ../rules/listing { plugging_list }
@@ -165,9 +165,9 @@ view MapSheet(job: Job, review: Review, end: End, spots: List<Spot>) {
       spots={spots}
       passes={review.passes}
       end={end}
-      lens={:plan}
+      lens={printed_lens}
     />
-    <Legend lens={:plan} limit={job.limits.wall_loss}/>
+    <Legend lens={printed_lens} limit={job.limits.wall_loss}/>
     <Numbers title="Plug now" tubes={@tubes.filter(tube => tube.plug == :planned)}/>
   </section>
 }

@@ -93,9 +93,9 @@ view TubeEnd(spot: Spot, face: Face, limit: LossLimit) {
       :unknown => <text>"?"</text>
       :loss(loss) => <text>"{loss}"</text>
       :judged(verdict) => <text>{verdict.symbol}</text>
-      :plug => {
-        <text y="-5">"{id.row}"</text>
-        <text y="5.5">"{id.tube}"</text>
+      :plug(number) => {
+        <text y="-5">"{number.row}"</text>
+        <text y="5.5">"{number.tube}"</text>
       }
     }
   </g>
@@ -106,6 +106,6 @@ fn face_class(face: Face, limit: LossLimit) -> HtmlName {
     :unknown => "verdict-uninspected"
     :loss(loss) => "shade-{shade_of(loss, limit)}"
     :judged(verdict) => "verdict-{verdict.name}"
-    :plug => "plug"
+    :plug(_) => "plug"
   }
 }
