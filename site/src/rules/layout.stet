@@ -137,6 +137,9 @@ pub fn Layout.row_y(self, row: Int) -> Int {
     + (2 * @partitions_above(row) - @partitions.size) * (lane_width / 2)
 }
 
+// Where the partition under this row is drawn. A vertical one is drawn on the center line.
+pub fn Layout.partition_y(self, row: Int) -> Int { (@row_y(row) + @row_y(row + 1)) / 2 }
+
 pub fn Layout.center_of(self, id: TubeId) -> Point {
   require @has(id)
 
@@ -149,4 +152,66 @@ pub fn Layout.center_of(self, id: TubeId) -> Point {
 pub proof fn numbers_rise_to_the_right(layout: Layout, a: TubeId, b: TubeId) {
   require layout.has(a) and layout.has(b) and a.row == b.row and a.tube < b.tube
   claim layout.center_of(b).x >= layout.center_of(a).x + 2 * half_pitch
+}
+
+pub proof fn rows_count_from_the_top(layout: Layout, a: TubeId, b: TubeId) {
+  require layout.has(a) and layout.has(b) and a.row < b.row
+  claim layout.center_of(b).y >= layout.center_of(a).y + row_height
+}
+
+// Two tubes are in the same pass just when no partition runs between them.
+pub proof fn partitions_divide_the_passes(layout: Layout, a: TubeId, b: TubeId) {
+  require layout.has(a) and layout.has(b) and a.row <= b.row
+
+  spec is_parted_across = any under in layout.partitions { a.row <= under < b.row }
+  spec is_parted_down =
+    layout.is_split and (layout.center_of(a).x < 0) != (layout.center_of(b).x < 0)
+  claim (layout.pass_of(a) != layout.pass_of(b)) == (is_parted_across or is_parted_down)
+}
+
+// A horizontal partition is drawn below its row and above the next, clear of every tube.
+pub proof fn partitions_are_drawn_between_their_rows(layout: Layout, under: Int, id: TubeId) {
+  require layout.partitions.has(under) and layout.has(id)
+
+  spec drop = layout.center_of(id).y - layout.partition_y(under)
+  claim if id.row <= under { drop < -half_pitch } else { drop > half_pitch }
+}
+
+// A vertical partition halves each row, clear of every tube, and an odd tube goes to its left.
+pub proof fn a_split_halves_each_row(layout: Layout, id: TubeId) {
+  require layout.is_split and layout.has(id)
+
+  spec x = layout.center_of(id).x
+  claim if 2 * id.tube <= layout.rows[id.row - 1] + 1 { x < -half_pitch } else { x > half_pitch }
+}
+
+pub proof fn the_first_pass_is_in_its_corner(layout: Layout, id: TubeId) {
+  require layout.has(id)
+  require id.row == if layout.first_pass is :top_left | :top_right { 1 } else { layout.rows.size }
+  require id.tube
+    == if layout.first_pass is :top_left | :bottom_left { 1 } else { layout.rows[id.row - 1] }
+  claim layout.pass_of(id) == 1
+}
+
+// An empty pass would have no share of plugs to check.
+pub proof fn no_pass_is_empty(layout: Layout, pass: Int) {
+  require 1 <= pass <= layout.pass_count()
+  claim any id: TubeId { layout.has(id) and layout.pass_of(id) == pass }
+
+  band = if layout.is_split { (pass - 1) / 2 } else { pass - 1 }
+  above = if layout.first_pass.is_bottom { layout.partitions.size - band } else { band }
+  row = last_row_under(layout, above, layout.rows.size)
+  (first, last) = (TubeId { row, tube: 1 }, TubeId { row, tube: layout.rows[row - 1] })
+  prove layout.has(first) and layout.has(last)
+  prove layout.pass_of(first) == pass or layout.pass_of(last) == pass
+}
+
+// Goes up from `row` to one that has just this many partitions above it.
+spec fn last_row_under(layout: Layout, partitions: Int, row: Int) -> Int {
+  require 1 <= row <= layout.rows.size and 0 <= partitions <= layout.partitions_above(row)
+  decreases row
+  claim 1 <= result <= row and layout.partitions_above(result) == partitions
+
+  if row == 1 or layout.partitions_above(row) == partitions { return row }
+  last_row_under(layout, partitions, row - 1)
 }

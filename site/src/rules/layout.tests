@@ -44,3 +44,42 @@ test "no tubes overlap, and no pass is empty" (
 
   expect Set.of(passes(layout)).size == layout.pass_count()
 }
+
+// Follows the fluid from the first corner, and lists the tubes of each compartment in turn.
+fn walk(layout: Layout) -> List<List<TubeId>> {
+  edges = [0] + layout.partitions.sorted() + [layout.rows.size]
+  var bands = List.filled_by(edges.size - 1, index => (edges[index], edges[index + 1]))
+  if layout.first_pass is :bottom_left | :bottom_right { bands.reverse() }
+
+  var is_on_right = layout.first_pass is :top_right | :bottom_right
+  var compartments = List<List<TubeId>>()
+  for (top, bottom) in bands {
+    band = layout.ids().filter(id => top < id.row <= bottom)
+    if not layout.is_split {
+      compartments.push(band)
+      continue
+    }
+
+    compartments.push(band.filter(id => (layout.center_of(id).x > 0) == is_on_right))
+    is_on_right = not is_on_right
+    compartments.push(band.filter(id => (layout.center_of(id).x > 0) == is_on_right))
+  }
+
+  compartments
+}
+
+test "passes follow the fluid, in whatever order a job file lists its partitions" {
+  choices: List<List<Int>> = [[], [2], [4, 1], [3, 1, 2], [1, 2, 3, 4]]
+  layout = Layout {
+    rows: [2, 5, 4, 4, 3],
+    partitions: each(choices),
+    is_split: each(false, true),
+    first_pass: each(Corner.all),
+  }
+
+  by_pass = List.filled_by(
+    layout.pass_count(),
+    index => layout.ids().filter(id => layout.pass_of(id) == index + 1),
+  )
+  expect by_pass == walk(layout)
+}

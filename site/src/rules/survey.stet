@@ -41,6 +41,9 @@ pub fn tubes_of(job: Job) -> List<Tube> {
 
   // No tube falls outside the passes, where it would escape their limit.
   claim every tube in result { 1 <= tube.pass <= job.layout.pass_count() }
+  claim every tube in result {
+    job.layout.has(tube.id) and tube.pass == job.layout.pass_of(tube.id)
+  }
 
   // Each tube is judged by its own readings, and isn't passed without a latest one.
   claim every tube in result { tube.readings == job.record(tube.id).readings }

@@ -71,7 +71,7 @@ view Flange(plate: Plate) {
 
 view Partitions(plate: Plate, layout: Layout) {
   for row in layout.partitions {
-    y = (layout.row_y(row) + layout.row_y(row + 1)) / 2
+    y = layout.partition_y(row)
     half = plate.half_width_at(y)
     <line class="partition" x1={-half} x2={half} y1={y} y2={y}/>
   }
