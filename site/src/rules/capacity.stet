@@ -36,7 +36,11 @@ pub fn Tally.excess(self, limit: Share) -> Int { max(0, @plugged - @allowance(li
 
 // The share of the flow area and the surface that's lost. It's rounded up, so a share that's over
 // its limit never reads as equal to it.
-pub fn Tally.lost(self) -> Share { Share.units((@plugged * 1000).ceil_div(@tubes)) }
+pub fn Tally.lost(self) -> Share {
+  claim (result.units - 1) * @tubes < @plugged * 1000 <= result.units * @tubes
+
+  Share.units((@plugged * 1000).ceil_div(@tubes))
+}
 
 // `speedup` is the velocity as a multiple of what it would be with no plugs.
 pub data PassFlow { velocity: F64, speedup: F64 }

@@ -1,7 +1,8 @@
 // Checks a plugging plan, and lists all that stands in the way of signing it off.
 import ./capacity { Flow, Tally, flow_of, pass_tally, tally_of }
 import ./job { Job, Limits, Share }
-import ./survey { Tube }
+import ./layout { TubeId }
+import ./survey { Tube, tubes_of }
 
 // `excess` is how many more plugs there are than the limit allows.
 pub data PassReview { key number: Int, tally: Tally, excess: Int }
@@ -26,9 +27,21 @@ pub fn review_of(job: Job, tubes: [Tube]) -> Review {
 
   claim (result.bundle_excess > 0) == is_overplugged(tubes, job.limits.bundle)
 
+  // The counts that are shown beside each limit are the ones that it was checked by.
+  claim every i in 0..result.passes.size {
+    is_count_of(result.passes[i].tally, tubes.filter(tube => tube.pass == i + 1))
+  }
+
+  claim is_count_of(result.bundle, tubes)
+
   // A plan is never called ready while it leaves a tube in service that isn't known to last.
   claim if result.is_ready() {
     every tube in tubes { tube.plug != :open or tube.verdict.will_last }
+  }
+
+  // Nor is it held back by a tube that's plugged or lasts.
+  claim if every tube in tubes { tube.plug != :open or tube.verdict.will_last } {
+    result.bundle.condemned == 0 and result.bundle.uninspected == 0
   }
 
   passes = List.filled_by(job.layout.pass_count(), index => {
@@ -52,6 +65,59 @@ spec fn is_overplugged(tubes: [Tube], limit: Share) -> Bool {
   tubes.count(tube => tube.plug != :open) * 1000 > tubes.size * limit.units
 }
 
+spec fn is_count_of(tally: Tally, tubes: [Tube]) -> Bool {
+  tally.tubes == tubes.size and tally.plugged == tubes.count(tube => tube.plug != :open)
+}
+
+// These two go all the way from a job's own records to the word "ready".
+pub proof fn a_ready_plan_has_measured_each_open_tube(job: Job, id: TubeId) {
+  require review_of(job, tubes_of(job)).is_ready()
+  require job.layout.has(id) and job.record(id).plug == :open
+
+  spec readings = job.record(id).readings
+  claim readings.latest is some(loss) and max(loss, readings.earlier else 0) < job.limits.wall_loss
+}
+
+pub proof fn a_ready_plan_is_within_each_limit(job: Job, pass: Int) {
+  require review_of(job, tubes_of(job)).is_ready()
+  require 1 <= pass <= job.layout.pass_count()
+
+  spec ids = job.layout.ids()
+  spec own = in_pass(ids, job, pass)
+  claim plugs_among(own, job) * 1000 <= own.size * job.limits.per_pass.units
+  claim plugs_among(ids, job) * 1000 <= ids.size * job.limits.bundle.units
+
+  tubes = tubes_of(job)
+  the_survey_counts_the_records(job, ids, tubes, pass)
+  prove review_of(job, tubes).passes[pass - 1].excess <= 0
+}
+
+proof fn the_survey_counts_the_records(job: Job, ids: [TubeId], tubes: [Tube], pass: Int) {
+  require ids.size == tubes.size
+  require every i, id in ids {
+    job.layout.has(id)
+      and tubes[i].pass == job.layout.pass_of(id)
+      and tubes[i].plug == job.record(id).plug
+  }
+
+  spec own = tubes.filter(tube => tube.pass == pass)
+  claim own.size == in_pass(ids, job, pass).size
+  claim own.count(tube => tube.plug != :open) == plugs_among(in_pass(ids, job, pass), job)
+  claim tubes.count(tube => tube.plug != :open) == plugs_among(ids, job)
+
+  if ids.size > 0 {
+    the_survey_counts_the_records(job, ids[1..], tubes[1..], pass)
+  }
+}
+
+spec fn in_pass(ids: [TubeId], job: Job, pass: Int) -> [TubeId] {
+  ids.filter(id => job.layout.has(id) and job.layout.pass_of(id) == pass)
+}
+
+spec fn plugs_among(ids: [TubeId], job: Job) -> Int {
+  ids.count(id => job.record(id).plug != :open)
+}
+
 pub type Concern =
   | condemned_open(count: Int)
   | pass_over(pass: Int, excess: Int)
@@ -66,6 +132,15 @@ pub fn Review.concerns(self) -> List<Concern> {
   }
 
   claim if @bundle_excess > 0 { result.has(:bundle_over(@bundle_excess)) }
+
+  claim every concern in result {
+    match concern {
+      :pass_over(number, excess) =>
+        excess > 0 and @passes.any(pass => pass.number == number and pass.excess == excess)
+      :bundle_over(excess) => excess > 0 and excess == @bundle_excess
+      else => true
+    }
+  }
 
   var concerns = List<Concern>()
   if @bundle.condemned > 0 { concerns.push(:condemned_open(@bundle.condemned)) }
