@@ -20,7 +20,17 @@ pub data TubeId { row: Int, tube: Int }
 TubeId is Json
 pub TubeId is fields.Fields
 
-pub fn TubeId.label(self) -> Text { "{@row}-{@tube}" }
+pub fn TubeId.label(self) -> Text {
+  // A written number leads back to its row and its tube, so no two tubes share one.
+  claim if @row >= 1 and @tube >= 1 { tube_named(result) == self }
+
+  "{@row}-{@tube}"
+}
+
+pub spec fn tube_named(number: Str) -> TubeId? {
+  (row, some(tube)) = number.cut('-') else return none
+  TubeId { row: try row.to_int(), tube: try tube.to_int() }
+}
 
 pub spec fn comes_before(a: TubeId, b: TubeId) -> Bool {
   a.row < b.row or (a.row == b.row and a.tube < b.tube)

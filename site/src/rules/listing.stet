@@ -2,10 +2,10 @@
 import fields
 import time { Date }
 import ./job { Job, Plug }
-import ./layout { TubeId }
+import ./layout { TubeId, comes_before, tube_named }
 import ./outlook { outlook_of }
 import ./survey { Tube, tubes_of }
-import ./wear { Loss, Verdict }
+import ./wear { Loss, Verdict, verdict_of }
 
 pub data Entry {
   key number: Text,
@@ -42,5 +42,22 @@ pub fn plugging_list(job: Job) -> List<Entry> {
     result.any(entry => entry.id == id) == (job.record(id).plug == :planned)
   }
 
+  // The number that's printed is the tube's own, and each tube is listed once.
+  claim every entry in result { tube_named(entry.number) == entry.id }
+  claim every later in 0..result.size {
+    every earlier in 0..later { comes_before(result[earlier].id, result[later].id) }
+  }
+
+  claim every entry in result { is_true_to_its_record(entry, job) }
+
   tubes_of(job).filter(tube => tube.plug == :planned).map(tube => entry_of(tube, job))
+}
+
+spec fn is_true_to_its_record(entry: Entry, job: Job) -> Bool {
+  readings = job.record(entry.id).readings
+  job.layout.has(entry.id)
+    and entry.pass == job.layout.pass_of(entry.id)
+    and entry.earlier == readings.earlier
+    and entry.latest == readings.latest
+    and entry.verdict == verdict_of(readings, job.schedule, job.limits.wall_loss)
 }

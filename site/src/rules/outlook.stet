@@ -1,7 +1,8 @@
 // What's reported about a tube's future. The inspector, the lists and the exports all use this.
 import time { Date }
 import ./job { Job }
-import ./survey { Tube }
+import ./layout { TubeId }
+import ./survey { Tube, tube_of }
 import ./wear { Loss }
 
 // `due` is when the tube reaches its limit. For one that's there already, it's the day of its last
@@ -20,6 +21,14 @@ pub fn outlook_of(tube: Tube, job: Job) -> Outlook? {
     at_shutdown: trend.loss_at(job.schedule.age_on(job.schedule.shutdown)),
     points_a_year: trend.points_a_year(),
     due: if due_age is some(age) { job.schedule.installed.plus_days(age) } else { none },
+  }
+}
+
+// No list gives a tube that missed the latest inspection a figure that would pass.
+pub proof fn no_figure_clears_an_uninspected_tube(job: Job, id: TubeId) {
+  require job.layout.has(id) and job.record(id).readings.latest is none
+  claim if outlook_of(tube_of(job, id), job) is some(outlook) {
+    outlook.at_shutdown >= job.limits.wall_loss
   }
 }
 

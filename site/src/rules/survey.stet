@@ -38,6 +38,9 @@ pub fn tube_of(job: Job, id: TubeId) -> Tube {
 
 pub fn tubes_of(job: Job) -> List<Tube> {
   claim every id: TubeId { result.any(tube => tube.id == id) == job.layout.has(id) }
+  claim every later in 0..result.size {
+    every earlier in 0..later { comes_before(result[earlier].id, result[later].id) }
+  }
 
   // No tube falls outside the passes, where it would escape their limit.
   claim every tube in result { 1 <= tube.pass <= job.layout.pass_count() }
