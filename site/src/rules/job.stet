@@ -2,7 +2,7 @@
 import fields
 import json { Json }
 import ./layout { Layout, TubeId }
-import ./wear { Inspection, Loss, LossLimit, Readings, Schedule }
+import ./wear { Inspection, Loss, LossLimit, Readings, Schedule, verdict_of }
 
 pub type Tenths = Decimal(1)
 pub type Hundredths = Decimal(2)
@@ -57,6 +57,17 @@ pub fn Job.record(self, id: TubeId) -> Record { @records.get(id) else Record {} 
 pub type Mark = reading(Inspection, Loss?) | plug(Plug)
 
 pub fn Record.marked(self, mark: Mark) -> Record {
+  // A reading goes to its own inspection and no other, and never moves a plug.
+  claim result.readings.earlier
+    == if mark is :reading(:earlier, loss) { loss } else { @readings.earlier }
+  claim result.readings.latest
+    == if mark is :reading(:latest, loss) { loss } else { @readings.latest }
+  claim if mark is :plug(plug) {
+    (result.plug == :open) == (plug == :open)
+  } else {
+    result.plug == @plug
+  }
+
   match mark {
     :reading(:earlier, loss) => Record { ..self, readings: Readings { ..@readings, earlier: loss } }
     :reading(:latest, loss) => Record { ..self, readings: Readings { ..@readings, latest: loss } }
@@ -72,6 +83,8 @@ pub fn Job.mark(edit self, ids: [TubeId], mark: Mark) {
     before = (old self).record(id)
     @record(id) == if ids.has(id) and @layout.has(id) { before.marked(mark) } else { before }
   }
+
+  claim identical(self, Job { ..old self, records: @records })
 
   var records = @records
   for done, id in ids {
@@ -101,6 +114,17 @@ pub fn Job.with_layout(self, layout: Layout) -> Job {
   Job { ..self, layout, records }
 }
 
+// Takes a new description of the exchanger, and keeps the work that's been done on it.
+pub fn Job.revised(self, described: Job) -> Job {
+  claim every id: TubeId {
+    if described.layout.has(id) { result.record(id) == @record(id) }
+  }
+
+  claim identical(result, Job { ..described, records: result.records })
+
+  Job { ..described, records: @with_layout(described.layout).records }
+}
+
 // Moves on one inspection. The plugs have been fitted, and each tube's deepest reading so far
 // becomes its earlier one.
 pub fn Job.rolled_over(self) -> Job {
@@ -109,9 +133,37 @@ pub fn Job.rolled_over(self) -> Job {
     (result.record(id).plug == :open) == (@record(id).plug == :open)
   }
 
+  claim every id: TubeId { result.record(id).plug != :planned }
+
+  // A tube's deepest reading is kept, and one that was never measured gains none.
+  claim every id: TubeId {
+    is_deepest(result.record(id).readings.earlier, @record(id).readings)
+  }
+
+  claim identical(result, Job { ..self, records: result.records })
+
   var records = @records
   for _, edit record in records { record = record.rolled_over() }
   Job { ..self, records }
+}
+
+spec fn is_deepest(kept: Loss?, readings: Readings) -> Bool {
+  (kept == readings.earlier or kept == readings.latest)
+    and is_at_least(kept, readings.earlier)
+    and is_at_least(kept, readings.latest)
+}
+
+pub spec fn is_at_least(kept: Loss?, reading: Loss?) -> Bool {
+  loss = reading else return true
+  kept is some(depth) and depth >= loss
+}
+
+// A tube that was measured at its limit is still at it after a rollover, whatever it reads next.
+pub proof fn a_spent_tube_is_never_forgotten(job: Job, id: TubeId, next: Loss?, dates: Schedule) {
+  require verdict_of(job.record(id).readings, job.schedule, job.limits.wall_loss) == :spent
+
+  spec record = job.rolled_over().record(id).marked(:reading(:latest, next))
+  claim verdict_of(record.readings, dates, job.limits.wall_loss) == :spent
 }
 
 fn Record.rolled_over(self) -> Record {

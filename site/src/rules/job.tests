@@ -30,3 +30,14 @@ test "a saved job reads back, unless it has a plug on a tube that doesn't exist"
   expect json.try_decode<Job>(saved) == job
   expect json.try_decode<Job>(saved.replace(`"tube":15`, `"tube":16`)) is none
 }
+
+test "a reading outlasts the inspections that miss its tube" {
+  var job = blank_job()
+  measure(edit job, [id(1, 1)], 55, none)
+  measure(edit job, [id(1, 2)], none, 0)
+  job.mark([id(1, 3)], :plug(:planned))
+  later = job.rolled_over().rolled_over()
+  expect later.record(id(1, 1)) == Record { readings: Readings { earlier: 55 } }
+  expect later.record(id(1, 2)) == Record { readings: Readings { earlier: 0 } }
+  expect later.record(id(1, 3)) == Record { plug: :existing }
+}

@@ -57,15 +57,15 @@ pub view SetupDialog(purpose: Purpose, on.close) {
 }
 
 fn adopt(described: Job, purpose: Purpose) {
-  kept = workspace.saved_job.with_layout(described.layout)
+  revised = workspace.saved_job.revised(described)
   match purpose {
-    :revise => workspace.replace_job(Job { ..described, records: kept.records })
+    :revise => workspace.replace_job(revised)
     :new_job => {
       workspace.replace_job(described)
       viewpoint.start_afresh(:earlier)
     }
     :next_inspection => {
-      workspace.replace_job(Job { ..described, records: kept.rolled_over().records })
+      workspace.replace_job(revised.rolled_over())
       viewpoint.start_afresh(:latest)
     }
   }
