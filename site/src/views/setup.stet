@@ -73,14 +73,16 @@ fn adopt(described: Job, purpose: Purpose) {
 
 // Says what saving would do to the work that's already there.
 fn consequence(draft: Draft, purpose: Purpose, job: Job) -> Text {
-  if purpose == :next_inspection {
-    return "The readings so far become the earlier ones, and planned plugs count as fitted."
+  match purpose {
+    :revise => layout_warning(draft, job)
+    :new_job => "This replaces {job.tag}. To keep that, save it to a file first."
+    :next_inspection =>
+      "The readings so far become the earlier ones, and planned plugs count as fitted. "
+        + layout_warning(draft, job)
   }
+}
 
-  if purpose == :new_job {
-    return "This replaces {job.tag}. To keep that, save it to a file first."
-  }
-
+fn layout_warning(draft: Draft, job: Job) -> Text {
   layout = draft.layout() catch _ { return "" }
   if layout == job.layout or job.records.is_empty() { return "" }
   dropped = job.records.count((id, _) => not layout.has(id))

@@ -1,11 +1,26 @@
 import test_tabs { css }
 import ../driving { classes, concerns, face, open_job }
 import ../rules/fixtures { id, measure, sound_job }
+import ../rules/job { Job, Limits }
+import ../rules/layout { Layout }
 
 with test_tabs
 
 test "saving the setup untouched changes nothing" {
-  tab = open_job(sound_job())
+  // A field that the form forgot would fall back to its default, so this job has none of those.
+  unusual = Job {
+    ..sound_job(),
+    service: "Reboiler",
+    layout: Layout {
+      rows: [10, 10, 15, 15],
+      partitions: [1, 3],
+      is_split: true,
+      first_pass: :bottom_right,
+    },
+    limits: Limits { wall_loss: 41, per_pass: 7.5, bundle: 6.5, velocity: 1.85 },
+  }
+
+  tab = open_job(each(sound_job(), unusual))
   tab.click("Setup")
   tab.click("Save")
   expect tab.count(css("dialog")) == 0 and tab.is_disabled("Undo")
@@ -93,4 +108,16 @@ test "the next inspection keeps the plugs and the deepest readings, and trusts n
 
   tab.click("Earlier inspection")
   expect tab.is_visible("1 Jan 2027") and (face(tab, "1-1"), face(tab, "1-2")) == ("30", "6")
+}
+
+test "the next inspection warns of the plugs that a smaller layout would drop" {
+  var job = sound_job()
+  job.mark([id(4, 15)], :plug(:planned))
+  tab = open_job(job)
+  tab.click("File")
+  tab.click("Start the next inspection…")
+  expect not tab.has_text(css("dialog"), "will be dropped")
+  tab.type("Tubes in each row", "10 10 / 15 14")
+  expect tab.has_text(css("dialog"), "Those of 1 tube will be dropped.")
+  expect tab.has_text(css("dialog"), "planned plugs count as fitted.")
 }
