@@ -1,7 +1,8 @@
 // Reads an inspection's results from a table of row, tube and wall loss.
 import csv
-import ./job { Hundredths, Job }
+import ./job { Job }
 import ./layout { Layout, TubeId }
+import ./loss_cell { read_loss }
 import ./problem { Problem }
 import ./wear { Inspection, Loss }
 
@@ -39,25 +40,6 @@ fn read_line(cells: [Text], layout: Layout) -> (TubeId, Loss?) {
   id = TubeId { row, tube }
   if not layout.has(id) { fail Problem("this bundle has no tube {id.label()}.") }
   (id, read_loss(loss_cell))
-}
-
-fn read_loss(cell: Str) -> Loss? {
-  if cell.is_empty() { return none }
-
-  // Reports write NDD for "no defect detected".
-  if cell == "ndd" { return 0 }
-
-  digits = (cell.strip_suffix("%") else cell).trim().replace(",", ".")
-  if Hundredths.read(digits) is some(percent) and 0 <= percent.units <= 10_000 {
-    // A spreadsheet keeps 35% as 0.35, and to read that as 1% would pass a worn tube.
-    if 0 < percent.units < 100 {
-      fail Problem("“{cell}” looks like a fraction. Write 35 for 35%.")
-    }
-
-    return percent.units.ceil_div(100)
-  }
-
-  fail Problem("“{cell}” isn’t a loss from 0 to 100.")
 }
 
 // Tubes that aren't in the results keep the reading that they have, or stay without one.

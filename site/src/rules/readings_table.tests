@@ -13,6 +13,7 @@ fn refusal(text: Str) -> Text {
 test "results are read from commas, semicolons or a spreadsheet's tabs" {
   expect listed("Row,Tube,Loss\r\n1,2,35\r\n\r\n4,15,NDD\r\n") == ["1-2 35", "4-15 0"]
   expect listed("1;2;35,1\n1;3;") == ["1-2 36", "1-3 none"]
+  expect listed("1,1,33.333") == ["1-1 34"]
   expect listed("1\t2\t35 %\n\t\t\n") == ["1-2 35"]
 }
 
