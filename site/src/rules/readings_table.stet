@@ -1,6 +1,6 @@
 // Reads an inspection's results from a table of row, tube and wall loss.
 import csv
-import ./job { Job }
+import ./job { Job, is_at_least }
 import ./layout { Layout, TubeId }
 import ./loss_cell { read_loss }
 import ./problem { Problem }
@@ -9,17 +9,54 @@ import ./wear { Inspection, Loss }
 // A tube that's listed with no loss wasn't inspected.
 pub type Results = Map<TubeId, Loss?>
 
+data Line { number: Int, cells: List<Text> }
+
 // One bad line refuses the whole table, so that no reading is lost unnoticed.
 pub fn read_results(text: Str, layout: Layout) -> Results {
-  var results: Results = Map()
+  lines = lines_of(text)
+  if lines.is_empty() { fail Problem("There are no readings to import.") }
+  results_of(lines, layout)
+}
+
+// Leaves out the headings and the blank lines.
+fn lines_of(text: Str) -> List<Line> {
+  var lines = List<Line>()
   var reader = csv.reader(text, csv.guess_separator(text))
   while (reader.next() catch error { fail Problem("That isn’t a table: {error}.") }) {
     cells = reader.row.map(cell => cell.trim().lower_ascii())
-    is_heading = results.is_empty() and cells[0].starts_with("row")
+    is_heading = lines.is_empty() and cells[0].starts_with("row")
     if is_heading or cells.all(cell => cell.is_empty()) { continue }
+    lines.push(Line { number: reader.line, cells })
+  }
 
-    (id, loss) = read_line(cells, layout) catch problem {
-      fail Problem("Line {reader.line}: {problem.message}")
+  lines
+}
+
+fn results_of(lines: [Line], layout: Layout) -> Results {
+  claim succeeds == every line in lines { read_line(line.cells, layout) succeeds }
+
+  // No line's loss is taken as less than it is.
+  claim if succeeds {
+    every line in lines {
+      if read_line(line.cells, layout) returns (id, loss) {
+        result.get(id) is some(kept) and is_at_least(kept, loss)
+      }
+    }
+  }
+
+  // No result is made up: each is what some line gives for that tube.
+  claim if succeeds {
+    every id, kept in result {
+      any line in lines {
+        read_line(line.cells, layout) returns found and found == (id, kept)
+      }
+    }
+  }
+
+  var results: Results = Map()
+  for line in lines {
+    (id, loss) = read_line(line.cells, layout) catch problem {
+      fail Problem("Line {line.number}: {problem.message}")
     }
 
     // A probe reports each flaw, so a tube may be listed again, and its deepest flaw counts.
@@ -27,11 +64,19 @@ pub fn read_results(text: Str, layout: Layout) -> Results {
     if (loss else -1) > (deepest else -1) { deepest = loss }
   }
 
-  if results.is_empty() { fail Problem("There are no readings to import.") }
   results
 }
 
 fn read_line(cells: [Text], layout: Layout) -> (TubeId, Loss?) {
+  claim if succeeds {
+    (id, loss) = result
+    cells.size == 3
+      and layout.has(id)
+      and cells[0].to_int() == id.row
+      and cells[1].to_int() == id.tube
+      and read_loss(cells[2]) == loss
+  }
+
   [row_cell, tube_cell, loss_cell] =
     cells else fail Problem("give just the row, the tube and the loss.")
   (some(row), some(tube)) = (row_cell.to_int(), tube_cell.to_int())
@@ -42,10 +87,57 @@ fn read_line(cells: [Text], layout: Layout) -> (TubeId, Loss?) {
   (id, read_loss(loss_cell))
 }
 
-// Tubes that aren't in the results keep the reading that they have, or stay without one.
 pub fn with_results(take job: Job, inspection: Inspection, results: Results) -> Job {
-  var by_loss = Map<Loss?, List<TubeId>>()
-  for id, loss in results { by_loss.get_or_insert(loss, []).push(id) }
-  for loss, ids in by_loss { job.mark(ids, :reading(inspection, loss)) }
+  // A tube that isn't listed keeps the reading that it has, or stays without one.
+  claim every id: TubeId {
+    if not results.has(id) { result.record(id) == job.record(id) }
+  }
+
+  // One that's listed gets just its result, at just this inspection, so a blank leaves no reading.
+  claim every id, loss in results {
+    if job.layout.has(id) {
+      result.record(id) == job.record(id).marked(:reading(inspection, loss))
+    }
+  }
+
+  claim identical(result, Job { ..job, records: result.records })
+
+  groups = grouped_by_loss(results)
+  for loss, ids in groups {
+    invariant every id: TubeId {
+      before = (old job).record(id)
+      if results.get(id) is some(found) and not _rest.has(found) and job.layout.has(id) {
+        job.record(id) == before.marked(:reading(inspection, found))
+      } else {
+        job.record(id) == before
+      }
+    }
+
+    job.mark(ids, :reading(inspection, loss))
+  }
+
   job
+}
+
+// Each mark checks all of a job's records, so tubes that have the same loss are marked together.
+fn grouped_by_loss(results: Results) -> Map<Loss?, List<TubeId>> {
+  claim every loss, ids in result {
+    every id: TubeId { ids.has(id) == (results.get(id) == some(loss)) }
+  }
+
+  claim every _, loss in results { result.has(loss) }
+
+  var groups = Map<Loss?, List<TubeId>>()
+  for id, loss in results {
+    invariant every found: Loss? {
+      every other: TubeId {
+        (groups.get(found) is some(ids) and ids.has(other))
+          == (results.get(other) == some(found) and not _rest.has(other))
+      }
+    }
+
+    groups.get_or_insert(loss, []).push(id)
+  }
+
+  groups
 }

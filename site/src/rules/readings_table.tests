@@ -1,4 +1,4 @@
-import ./fixtures { blank_job, id }
+import ./fixtures { blank_job, id, measure }
 
 fn listed(text: Str) -> List<Text> {
   read_results(text, blank_job().layout)
@@ -36,4 +36,53 @@ test "no text that follows a reading can lower it" (loss: Loss, rest: Text) {
   imported = with_results(blank_job(), :latest, results)
   expect (imported.record(id(1, 1)).readings.latest else -1) >= loss
   expect results.all((tube, _) => imported.layout.has(tube))
+}
+
+// With only four tubes, random lines often name the same one.
+type Place = Int where 1 <= it <= 2
+type Thousandths = Int where 1000 <= it <= 100_000
+data Flaw { row: Place, tube: Place, depth: Thousandths? }
+
+table Dialect | separator: Str | point: Str | line_end: Str {
+  commas      | ","            | "."        | "\n"
+  semicolons  | ";"            | ","        | "\r\n"
+  tabs        | "\t"           | ","        | "\n\n"
+}
+
+fn report_of(flaws: [Flaw], dialect: Dialect, has_heading: Bool) -> Text {
+  var lines = List<Text>()
+  if has_heading {
+    lines.push(["Row", "Tube", "Loss %"].join(dialect.separator))
+  }
+
+  for flaw in flaws {
+    depth = flaw.depth.map(it => "{it / 1000}{dialect.point}{(it % 1000).zero_pad(3)}") else ""
+    lines.push(["{flaw.row}", "{flaw.tube}", depth].join(dialect.separator))
+  }
+
+  lines.join(dialect.line_end)
+}
+
+test "an import gives each listed tube its deepest flaw, and changes nothing else" (
+  flaws: List<Flaw>,
+  dialect: Dialect,
+  has_heading: Bool,
+) {
+  if flaws.is_empty() { return }
+
+  var job = blank_job()
+  measure(edit job, [id(1, 2)], 10, 30)
+  job.mark([id(2, 2)], :plug(:planned))
+  results = read_results(report_of(flaws, dialect, has_heading), job.layout)
+  imported = with_results(job, :latest, results)
+  for tube in job.layout.ids() {
+    var expected = copy job.record(tube)
+    own = flaws.filter(flaw => id(flaw.row, flaw.tube) == tube)
+    if not own.is_empty() {
+      deepest = own.filter_map(flaw => flaw.depth).max()
+      expected.readings.latest = if deepest is some(depth) { (depth + 999) / 1000 } else { none }
+    }
+
+    expect imported.record(tube) == expected
+  }
 }
