@@ -24,12 +24,21 @@ fn lines_of(text: Str) -> List<Line> {
   var reader = csv.reader(text, csv.guess_separator(text))
   while (reader.next() catch error { fail Problem("That isn’t a table: {error}.") }) {
     cells = reader.row.map(cell => cell.trim().lower_ascii())
-    is_heading = lines.is_empty() and cells[0].starts_with("row")
-    if is_heading or cells.all(cell => cell.is_empty()) { continue }
+    if lines.is_empty() and is_heading(cells) { continue }
+    if cells.all(cell => cell.is_empty()) { continue }
     lines.push(Line { number: reader.line, cells })
   }
 
   lines
+}
+
+// Anything doubtful is read as a line, and so refused. "Row 1" may begin a reading, and a table
+// that has its losses second would have its tube numbers taken for them.
+fn is_heading(cells: [Text]) -> Bool {
+  (first, second) = (cells[0], cells.get(1) else "")
+  first.starts_with("row")
+    and not "{first}{second}".bytes.any(byte => byte.is_digit())
+    and not ["loss", "depth", "%"].any(word => second.contains(word))
 }
 
 fn results_of(lines: [Line], layout: Layout) -> Results {

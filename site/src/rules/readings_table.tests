@@ -86,3 +86,14 @@ test "an import gives each listed tube its deepest flaw, and changes nothing els
     expect imported.record(tube) == expected
   }
 }
+
+test "a line that names a tube isn't skipped as a heading" {
+  first = each("Row 1,2,80", "row,2,80", "Row 1,Tube 2,80", "Row,Tube,Loss\nRow 1,2,80")
+  expect refusal("{first}\n1,3,5").ends_with("the row and the tube have to be whole numbers.")
+  expect listed("Row no.,Tube no.,Loss in 2027\n1,3,5") == ["1-3 5"]
+}
+
+test "a table whose heading has the loss before the tube is refused" {
+  expect refusal("Row,Wall loss,Tube\n1,9,2")
+    == "Line 1: the row and the tube have to be whole numbers."
+}
