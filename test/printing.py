@@ -9,8 +9,10 @@ sys.dont_write_bytecode = True
 
 from paper.browser import open_tab
 from paper.pdf import read_pages
+from paper.tube_map import TubeMap
 
-A4 = (8.27, 11.69)
+A4, LETTER, A1 = (8.27, 11.69), (8.5, 11), (23.39, 33.11)
+LEAST_TYPE_POINTS = 5
 
 # A tube's readings and plug, by what the map's key should call it.
 RECORDS = {
@@ -51,6 +53,24 @@ def numbers_of(tubes, kind):
     return [f"{row}-{tube}" for row, tube in tubes if tubes[row, tube] == kind]
 
 
+# No flip or turn of this bundle looks the same, and no plug's number reads the same backward.
+MARKED = {
+    (1, 2): "Plug now",
+    (3, 14): "Plug now",
+    (12, 10): "Plug now",
+    (2, 1): "Plugged before",
+    (10, 13): "Plugged before",
+    (2, 5): "Not inspected",
+    (4, 1): "Won’t last",
+    (5, 9): "At limit",
+    (7, 3): "Watch",
+}
+LOPSIDED = bundle(
+    [10, 10, 15, 15, 16, 17, 16, 15, 14, 13, 12, 10],
+    lambda *place: MARKED.get(place, "Will last"),
+)
+
+
 class Printing(unittest.TestCase):
     @classmethod
     def setUpClass(cls):
@@ -72,6 +92,68 @@ class Printing(unittest.TestCase):
             runs = re.findall(title + r" \(\d+\):([-\d,\s]+)", text)
             numbers = [run.replace(",", " ").split() for run in runs]
             self.assertEqual(numbers, [numbers_of(tubes, kind)] * copies)
+
+    def check_maps(self, pages, tubes):
+        front = self.check_map(pages, tubes, "Front", "left")
+        rear = self.check_map(pages, tubes, "Rear", "right")
+        for place in tubes:
+            seen_from_front = front.tubes[place].at - front.plate.at
+            seen_from_rear = rear.tubes[place].at - rear.plate.at
+            self.assertAlmostEqual(seen_from_rear.real, -seen_from_front.real, delta=0.1)
+            self.assertAlmostEqual(seen_from_rear.imag, seen_from_front.imag, delta=0.1)
+        return front, rear
+
+    def check_map(self, pages, tubes, end, first_side):
+        # A map that's parted from its title could be taken to the wrong end.
+        titled = [page for page in pages if any(run.text == f"{end} end map" for run in page.runs)]
+        self.assertEqual(len(titled), 1, f"one page should say {end} end map")
+        self.assertTrue(titled[0].discs, "the map should be on its title's page")
+        self.assertIn(f"tubes count from the {first_side}", " ".join(titled[0].text_lines()))
+
+        drawn = TubeMap(titled[0], 1 if first_side == "left" else -1)
+        self.assertEqual(drawn.tubes.keys(), tubes.keys())
+        self.assertEqual(drawn.key.keys(), RECORDS.keys())
+        self.assertEqual(drawn.key["Plug now"].tone, 0)
+        self.assertGreaterEqual(min(run.size for run in drawn.page.runs), LEAST_TYPE_POINTS)
+        for place, kind in tubes.items():
+            number = place if kind in ("Plug now", "Plugged before") else ()
+            self.assertEqual(drawn.read(place), ([kind], number), f"{place} on the {end} map")
+        for row in {row for row, _ in tubes}:
+            self.assertEqual(drawn.row_number(row), str(row))
+        return drawn
+
+    def test_each_tube_is_where_a_crew_would_count_to_and_looks_as_the_key_says(self):
+        self.tab.open_job(job_of(LOPSIDED, partition=3))
+        for paper in [A4, LETTER]:
+            pages = self.print(paper)
+            self.assertEqual(len(pages), 3)
+            self.check_list(pages, LOPSIDED)
+            self.check_maps(pages, LOPSIDED)
+            for page in pages:
+                self.assertIn("This plan isn’t ready", " ".join(page.text_lines()))
+
+    def test_each_pass_is_labeled_between_its_partitions(self):
+        self.tab.open_job(job_of(LOPSIDED, partition=3))
+        for drawn in self.check_maps(self.print(A4), LOPSIDED):
+            passes = [drawn.passes(place) for place in [(3, 8), (3, 9), (4, 9), (4, 8)]]
+            self.assertEqual(passes, [["Pass 1"], ["Pass 2"], ["Pass 3"], ["Pass 4"]])
+
+    def test_the_paper_doesnt_depend_on_what_the_screen_shows(self):
+        self.tab.open_job(job_of(LOPSIDED, partition=3))
+        self.tab.set_dark_mode()
+        for button in ["Rear end", "Earlier inspection", "List and maps"]:
+            self.tab.click(button)
+        pages = self.print(A4, backgrounds=True)
+        self.check_list(pages, LOPSIDED)
+        self.check_maps(pages, LOPSIDED)
+
+    def test_the_largest_bundle_can_be_read_on_large_paper(self):
+        kinds = list(RECORDS) + ["Will last"] * 16
+        tubes = bundle([60] * 60, lambda row, tube: kinds[(5 * row + tube) % len(kinds)])
+        self.tab.open_job(job_of(tubes, partition=30))
+        pages = self.print(A1)
+        self.check_list(pages, tubes)
+        self.check_maps(pages, tubes)
 
     def test_a_list_of_several_pages_loses_no_row_and_breaks_no_number(self):
         kinds = ["Plug now", "Plugged before", "Not inspected"]

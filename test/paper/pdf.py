@@ -77,7 +77,7 @@ class Page:
     def __init__(self, objects, body):
         self.objects, self.order = objects, 0
         self.fills, self.discs, self.runs = defaultdict(list), [], []
-        self.strokes = []
+        self.strokes, self.rings = [], set()
         paper = Box(*map(float, re.search(r"/MediaBox \[(.*?)\]", body)[1].split()))
         self.draw(body, stream_of(self.follow(body, "/Contents")), Pen(paper))
 
@@ -166,6 +166,8 @@ class Page:
                 case ["S"]:
                     ink = self.ink(pen, pen.stroke)
                     self.strokes += [(ends, ink) for ends in outlines if len(ends) == 2]
+                    if (1 - ink.tone) * ink.opacity >= LEAST_CONTRAST:
+                        self.rings.add(disc_of(outlines))
                     outlines = []
                 case ["n"]:
                     outlines = []
