@@ -147,6 +147,11 @@ class Printing(unittest.TestCase):
         self.check_list(pages, LOPSIDED)
         self.check_maps(pages, LOPSIDED)
 
+    def test_a_map_stays_whole_and_with_its_title_on_paper_thats_turned_sideways(self):
+        self.tab.open_job(job_of(LOPSIDED, partition=3) | {"service": "Crude overhead " * 12})
+        for width, height in [A4, LETTER, A1]:
+            self.check_maps(self.print((height, width)), LOPSIDED)
+
     def test_the_largest_bundle_can_be_read_on_large_paper(self):
         kinds = list(RECORDS) + ["Will last"] * 16
         tubes = bundle([60] * 60, lambda row, tube: kinds[(5 * row + tube) % len(kinds)])

@@ -17,6 +17,9 @@
   .top-bar, .workbench, .toasts { display: none; }
   .sheet + .sheet { break-before: page; }
   .sheet :is(tr, .signatures) { break-inside: avoid; }
+
+  /* The two maps look alike, so each has to fit on the page that says which end it is. */
+  .sheet .tubesheet { max-height: calc(100vh - 55mm); }
 }
 
 .sheet { color: black; background: white; font-size: 10pt; }
