@@ -152,6 +152,14 @@ class Printing(unittest.TestCase):
         for width, height in [A4, LETTER, A1]:
             self.check_maps(self.print((height, width)), LOPSIDED)
 
+    def test_an_open_dialog_doesnt_cover_the_sheets(self):
+        self.tab.open_job(job_of(LOPSIDED, partition=3))
+        self.tab.click("Setup")
+        self.tab.wait_for("dialog[open] h2", "Exchanger setup")
+        pages = self.print(A4)
+        self.check_list(pages, LOPSIDED)
+        self.check_maps(pages, LOPSIDED)
+
     def test_the_largest_bundle_can_be_read_on_large_paper(self):
         kinds = list(RECORDS) + ["Will last"] * 16
         tubes = bundle([60] * 60, lambda row, tube: kinds[(5 * row + tube) % len(kinds)])

@@ -14,7 +14,7 @@
 }
 
 @media print {
-  .top-bar, .workbench, .toasts { display: none; }
+  .top-bar, .workbench, .toasts, .app dialog { display: none; }
   .sheet + .sheet { break-before: page; }
   .sheet :is(tr, .signatures) { break-inside: avoid; }
 
