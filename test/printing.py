@@ -138,6 +138,17 @@ class Printing(unittest.TestCase):
             passes = [drawn.passes(place) for place in [(3, 8), (3, 9), (4, 9), (4, 8)]]
             self.assertEqual(passes, [["Pass 1"], ["Pass 2"], ["Pass 3"], ["Pass 4"]])
 
+    def test_a_pass_thats_over_its_limit_is_named_though_the_bundle_is_within_its_own(self):
+        tubes = bundle([10] * 6, lambda row, tube: "Plug now" if row == 6 and tube < 4 else "Will last")
+        self.tab.open_job(job_of(tubes, partition=3))
+        pages = self.print(A4)
+        text = "\n".join(pages[0].text_lines())
+        self.assertIn("Pass 4 is 1 plug over its limit.", text)
+        self.assertIn("Pass 4 15 3 2 20.0% OVER 15.0%", text)
+        self.assertIn("Bundle 60 3 6 5.0% Within 10.0%", text)
+        for drawn in self.check_maps(pages, tubes):
+            self.assertEqual(drawn.passes((6, 1)), ["Pass 4"])
+
     def test_the_paper_doesnt_depend_on_what_the_screen_shows(self):
         self.tab.open_job(job_of(LOPSIDED, partition=3))
         self.tab.set_dark_mode()

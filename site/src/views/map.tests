@@ -1,5 +1,5 @@
 import test_tabs { css }
-import ../driving { open_job }
+import ../driving { open_job, tube }
 import ../rules/fixtures { sound_job }
 import ../rules/layout { Layout }
 
@@ -22,4 +22,20 @@ test "a partition is drawn midway between its rows" {
   expect ["1", "2"].map(row => tab.attribute(css("#map .row-number", text: row), "y") else "")
     == ["-33", "7"]
   expect tab.attribute(css("#map .partition"), "y1") == "-13"
+}
+
+test "on the screen too, the styles leave the rear as the front's mirror image" {
+  tab = open_job(sound_job())
+  for (end, is_on_left) in [("Front end", true), ("Rear end", false)] {
+    tab.click(end)
+    (first, last) = (tab.bounding_box(tube("1-1")), tab.bounding_box(tube("4-15")))
+    expect (first.x < last.x) == is_on_left and first.y < last.y
+  }
+
+  tab.click("List and maps")
+  for (end, is_on_left) in [("front", true), ("rear", false)] {
+    first = tab.bounding_box(css(".sheet-{end} [data-tube='1-1']"))
+    last = tab.bounding_box(css(".sheet-{end} [data-tube='4-15']"))
+    expect (first.x < last.x) == is_on_left and first.y < last.y
+  }
 }
