@@ -37,7 +37,12 @@ pub live is_save_unreadable = @store.is_unreadable
 pub live can_undo = @history.can_undo()
 pub live can_redo = @history.can_redo()
 
-pub fn replace_job(next: Job) {
+pub fn replace_job(next: Job) { change_job(_ => next) }
+
+// A tab that was frozen may have missed another's work, so each change starts from what's saved.
+pub fn change_job(change: fn(Job) -> Job) {
+  @store.read_again()
+  next = change(@saved_job)
   if next == @saved_job { return }
   @history.record(@saved_job)
   @store.set(next)
@@ -48,11 +53,11 @@ fn marked(take base: Job, ids: [TubeId], mark: Mark) -> Job {
   base
 }
 
-pub fn mark_tubes(ids: [TubeId], mark: Mark) { replace_job(marked(@saved_job, ids, mark)) }
+pub fn mark_tubes(ids: [TubeId], mark: Mark) { change_job(saved => marked(saved, ids, mark)) }
 
 // Unlike a brush, this can turn an old plug into a planned one.
 pub fn set_plug(id: TubeId, plug: Plug) {
-  replace_job(marked(marked(@saved_job, [id], :plug(:open)), [id], :plug(plug)))
+  change_job(saved => marked(marked(saved, [id], :plug(:open)), [id], :plug(plug)))
 }
 
 pub fn begin_stroke(mark: Mark) { @stroke = Stroke { mark } }
@@ -78,11 +83,13 @@ pub fn plug_condemned() {
 }
 
 pub fn undo_change() {
+  @store.read_again()
   var restored = copy @saved_job
   if @history.undo(edit restored) { @store.set(restored) }
 }
 
 pub fn redo_change() {
+  @store.read_again()
   var restored = copy @saved_job
   if @history.redo(edit restored) { @store.set(restored) }
 }

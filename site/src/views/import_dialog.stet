@@ -30,7 +30,7 @@ pub view ImportDialog(on.close) {
       return
     }
 
-    workspace.replace_job(with_results(workspace.saved_job, @inspection, results))
+    workspace.change_job(job => with_results(job, @inspection, results))
     viewpoint.show_layer(if @inspection == :earlier { :earlier } else { :latest })
     toasts.show(
       "Imported the results for {results.size.with_noun("tube", "tubes")}.",

@@ -57,15 +57,14 @@ pub view SetupDialog(purpose: Purpose, on.close) {
 }
 
 fn adopt(described: Job, purpose: Purpose) {
-  revised = workspace.saved_job.revised(described)
   match purpose {
-    :revise => workspace.replace_job(revised)
+    :revise => workspace.change_job(job => job.revised(described))
     :new_job => {
       workspace.replace_job(described)
       viewpoint.start_afresh(:earlier)
     }
     :next_inspection => {
-      workspace.replace_job(revised.rolled_over())
+      workspace.change_job(job => job.revised(described).rolled_over())
       viewpoint.start_afresh(:latest)
     }
   }

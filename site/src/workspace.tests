@@ -1,0 +1,46 @@
+import json
+import test_tabs { BrowserTab }
+import ./driving { classes, open_job }
+import ./rules/fixtures { id, sound_job }
+
+with test_tabs
+
+// Another tab has plugged 4-4 while this one was frozen, and this one has a step to undo.
+fn open_stale_tab() -> BrowserTab {
+  var shared_job = sound_job()
+  tab = open_job(shared_job)
+  tab.click("Show tube 1-1")
+  tab.type("State", "Plug now")
+  shared_job.mark([id(1, 1), id(4, 4)], :plug(:planned))
+  tab.store(:unsent, "job", json.encode(shared_job), is_heard: false)
+  tab
+}
+
+type Step = set_state | type_reading | import_reading | revise | undo
+
+test "a tab that missed another's plug doesn't erase it" {
+  step = each(Step.all)
+  tab = open_stale_tab()
+  match step {
+    :set_state => tab.type("State", "Plugged before")
+    :type_reading => {
+      tab.type("Latest loss, %", "55")
+      tab.press("enter")
+    }
+    :import_reading => {
+      tab.click("File")
+      tab.click("Import readings…")
+      tab.type("Readings", "1,1,55")
+      tab.click("Import")
+    }
+    :revise => {
+      tab.click("Setup")
+      tab.type("Tag", "E-2")
+      tab.click("Save")
+    }
+    :undo => tab.click("Undo")
+  }
+
+  tab.reload()
+  expect classes(tab, "4-4") == "tube planned plug"
+}
