@@ -19,6 +19,7 @@ fn open_stale_tab() -> BrowserTab {
 type Step = set_state | type_reading | import_reading | revise | undo
 
 test "a tab that missed another's plug doesn't erase it" {
+  set_time_limit(120s)
   step = each(Step.all)
   tab = open_stale_tab()
   match step {
