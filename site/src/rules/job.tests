@@ -41,3 +41,16 @@ test "a reading outlasts the inspections that miss its tube" {
   expect later.record(id(1, 2)) == Record { readings: Readings { earlier: 0 } }
   expect later.record(id(1, 3)) == Record { plug: :existing }
 }
+
+test "a job file is refused if its dates, numbers or layout make no sense" {
+  var job = blank_job()
+  measure(edit job, [id(1, 1)], 10, 30)
+  (good, bad) = each(
+    ("2031-01-01", "2027-01-01"),
+    (`"latest":30`, `"latest":-30`),
+    (`"per_pass":15.0`, `"per_pass":150.0`),
+    (`"partitions":[2]`, `"partitions":[4]`),
+    (`"partitions":[2]`, `"partitions":[2,2]`),
+  )
+  expect json.try_decode<Job>(json.encode(job).replace(good, bad)) is none
+}
