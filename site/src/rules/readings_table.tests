@@ -97,3 +97,8 @@ test "a table whose heading has the loss before the tube is refused" {
   expect refusal("Row,Wall loss,Tube\n1,9,2")
     == "Line 1: the row and the tube have to be whole numbers."
 }
+
+test "a table of the wall that's left isn't taken for the wall that's lost" {
+  table_text = each("Row,Tube,Remaining wall %\n1,1,20", "Row,Tube,Thickness mm\n1,1,1.2")
+  expect read_results(table_text, blank_job().layout) fails Problem { .. }
+}
