@@ -102,3 +102,33 @@ test "a table of the wall that's left isn't taken for the wall that's lost" {
   table_text = each("Row,Tube,Remaining wall %\n1,1,20", "Row,Tube,Thickness mm\n1,1,1.2")
   expect read_results(table_text, blank_job().layout) fails Problem { .. }
 }
+
+type Quantity = row | tube | loss | other
+
+// The headings that a report might have, and what's under each.
+const headings: List<(Text, Quantity)> = [
+  ("Row", :row), ("ROW NO.", :row), ("row_number", :row),
+  ("Tube", :tube), ("Tube #", :tube), ("Col", :tube),
+  ("Loss", :loss), ("Wall loss (%)", :loss), ("% loss in 2027", :loss), ("Max depth %", :loss),
+  ("Wear, percent", :loss),
+  ("Remaining wall %", :other), ("Wall %", :other), ("Thickness", :other), ("Depth", :other),
+  ("Loss (mm)", :other), ("Loss (in)", :other), ("Loss, мм", :other), ("Loss %/year", :other),
+  ("Row pitch", :other), ("Tube wall", :other), ("Pass", :other), ("", :other),
+]
+
+test "a table with headings is read just when they say row, tube and loss" {
+  set_time_limit(120s)
+  for (first, first_holds) in headings {
+    for (second, second_holds) in headings {
+      for (third, third_holds) in headings {
+        if "{first}{second}{third}" == "" { continue }
+        report = "{first}\t{second}\t{third}\n1\t2\t3"
+        if (first_holds, second_holds, third_holds) == (:row, :tube, :loss) {
+          expect listed(report) == ["1-2 3"]
+        } else {
+          expect listed(report) fails Problem { .. }
+        }
+      }
+    }
+  }
+}
