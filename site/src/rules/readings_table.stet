@@ -1,5 +1,6 @@
 // Reads an inspection's results from a table of row, tube and wall loss.
 import csv
+import ./heading { names_row_tube_and_loss }
 import ./job { Job, is_at_least }
 import ./layout { Layout, TubeId }
 import ./loss_cell { read_loss }
@@ -24,21 +25,21 @@ fn lines_of(text: Str) -> List<Line> {
   var reader = csv.reader(text, csv.guess_separator(text))
   while (reader.next() catch error { fail Problem("That isn’t a table: {error}.") }) {
     cells = reader.row.map(cell => cell.trim().lower_ascii())
-    if lines.is_empty() and is_heading(cells) { continue }
     if cells.all(cell => cell.is_empty()) { continue }
+    if lines.is_empty() and is_heading(cells) {
+      if names_row_tube_and_loss(cells) { continue }
+      fail Problem("Line {reader.line}: the columns have to be Row, Tube and Wall loss %.")
+    }
+
     lines.push(Line { number: reader.line, cells })
   }
 
   lines
 }
 
-// Anything doubtful is read as a line, and so refused. "Row 1" may begin a reading, and a table
-// that has its losses second would have its tube numbers taken for them.
+// A line such as "Row 1,2,80" may be a reading, so it isn't a heading.
 fn is_heading(cells: [Text]) -> Bool {
-  (first, second) = (cells[0], cells.get(1) else "")
-  first.starts_with("row")
-    and not "{first}{second}".bytes.any(byte => byte.is_digit())
-    and not ["loss", "depth", "%"].any(word => second.contains(word))
+  not "{cells[0]}{cells.get(1) else ""}".bytes.any(byte => byte.is_digit())
 }
 
 fn results_of(lines: [Line], layout: Layout) -> Results {

@@ -27,7 +27,9 @@ test "a bad line is named" {
   expect refusal("1,1,blocked") == "Line 1: “blocked” isn’t a loss from 0 to 100."
   expect refusal("1,1,0.6") == "Line 1: “0.6” looks like a fraction. Write 35 for 35%."
   expect refusal("1,1") == "Line 1: give just the row, the tube and the loss."
-  expect refusal("tube,row,loss\n2,1,5") == "Line 1: the row and the tube have to be whole numbers."
+  expect refusal("a,1,5") == "Line 1: the row and the tube have to be whole numbers."
+  expect refusal("tube,row,loss\n2,1,5")
+    == "Line 1: the columns have to be Row, Tube and Wall loss %."
   expect refusal("") == "There are no readings to import."
 }
 
@@ -95,7 +97,7 @@ test "a line that names a tube isn't skipped as a heading" {
 
 test "a table whose heading has the loss before the tube is refused" {
   expect refusal("Row,Wall loss,Tube\n1,9,2")
-    == "Line 1: the row and the tube have to be whole numbers."
+    == "Line 1: the columns have to be Row, Tube and Wall loss %."
 }
 
 test "a table of the wall that's left isn't taken for the wall that's lost" {
@@ -117,7 +119,6 @@ const headings: List<(Text, Quantity)> = [
 ]
 
 test "a table with headings is read just when they say row, tube and loss" {
-  set_time_limit(120s)
   for (first, first_holds) in headings {
     for (second, second_holds) in headings {
       for (third, third_holds) in headings {
