@@ -1,7 +1,7 @@
 import json
-import test_tabs { BrowserTab }
-import ./driving { classes, open_job }
-import ./rules/fixtures { id, sound_job }
+import test_tabs { BrowserTab, open_tab }
+import ./driving { classes, concerns, open_job }
+import ./rules/fixtures { id, measure, sound_job }
 
 with test_tabs
 
@@ -44,4 +44,20 @@ test "a tab that missed another's plug doesn't erase it" {
 
   tab.reload()
   expect classes(tab, "4-4") == "tube planned plug"
+}
+
+test "a setup form that was left open doesn't put back the limit that another tab has lowered" {
+  set_time_limit(120s)
+  var worn_job = sound_job()
+  measure(edit worn_job, [id(1, 1)], 10, 25)
+  first = open_job(worn_job)
+  first.click("Setup")
+  first.type("Service", "Reboiler")
+
+  second = open_tab("/")
+  second.click("Setup")
+  second.type("Wall loss, %", "35")
+  second.click("Save")
+  first.click("Save")
+  expect concerns(second) == ["1 open tube won’t last to the next shutdown."]
 }
