@@ -1,7 +1,8 @@
 import json
-import test_tabs { BrowserTab, open_tab }
+import test_tabs { BrowserTab, css, open_tab }
 import ./driving { classes, concerns, open_job }
-import ./rules/fixtures { id, measure, sound_job }
+import ./rules/fixtures { id, measure, new_year, sound_job }
+import ./rules/job { Job }
 
 with test_tabs
 
@@ -60,4 +61,79 @@ test "a setup form that was left open doesn't put back the limit that another ta
   second.click("Save")
   first.click("Save")
   expect concerns(second) == ["1 open tube won’t last to the next shutdown."]
+}
+
+type Work = set_state | type_reading | plug_worn | import_reading | revise | roll_over | open_sample
+type NewSetup = lower_limit | next_inspection | other_exchanger
+
+// Does all but the last press.
+fn begin(tab: BrowserTab, work: Work) {
+  match work {
+    :set_state => tab.click("Show tube 1-1")
+    :type_reading => {
+      tab.click("Show tube 1-1")
+      tab.type("Latest loss, %", "55")
+    }
+    :plug_worn => {}
+    :import_reading => {
+      tab.click("File")
+      tab.click("Import readings…")
+      tab.type("Readings", "1,1,55")
+    }
+    :revise => {
+      tab.click("Setup")
+      tab.type("Service", "Reboiler")
+    }
+    :roll_over => {
+      tab.click("File")
+      tab.click("Start the next inspection…")
+      tab.type("Next shutdown on", "2039-01-01")
+    }
+    :open_sample => {
+      tab.click("File")
+      tab.click("Open the sample")
+    }
+  }
+}
+
+fn finish(tab: BrowserTab, work: Work) {
+  match work {
+    :set_state => tab.type("State", "Plugged before")
+    :type_reading => tab.press("enter")
+    :plug_worn => tab.click("Plug it")
+    :import_reading => tab.click("Import")
+    :revise | :roll_over => tab.click("Save")
+    :open_sample => tab.click("Replace")
+  }
+}
+
+fn set_up_again(take job: Job, setup: NewSetup) -> Job {
+  match setup {
+    :lower_limit => job.limits.wall_loss = 35
+    :other_exchanger => job.tag = "E-2"
+    :next_inspection => {
+      job = job.rolled_over()
+      job.schedule.shutdown = new_year(2035)
+      job.schedule.latest = new_year(2031)
+      job.schedule.earlier = new_year(2027)
+    }
+  }
+
+  job
+}
+
+test "work that was begun on one setup is never saved to another, and the person is told" {
+  set_time_limit(240s)
+  var first_job = sound_job()
+  measure(edit first_job, [id(1, 1)], 10, 30)
+  tab = open_job(first_job)
+  work = each(Work.all)
+  begin(tab, work)
+
+  // A dialog stays as it is when its tab hears of the change. The rest is stale only if it doesn't.
+  theirs = json.encode(set_up_again(first_job, each(NewSetup.all)))
+  tab.store(:unsent, "job", theirs, is_heard: tab.count(css("dialog[open]")) > 0)
+  finish(tab, work)
+  expect tab.stored(:unsent, "job") == theirs
+  expect tab.has_text(css("body"), "Another tab has changed this job’s setup")
 }
