@@ -32,16 +32,21 @@ pub action open_sample() {
 
 // The browser keeps only one job, so this asks before it replaces someone's own work.
 fn open(job: Job) {
-  if workspace.saved_job != sample_job() {
+  seen = workspace.saved_job
+  if seen != sample_job() {
     is_agreed = await dialog.confirm(
-      "Replace {workspace.saved_job.tag} with {job.tag}?",
+      "Replace {seen.tag} with {job.tag}?",
       detail: "This browser keeps one job at a time. To keep both, save this one to a file first.",
       accept: "Replace",
     )
     if not is_agreed { return }
   }
 
-  workspace.replace_job(job)
+  workspace.replace_job(seen, job) catch refusal {
+    toasts.show(refusal.message, kind: :error)
+    return
+  }
+
   viewpoint.start_afresh(:forecast)
 }
 

@@ -1,9 +1,11 @@
 // The job that's open, and all that follows from it. Every change is saved, and can be undone.
 import storage
 import extra/undo { History }
+import widgets/toasts
 import ./rules/clusters { clusters_of }
 import ./rules/job { Job, Mark, Plug }
 import ./rules/layout { TubeId }
+import ./rules/problem { Problem }
 import ./rules/review { review_of }
 import ./rules/sample { sample_job }
 import ./rules/survey { tubes_of }
@@ -37,15 +39,24 @@ pub live is_save_unreadable = @store.is_unreadable
 pub live can_undo = @history.can_undo()
 pub live can_redo = @history.can_redo()
 
-pub fn replace_job(next: Job) { change_job(_ => next) }
+pub fn replace_job(seen: Job, next: Job) { change_job(seen, _ => next) }
 
-// A tab that was frozen may have missed another's work, so each change starts from what's saved.
-pub fn change_job(change: fn(Job) -> Job) {
+// Another tab may have saved since the person saw the job, so each change starts from what's saved.
+// If that has another setup, it may be another inspection or exchanger, so the change is refused.
+pub fn change_job(seen: Job, change: fn(Job) -> Job) {
   @store.read_again()
+  if not @saved_job.has_same_setup(seen) {
+    fail Problem("Another tab has changed this job’s setup. Check the job, and start this again.")
+  }
+
   next = change(@saved_job)
   if next == @saved_job { return }
   @history.record(@saved_job)
   @store.set(next)
+}
+
+fn change_tubes(change: fn(Job) -> Job) {
+  change_job(@saved_job, change) catch refusal { toasts.show(refusal.message, kind: :error) }
 }
 
 fn marked(take base: Job, ids: [TubeId], mark: Mark) -> Job {
@@ -53,11 +64,11 @@ fn marked(take base: Job, ids: [TubeId], mark: Mark) -> Job {
   base
 }
 
-pub fn mark_tubes(ids: [TubeId], mark: Mark) { change_job(saved => marked(saved, ids, mark)) }
+pub fn mark_tubes(ids: [TubeId], mark: Mark) { change_tubes(saved => marked(saved, ids, mark)) }
 
 // Unlike a brush, this can turn an old plug into a planned one.
 pub fn set_plug(id: TubeId, plug: Plug) {
-  change_job(saved => marked(marked(saved, [id], :plug(:open)), [id], :plug(plug)))
+  change_tubes(saved => marked(marked(saved, [id], :plug(:open)), [id], :plug(plug)))
 }
 
 pub fn begin_stroke(mark: Mark) { @stroke = Stroke { mark } }

@@ -53,6 +53,11 @@ Job is Json
 
 pub fn Job.record(self, id: TubeId) -> Record { @records.get(id) else Record {} }
 
+// Whether two jobs differ in nothing but their readings and plugs.
+pub fn Job.has_same_setup(self, other: Job) -> Bool {
+  Job { ..self, records: Map() } == Job { ..other, records: Map() }
+}
+
 // What a brush does to a tube. A reading of none erases the one that was there.
 pub type Mark = reading(Inspection, Loss?) | plug(Plug)
 

@@ -9,6 +9,7 @@ import ../workspace
 import ./format
 
 pub view ImportDialog(on.close) {
+  var opened_on = workspace.saved_job
   var inspection: Inspection = if viewpoint.layer == :earlier { :earlier } else { :latest }
   var text = ""
   var problem: Text? = none
@@ -25,12 +26,8 @@ pub view ImportDialog(on.close) {
   }
 
   fn take_results() {
-    results = read_results(@text, workspace.saved_job.layout) catch refusal {
-      @problem = refusal.message
-      return
-    }
-
-    workspace.change_job(job => with_results(job, @inspection, results))
+    results = read_results(@text, @opened_on.layout)
+    workspace.change_job(@opened_on, job => with_results(job, @inspection, results))
     viewpoint.show_layer(if @inspection == :earlier { :earlier } else { :latest })
     toasts.show(
       "Imported the results for {results.size.with_noun("tube", "tubes")}.",
@@ -40,7 +37,7 @@ pub view ImportDialog(on.close) {
   }
 
   <dialog.AlertDialog class="import" aria-label="Import readings" on.close={on.close()}>
-    <form on.submit={take_results()}>
+    <form on.submit={take_results() catch refusal { @problem = refusal.message }}>
       <h2>"Import readings"</h2>
       <p class="muted">
         "Paste three columns: row, tube and wall loss in percent. NDD means no loss, and a blank means not inspected. Tubes that aren’t listed stay as they are."

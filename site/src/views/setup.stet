@@ -13,6 +13,7 @@ pub table Purpose | title: Str {
 }
 
 pub view SetupDialog(purpose: Purpose, on.close) {
+  var opened_on = workspace.saved_job
   var draft = match purpose {
     :revise => Draft.from_job(workspace.saved_job)
     :new_job => Draft {}
@@ -22,12 +23,11 @@ pub view SetupDialog(purpose: Purpose, on.close) {
   var problem: Text? = none
 
   fn save() {
-    described = @draft.job() catch refusal {
+    adopt(@draft.job(), purpose, @opened_on) catch refusal {
       @problem = refusal.message
       return
     }
 
-    adopt(described, purpose)
     on.close()
   }
 
@@ -56,15 +56,16 @@ pub view SetupDialog(purpose: Purpose, on.close) {
   </dialog.AlertDialog>
 }
 
-fn adopt(described: Job, purpose: Purpose) {
+fn adopt(described: Job, purpose: Purpose, opened_on: Job) {
   match purpose {
-    :revise => workspace.change_job(job => job.revised(described))
+    :revise => workspace.change_job(opened_on, job => job.revised(described))
     :new_job => {
-      workspace.replace_job(described)
+      // This form takes nothing from the job that it replaces, and names the one that's there now.
+      workspace.replace_job(workspace.saved_job, described)
       viewpoint.start_afresh(:earlier)
     }
     :next_inspection => {
-      workspace.change_job(job => job.revised(described).rolled_over())
+      workspace.change_job(opened_on, job => job.revised(described).rolled_over())
       viewpoint.start_afresh(:latest)
     }
   }
