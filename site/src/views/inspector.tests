@@ -1,4 +1,4 @@
-import test_tabs { css }
+import test_tabs { css, wait }
 import ../driving { classes, face, open_job, tube }
 import ../rules/fixtures { id, measure, sound_job }
 
@@ -49,4 +49,16 @@ test "a tube's state can go from any to any other" {
   expect classes(tab, "1-1") == "tube existing plug"
   tab.type("State", "Plug now")
   expect classes(tab, "1-1") == "tube planned plug"
+}
+
+test "a typed reading is kept when a finger touches the next tube" {
+  set_time_limit(120s)
+  tab = open_job(sound_job())
+  tab.click("Latest inspection")
+  tab.tap(tube("1-1"))
+  tab.type("Latest loss, %", "55")
+  tab.finger_down(tube("1-5"), 10.0, 10.0)
+  wait(100ms)
+  tab.finger_up()
+  expect (face(tab, "1-1"), face(tab, "1-5")) == ("55", "6")
 }
