@@ -62,3 +62,29 @@ test "a typed reading is kept when a finger touches the next tube" {
   tab.finger_up()
   expect (face(tab, "1-1"), face(tab, "1-5")) == ("55", "6")
 }
+
+type Press = mouse | finger
+
+test "however the map is pressed, what was typed is either saved or refused aloud" {
+  set_time_limit(240s)
+  tab = open_job(sound_job())
+  tab.click("Latest inspection")
+  tab.click("Show tube 1-1")
+  (tool, pressed_face) = each(("Select", "6"), ("Paint loss", "20"))
+  tab.click(tool)
+  (typed, typed_face, is_refused) = each(("55", "55", false), ("", "?", false), ("55.5", "6", true))
+  tab.type("Latest loss, %", typed)
+  match each(Press.all) {
+    :mouse => tab.click(tube("1-5"))
+    :finger => {
+      tab.finger_down(tube("1-5"), 10.0, 10.0)
+      wait(100ms)
+      tab.finger_up()
+    }
+  }
+
+  wait(1s)
+  expect (face(tab, "1-1"), face(tab, "1-5")) == (typed_face, pressed_face)
+  expect tab.has_text(css("body"), "Latest loss, %: This isn't valid.") == is_refused
+  expect tab.texts(css(".inspector h2")) == ["Tube 1-5 in pass 1"]
+}
