@@ -1,7 +1,7 @@
 // The tool in hand, and the stroke that it's making.
 import ./rules/job { Mark }
 import ./rules/layout { Point }
-import ./rules/picking { Brush, tube_at, tubes_along }
+import ./rules/picking { Brush, tubes_along }
 import ./rules/wear { Loss }
 import ./viewpoint
 import ./workspace
@@ -50,7 +50,6 @@ pub fn press(pointer: Int, point: Point) {
   // A second finger means a pinch or a resting hand, and not paint.
   if @drag is some(drag) and drag.pointer != pointer { return cancel() }
 
-  if tube_at(workspace.tubes, point) is some(tube) { viewpoint.select(tube.id) }
   workspace.begin_stroke(@mark else return)
   @drag = Drag { pointer, last: point }
   move(pointer, point)

@@ -113,3 +113,12 @@ test "a zoomed map is painted under the pointer, and only the Select tool pans i
   tab.drag(tube("3-7"), tube("3-10"))
   expect painted_count(tab) == 3 and not tab.bounding_box(tube("3-7")).overlaps(before)
 }
+
+test "a tap selects its tube on a zoomed map" {
+  set_time_limit(120s)
+  tab = open_job(sound_job())
+  tab.click("Zoom in")
+  wait(1s)
+  tab.tap(tube("3-7"))
+  expect tab.texts(css(".inspector h2")) == ["Tube 3-7 in pass 2"]
+}

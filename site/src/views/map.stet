@@ -17,12 +17,23 @@ fn point_under(event: PointerEvent) -> Point {
   viewpoint.end.seen(@plate.point_at(event.x / event.width, event.y / event.height))
 }
 
+// A finger leaves the focus in a field until its tap is over. To select another tube before then
+// would take that field away, with a reading that isn't yet saved.
+var touched_at: Point? = none
+
+fn select_at(point: Point) {
+  if tube_at(workspace.tubes, point) is some(tube) { viewpoint.select(tube.id) }
+}
+
 fn hear_press(event: PointerEvent) {
   if event.button != 0 { return }
 
   // The frame round the map would take a stroke for a pan.
   if painting.tool != :select { event.stop_propagation() }
-  painting.press(event.id, point_under(event))
+  point = point_under(event)
+  @touched_at = if event.touch or event.pen { point } else { none }
+  if @touched_at is none { select_at(point) }
+  painting.press(event.id, point)
 }
 
 fn hear_key(event: KeyEvent) {
@@ -65,6 +76,7 @@ pub view WorkingMap() {
       painting.move(event.id, point_under(event))
     }
     on.pointerup={painting.release(event.id)}
+    on.click={select_at(@touched_at.take() else return)}
     on.pointercancel={painting.cancel()}
     on.pointerleave={@pointer_at = none}
   >
