@@ -88,3 +88,14 @@ test "however the map is pressed, what was typed is either saved or refused alou
   expect tab.has_text(css("body"), "Latest loss, %: This isn't valid.") == is_refused
   expect tab.texts(css(".inspector h2")) == ["Tube 1-5 in pass 1"]
 }
+
+test "the chart carries an old reading on to the shutdown only if that condemns the tube" {
+  var job = sound_job()
+  measure(edit job, [id(1, 1)], 10, none)
+  measure(edit job, [id(1, 2)], 25, none)
+  tab = open_job(job)
+  for (number, lines) in [("1-1", 0), ("1-2", 1)] {
+    tab.click("Show tube {number}")
+    expect tab.count(css(".projection")) == lines
+  }
+}
