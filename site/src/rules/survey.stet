@@ -60,5 +60,12 @@ pub fn tubes_of(job: Job) -> List<Tube> {
     }
   }
 
+  // Without a latest reading, a tube has no line of wear that anything could draw as lasting.
+  claim every tube in result {
+    if tube.readings.latest is none and tube.trend is some(trend) {
+      trend.loss_at(job.schedule.age_on(job.schedule.shutdown)) >= job.limits.wall_loss
+    }
+  }
+
   job.layout.ids().map(id => tube_of(job, id))
 }
