@@ -24,6 +24,7 @@ pub fn tube_of(job: Job, id: TubeId) -> Tube {
   require job.layout.has(id)
 
   record = job.record(id)
+  verdict = verdict_of(record.readings, job.schedule, job.limits.wall_loss)
   Tube {
     id,
     pass: job.layout.pass_of(id),
@@ -31,8 +32,8 @@ pub fn tube_of(job: Job, id: TubeId) -> Tube {
     center: job.layout.center_of(id),
     readings: record.readings,
     plug: record.plug,
-    trend: trend_of(record.readings, job.schedule),
-    verdict: verdict_of(record.readings, job.schedule, job.limits.wall_loss),
+    trend: if verdict == :uninspected { none } else { trend_of(record.readings, job.schedule) },
+    verdict,
   }
 }
 
