@@ -76,7 +76,7 @@ pub view WorkingMap() {
       painting.move(event.id, point_under(event))
     }
     on.pointerup={painting.release(event.id)}
-    on.click={select_at(@touched_at.take() else return)}
+    on.mouseup={select_at(@touched_at.take() else return)}
     on.pointercancel={painting.cancel()}
     on.pointerleave={@pointer_at = none}
   >
