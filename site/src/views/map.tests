@@ -39,3 +39,16 @@ test "on the screen too, the styles leave the rear as the front's mirror image" 
     expect (first.x < last.x) == is_on_left and first.y < last.y
   }
 }
+
+test "a pass's label hides no part of the widest row's number" {
+  tab = open_job(sound_job().with_layout(Layout { rows: [10, 24, 10], is_split: true }))
+  label = tab.bounding_box(css("#map .pass-label", text: "Pass 1"))
+  expect not label.overlaps(tab.bounding_box(css("#map .row-number", text: "2")))
+}
+
+test "a narrow pass's label is level with it, and not with the pass above" {
+  tab = open_job(sound_job().with_layout(Layout { rows: List.filled(21, 4), partitions: [1, 2] }))
+  label = tab.bounding_box(css("#map .pass-label", text: "Pass 2"))
+  own = tab.bounding_box(tube("2-4"))
+  expect own.y < label.y + label.height / 2.0 < own.y + own.height
+}
