@@ -4,6 +4,11 @@ import ./survey { Tube }
 
 pub const tube_radius = 13
 pub const flange_width = 46
+pub const label_width = 76
+pub const label_height = 32
+
+// How far the middle of a row's number is from the middle of its first tube.
+pub const row_number_offset = 28
 
 // The row numbers go in this margin, outside the outermost tubes' centers.
 const margin = 46

@@ -3,7 +3,7 @@ import ../rules/end_map { End, Spot }
 import ../rules/job { Job }
 import ../rules/layout { Layout }
 import ../rules/lens { Face, Lens, shade_of }
-import ../rules/plate { Plate, flange_width, tube_radius }
+import ../rules/plate { Plate, flange_width, label_height, label_width, row_number_offset, tube_radius }
 import ../rules/review { PassReview }
 import ../rules/wear { LossLimit }
 
@@ -36,13 +36,13 @@ pub view Tubesheet(
       />
     }
     for spot in spots.filter(it => it.tube.id.tube == 1) key spot.tube.id {
-      x = spot.at.x + (if end == :front { -28 } else { 28 })
+      x = spot.at.x + (if end == :front { -row_number_offset } else { row_number_offset })
       <text class="row-number" x={x} y={spot.at.y}>"{spot.tube.id.row}"</text>
     }
     for pass in passes {
       at = end.seen(plate.pass_label_at(job.layout, @tubes, pass.number))
       <g class="pass-label" class.over={pass.excess > 0} transform="translate({at.x} {at.y})">
-        <rect x="-38" y="-16" width="76" height="32" rx="16"/>
+        <rect x={-label_width / 2} y={-label_height / 2} width={label_width} height={label_height} rx={label_height / 2}/>
         <text>"Pass {pass.number}"</text>
       </g>
     }
