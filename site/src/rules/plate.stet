@@ -10,8 +10,9 @@ pub const label_height = 32
 // How far the middle of a row's number is from the middle of its first tube.
 pub const row_number_offset = 28
 
-// The row numbers go in this margin, outside the outermost tubes' centers.
-const margin = 46
+// The row numbers go in this margin, outside the outermost tubes' centers. It's wide enough to keep
+// them clear of the passes' labels, which overhang the flange.
+const margin = 56
 
 pub data Plate { radius: Int }
 
@@ -39,7 +40,7 @@ pub fn Plate.half_width_at(self, y: Int) -> Int { root(@radius * @radius - y * y
 // A pass is labeled on the flange, level with its middle and on its own side.
 pub fn Plate.pass_label_at(self, layout: Layout, tubes: [Tube], pass: Int) -> Point {
   own = tubes.filter(tube => tube.pass == pass)
-  y = (own[0].center.y + own[own.size - 1].center.y) / 2 * @bolt_circle() / (@radius - margin / 2)
+  y = (own[0].center.y + own[own.size - 1].center.y) / 2
   x = root(@bolt_circle().pow(2) - y * y)
   Point { x: if layout.is_split and own[0].center.x < 0 { -x } else { x }, y }
 }
