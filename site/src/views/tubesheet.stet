@@ -3,7 +3,9 @@ import ../rules/end_map { End, Spot }
 import ../rules/job { Job }
 import ../rules/layout { Layout }
 import ../rules/lens { Face, Lens, shade_of }
-import ../rules/plate { Plate, flange_width, label_height, label_width, row_number_offset, tube_radius }
+import ../rules/plate {
+  Plate, flange_width, label_height, label_width, row_number_offset, tube_radius,
+}
 import ../rules/review { PassReview }
 import ../rules/wear { LossLimit }
 
@@ -42,7 +44,13 @@ pub view Tubesheet(
     for pass in passes {
       at = end.seen(plate.pass_label_at(job.layout, @tubes, pass.number))
       <g class="pass-label" class.over={pass.excess > 0} transform="translate({at.x} {at.y})">
-        <rect x={-label_width / 2} y={-label_height / 2} width={label_width} height={label_height} rx={label_height / 2}/>
+        <rect
+          x={-label_width / 2}
+          y={-label_height / 2}
+          width={label_width}
+          height={label_height}
+          rx={label_height / 2}
+        />
         <text>"Pass {pass.number}"</text>
       </g>
     }
