@@ -73,6 +73,9 @@ pub fn Record.marked(self, mark: Mark) -> Record {
     result.plug == @plug
   }
 
+  // An open tube that's marked to plug can't pass for one that's been plugged, and miss the list.
+  claim if mark is :plug(plug) and @plug != :existing { result.plug == plug }
+
   match mark {
     :reading(:earlier, loss) => Record { ..self, readings: Readings { ..@readings, earlier: loss } }
     :reading(:latest, loss) => Record { ..self, readings: Readings { ..@readings, latest: loss } }

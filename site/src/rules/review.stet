@@ -34,6 +34,12 @@ pub fn review_of(job: Job, tubes: [Tube]) -> Review {
 
   claim is_count_of(result.bundle, tubes)
 
+  // Each open tube that's in doubt is counted, and under its own heading.
+  claim result.bundle.condemned
+    == tubes.count(tube => tube.plug == :open and tube.verdict is :spent | :failing)
+  claim result.bundle.uninspected
+    == tubes.count(tube => tube.plug == :open and tube.verdict == :uninspected)
+
   // A plan is never called ready while it leaves a tube in service that isn't known to last.
   claim if result.is_ready() {
     every tube in tubes { tube.plug != :open or tube.verdict.will_last }
@@ -132,6 +138,8 @@ pub fn Review.concerns(self) -> List<Concern> {
   }
 
   claim if @bundle_excess > 0 { result.has(:bundle_over(@bundle_excess)) }
+  claim if @bundle.condemned > 0 { result.has(:condemned_open(@bundle.condemned)) }
+  claim if @bundle.uninspected > 0 { result.has(:uninspected_open(@bundle.uninspected)) }
 
   claim every concern in result {
     match concern {
