@@ -38,3 +38,18 @@ pub fn measure(edit job: Job, ids: [TubeId], earlier: Loss?, latest: Loss?) {
   job.mark(ids, :reading(:earlier, earlier))
   job.mark(ids, :reading(:latest, latest))
 }
+
+// One row, whose first tube is worn through its limit, and whose last missed the latest inspection.
+pub fn three_tube_job() -> Job {
+  var job = Job {
+    tag: "E-9",
+    layout: Layout { rows: [3] },
+    schedule: round_schedule,
+    tube_side: TubeSide { flow: 5, bore: 19.86 },
+  }
+
+  measure(edit job, [id(1, 1)], 5, 80)
+  measure(edit job, [id(1, 2)], 5, 6)
+  measure(edit job, [id(1, 3)], 25, none)
+  job
+}

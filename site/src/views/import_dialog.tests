@@ -1,6 +1,6 @@
 import test_tabs { BrowserTab, css }
 import ../driving { face, open_job }
-import ../rules/fixtures { sound_job }
+import ../rules/fixtures { sound_job, three_tube_job }
 
 with test_tabs
 
@@ -29,4 +29,35 @@ test "one bad line imports nothing" {
   expect tab.is_visible("Line 2: this bundle has no tube 9-1.")
   tab.click("Cancel")
   expect face(tab, "1-1") == "8"
+}
+
+fn import_into_three_tubes(lines: Str) -> BrowserTab {
+  tab = open_job(three_tube_job())
+  tab.click("Latest inspection")
+  tab.click("File")
+  tab.click("Import readings…")
+  tab.type("Readings", lines)
+  tab.click("Import")
+  tab
+}
+
+fn readings(tab: BrowserTab) -> Text { tab.texts(css("#map .tube text")).join(" ") }
+
+test "an import that would lower or erase a reading asks first, and is one step to undo" {
+  tab = import_into_three_tubes("1,1,NDD\n1,2,\n1,3,26")
+  expect readings(tab) == "80 6 ?"
+  expect tab.texts(css("dialog h2")) == ["This import would lower or erase 2 readings"]
+  expect tab.texts(css("dialog td")) == ["1-1", "80%", "0%", "1-2", "6%", "None"]
+
+  (answer, expected) =
+    each(("Keep the deeper readings", "80 6 26"), ("Replace them", "0 ? 26"), ("Cancel", "80 6 ?"))
+  tab.click(answer)
+  expect readings(tab) == expected and tab.count(css("dialog")) == 0
+  if answer != "Cancel" { tab.click("Undo") }
+  expect readings(tab) == "80 6 ?" and tab.is_disabled("Undo")
+}
+
+test "an import that lowers nothing asks nothing" {
+  tab = import_into_three_tubes("1,1,80\n1,2,7\n1,3,")
+  expect readings(tab) == "80 7 ?" and tab.count(css("dialog")) == 0
 }
