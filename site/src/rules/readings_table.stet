@@ -97,7 +97,31 @@ fn read_line(cells: [Text], layout: Layout) -> (TubeId, Loss?) {
   (id, read_loss(loss_cell))
 }
 
-pub fn with_results(take job: Job, inspection: Inspection, results: Results) -> Job {
+// A reading that an import would lower, or erase.
+pub data Lowering { id: TubeId, from: Loss, to: Loss? }
+
+// What the person has said about those. To replace some is no consent to replace any other.
+pub type Answer = unasked | keep_deeper | replace(List<Lowering>)
+
+pub fn imported(job: Job, inspection: Inspection, results: Results, answer: Answer) -> Job {
+  // No reading of either inspection is lowered or erased, unless that very change was agreed to.
+  claim if succeeds {
+    every id: TubeId {
+      every which: Inspection {
+        to = result.record(id).readings.at(which)
+        if job.record(id).readings.at(which) is some(from) and not is_at_least(to, from) {
+          which == inspection
+            and answer is :replace(agreed)
+            and agreed.has(Lowering { id, from, to })
+        }
+      }
+    }
+  }
+
+  with_results(job, inspection, results)
+}
+
+fn with_results(take job: Job, inspection: Inspection, results: Results) -> Job {
   // A tube that isn't listed keeps the reading that it has, or stays without one.
   claim every id: TubeId {
     if not results.has(id) { result.record(id) == job.record(id) }

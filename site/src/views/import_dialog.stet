@@ -2,7 +2,7 @@
 import uploads
 import widgets/dialog
 import widgets/toasts
-import ../rules/readings_table { read_results, with_results }
+import ../rules/readings_table { imported, read_results }
 import ../rules/wear { Inspection }
 import ../viewpoint
 import ../workspace
@@ -27,7 +27,7 @@ pub view ImportDialog(on.close) {
 
   fn take_results() {
     results = read_results(@text, @opened_on.layout)
-    workspace.change_job(@opened_on, job => with_results(job, @inspection, results))
+    workspace.change_job(@opened_on, job => imported(job, @inspection, results, :unasked))
     viewpoint.show_layer(if @inspection == :earlier { :earlier } else { :latest })
     toasts.show(
       "Imported the results for {results.size.with_noun("tube", "tubes")}.",
