@@ -43,7 +43,7 @@ pub fn replace_job(seen: Job, next: Job) { change_job(seen, _ => next) }
 
 // Another tab may have saved since the person saw the job, so each change starts from what's saved.
 // If that has another setup, it may be another inspection or exchanger, so the change is refused.
-pub fn change_job(seen: Job, change: fn(Job) -> Job) {
+pub fn change_job<E>(seen: Job, change: fn(Job) -> Job fails E) {
   @store.read_again()
   if not @saved_job.has_same_setup(seen) {
     fail Problem("Another tab has changed this job’s setup. Check the job, and start this again.")

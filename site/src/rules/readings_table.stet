@@ -1,5 +1,6 @@
 // Reads an inspection's results from a table of row, tube and wall loss.
 import csv
+import fields
 import ./heading { names_row_tube_and_loss }
 import ./job { Job, is_at_least }
 import ./layout { Layout, TubeId }
@@ -99,9 +100,12 @@ fn read_line(cells: [Text], layout: Layout) -> (TubeId, Loss?) {
 
 // A reading that an import would lower, or erase.
 pub data Lowering { id: TubeId, from: Loss, to: Loss? }
+pub Lowering is fields.Fields
 
 // What the person has said about those. To replace some is no consent to replace any other.
 pub type Answer = unasked | keep_deeper | replace(List<Lowering>)
+
+pub data NeedsAnswer { lowerings: List<Lowering> }
 
 pub fn imported(job: Job, inspection: Inspection, results: Results, answer: Answer) -> Job {
   // No reading of either inspection is lowered or erased, unless that very change was agreed to.
@@ -118,7 +122,53 @@ pub fn imported(job: Job, inspection: Inspection, results: Results, answer: Answ
     }
   }
 
-  with_results(job, inspection, results)
+  // It asks just when a reading would fall that hasn't been answered for.
+  spec falls = lowerings_of(job, inspection, results)
+  claim fails == match answer {
+    :unasked => not falls.is_empty()
+    :keep_deeper => false
+    :replace(agreed) => not falls.all(fall => agreed.has(fall))
+  }
+
+  // A reading that's kept is left just as it was, and every other result is imported.
+  claim if succeeds {
+    every id in job.layout.ids() {
+      before = job.record(id)
+      result.record(id) == match results.get(id) {
+        some(loss) if answer != :keep_deeper or is_at_least(loss, before.readings.at(inspection)) =>
+          before.marked(:reading(inspection, loss))
+        else => before
+      }
+    }
+  }
+
+  lowerings = lowerings_of(job, inspection, results)
+  var taken = copy results
+  match answer {
+    :unasked => if not lowerings.is_empty() { fail NeedsAnswer { lowerings } }
+    :keep_deeper => taken.retain((id, loss) => lowering_of(job, inspection, id, loss) is none)
+    :replace(agreed) => if not lowerings.all(it => agreed.has(it)) {
+      fail NeedsAnswer { lowerings }
+    }
+  }
+
+  with_results(job, inspection, taken)
+}
+
+pub fn lowerings_of(job: Job, inspection: Inspection, results: Results) -> List<Lowering> {
+  claim every it: Lowering {
+    result.has(it)
+      == (job.record(it.id).readings.at(inspection) == it.from
+        and results.get(it.id) == some(it.to)
+        and not is_at_least(it.to, it.from))
+  }
+
+  job.layout.ids().filter_map(id => lowering_of(job, inspection, id, try results.get(id)))
+}
+
+fn lowering_of(job: Job, inspection: Inspection, id: TubeId, to: Loss?) -> Lowering? {
+  from = try job.record(id).readings.at(inspection)
+  if (to else -1) < from { Lowering { id, from, to } } else { none }
 }
 
 fn with_results(take job: Job, inspection: Inspection, results: Results) -> Job {

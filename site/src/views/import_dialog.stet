@@ -1,18 +1,24 @@
 // The form that takes an inspection's results from a file or the clipboard.
 import uploads
+import extra/data_table { column }
 import widgets/dialog
 import widgets/toasts
-import ../rules/readings_table { imported, read_results }
+import ../rules/problem { Problem }
+import ../rules/readings_table {
+  Answer, Lowering, NeedsAnswer, imported, lowerings_of, read_results,
+}
 import ../rules/wear { Inspection }
 import ../viewpoint
 import ../workspace
 import ./format
+import ./tube_table { whole_list }
 
 pub view ImportDialog(on.close) {
   var opened_on = workspace.saved_job
   var inspection: Inspection = if viewpoint.layer == :earlier { :earlier } else { :latest }
   var text = ""
   var problem: Text? = none
+  var question: List<Lowering>? = none
 
   fn load(file: File) {
     loaded = await Files.read_text(file)
@@ -25,19 +31,31 @@ pub view ImportDialog(on.close) {
     @text = loaded else ""
   }
 
-  fn take_results() {
+  fn take_results(answer: Answer) {
     results = read_results(@text, @opened_on.layout)
-    workspace.change_job(@opened_on, job => imported(job, @inspection, results, :unasked))
+    workspace.change_job(@opened_on, job => imported(job, @inspection, results, answer))
     viewpoint.show_layer(if @inspection == :earlier { :earlier } else { :latest })
-    toasts.show(
-      "Imported the results for {results.size.with_noun("tube", "tubes")}.",
-      kind: :success,
-    )
+    kept = lowerings_of(workspace.saved_job, @inspection, results).size
+    toasts.show(summary(results.size - kept, kept), kind: :success)
     on.close()
   }
 
+  fn submit(answer: Answer) {
+    take_results(answer) catch error {
+      match error {
+        NeedsAnswer(needed) => @question = needed.lowerings
+        Problem(refusal) => (@question, @problem) = (none, refusal.message)
+      }
+    }
+  }
+
+  if @question is some(lowerings) {
+    <Question lowerings={lowerings} on.answer={submit(value)} on.close={on.close()}/>
+    return
+  }
+
   <dialog.AlertDialog class="import" aria-label="Import readings" on.close={on.close()}>
-    <form on.submit={take_results() catch refusal { @problem = refusal.message }}>
+    <form on.submit={submit(:unasked)}>
       <h2>"Import readings"</h2>
       <p class="muted">
         "Paste three columns: row, tube and wall loss in percent. NDD means no loss, and a blank means not inspected. Tubes that aren’t listed stay as they are."
@@ -70,6 +88,50 @@ pub view ImportDialog(on.close) {
       <footer>
         <button type="button" on.click={on.close()}>"Cancel"</button>
         <button class="primary">"Import"</button>
+      </footer>
+    </form>
+  </dialog.AlertDialog>
+}
+
+fn summary(taken: Int, kept: Int) -> Text {
+  start = "Imported the results for {taken.with_noun("tube", "tubes")}"
+  if kept == 0 { return "{start}." }
+  "{start}, and kept {kept.with_noun("deeper reading", "deeper readings")}."
+}
+
+live columns = [
+  column("tube", "Tube", has_data: false),
+  column("from", "Old", sortable: false),
+  column("to", "New", sortable: false),
+]
+
+view Question(lowerings: List<Lowering>, on.answer: Answer, on.close) {
+  live table = data_table.table(lowerings, it => it.id.label(), @columns, whole_list)
+
+  <dialog.AlertDialog aria-label="Lower these readings?" on.close={on.close()}>
+    <form on.submit={on.answer(:keep_deeper)}>
+      <h2>"This import would lower or erase {lowerings.size.with_noun("reading", "readings")}"</h2>
+      <p class="muted">
+        "Keep them or replace them. Either way, the rest of the table is imported."
+      </p>
+      <data_table.Table
+        table={@table}
+        label="Readings that would fall"
+        cards={false}
+        style.max-height="40vh"
+      >
+        view cell(lowering, field) {
+          match field {
+            "tube" => "{lowering.id.label()}"
+            "from" => "{format.loss(lowering.from)}"
+            else => if lowering.to is none { "None" } else { "{format.loss(lowering.to)}" }
+          }
+        }
+      </data_table.Table>
+      <footer>
+        <button type="button" on.click={on.close()}>"Cancel"</button>
+        <button type="button" on.click={on.answer(:replace(lowerings))}>"Replace them"</button>
+        <button class="primary" autofocus>"Keep the deeper readings"</button>
       </footer>
     </form>
   </dialog.AlertDialog>

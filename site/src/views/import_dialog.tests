@@ -1,6 +1,7 @@
+import json
 import test_tabs { BrowserTab, css }
 import ../driving { face, open_job }
-import ../rules/fixtures { sound_job, three_tube_job }
+import ../rules/fixtures { id, sound_job, three_tube_job }
 
 with test_tabs
 
@@ -17,6 +18,7 @@ test "a file's readings go to the chosen inspection, and leave the rest alone" {
   tab.type(css("dialog input[type=file]"), "probe.csv")
   tab.type("Inspection", "Earlier, 1 Jan 2023")
   tab.click("Import")
+  tab.click("Replace them")
   expect (face(tab, "2-3"), face(tab, "2-4"), face(tab, "3-2")) == ("41", "?", "4")
   tab.click("Latest inspection")
   expect face(tab, "2-3") == "6"
@@ -60,4 +62,36 @@ test "an import that would lower or erase a reading asks first, and is one step 
 test "an import that lowers nothing asks nothing" {
   tab = import_into_three_tubes("1,1,80\n1,2,7\n1,3,")
   expect readings(tab) == "80 7 ?" and tab.count(css("dialog")) == 0
+}
+
+test "Enter keeps the deeper readings, and says so" {
+  tab = import_into_three_tubes("1,1,79\n1,2,\n1,3,26")
+  tab.press("enter")
+  expect readings(tab) == "80 6 26"
+  expect tab.is_visible("Imported the results for 1 tube, and kept 2 deeper readings.")
+}
+
+test "a reading that another tab saves during the question isn't lowered by the answer" {
+  tab = import_into_three_tubes("1,1,NDD\n1,3,26")
+  var theirs = three_tube_job()
+  (tube, listed, kept) =
+    each((1, "1-1 90% 0%", "90 6 26"), (3, "1-1 80% 0% 1-3 90% 26%", "80 6 90"))
+  theirs.mark([id(1, tube)], :reading(:latest, 90))
+  tab.store(:unsent, "job", json.encode(theirs), is_heard: each(true, false))
+  tab.click("Replace them")
+  expect tab.stored(:unsent, "job") == json.encode(theirs)
+  expect tab.texts(css("dialog td")).join(" ") == listed
+
+  tab.click("Keep the deeper readings")
+  expect readings(tab) == kept
+}
+
+test "an answer is refused if another tab has changed the setup since the question" {
+  tab = import_into_three_tubes("1,1,NDD")
+  var theirs = three_tube_job()
+  theirs.tag = "E-10"
+  tab.store(:unsent, "job", json.encode(theirs))
+  tab.click("Replace them")
+  expect readings(tab) == "80 6 ?"
+  expect tab.has_text(css("dialog"), "Another tab has changed this job’s setup")
 }

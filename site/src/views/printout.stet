@@ -1,9 +1,8 @@
 // The sheets that go to the crew: a plugging list, and a map of each end.
-import extra/data_table { Query, column }
+import extra/data_table { column }
 import ../rules/capacity { Tally }
 import ../rules/end_map { End, Spot, end_maps, printed_lens }
 import ../rules/job { Job, Share }
-import ../rules/layout { max_row_size, max_rows }
 import ../rules/listing { plugging_list }
 import ../rules/plate { Plate }
 import ../rules/review { Review, review_of }
@@ -12,7 +11,7 @@ import ./findings { Findings }
 import ./format
 import ./legend { Legend }
 import ./tube_numbers { TubeNumbers }
-import ./tube_table { cell_text }
+import ./tube_table { cell_text, whole_list }
 import ./tubesheet { Tubesheet }
 
 pub view Printout(job: Job, tubes: List<Tube>) {
@@ -112,9 +111,6 @@ live list_columns = [
   column("front", "Front done", has_data: false),
   column("rear", "Rear done", has_data: false),
 ]
-
-// One page holds the largest bundle, so that every row is printed.
-const whole_list = Query { page_size: max_rows * max_row_size }
 
 view PluggingList(job: Job) {
   live entries = plugging_list(job)

@@ -1,12 +1,16 @@
 // Every tube in a table, with the worst first.
-import extra/data_table { DataTable, FilterOption, column }
+import extra/data_table { DataTable, FilterOption, Query, column }
 import ../rules/job { Plug }
+import ../rules/layout { max_row_size, max_rows }
 import ../rules/listing { Entry, entry_of }
 import ../rules/wear { Verdict }
 import ../viewpoint
 import ../workspace
 import ./format
 import ./inspector { VerdictBadge }
+
+// For a table of tubes that has to show every row. One page holds the largest bundle.
+pub const whole_list = Query { page_size: max_rows * max_row_size }
 
 live columns = [
   column("number", "Tube"),
