@@ -22,3 +22,15 @@ pub fn tube(number: Str) -> Text { css("#map [data-tube='{number}']") }
 pub fn classes(tab: BrowserTab, number: Str) -> Text {
   tab.attribute(tube(number), "class") else panic("every tube has a class")
 }
+
+pub fn start_next_inspection(tab: BrowserTab, shutdown: Str) {
+  tab.click("File")
+  tab.click("Start the next inspection…")
+  tab.type("Next shutdown on", shutdown)
+  tab.click("Save")
+}
+
+// The selected tube's verdict, and any loss that it's given at the shutdown.
+pub fn forecast(tab: BrowserTab) -> List<Text> {
+  tab.texts(css(".inspector .verdict-badge, .figures div:nth-child(2) dd"))
+}

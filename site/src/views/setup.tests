@@ -1,6 +1,6 @@
 import test_tabs { css }
-import ../driving { classes, concerns, face, open_job }
-import ../rules/fixtures { id, measure, sound_job }
+import ../driving { classes, concerns, face, forecast, open_job, start_next_inspection }
+import ../rules/fixtures { id, measure, sound_job, three_tube_job }
 import ../rules/job { Job, Limits }
 import ../rules/layout { Layout }
 
@@ -120,4 +120,15 @@ test "the next inspection warns of the plugs that a smaller layout would drop" {
   tab.type("Tubes in each row", "10 10 / 15 14")
   expect tab.has_text(css("dialog"), "Those of 1 tube will be dropped.")
   expect tab.has_text(css("dialog"), "planned plugs count as fitted.")
+}
+
+test "a tube that missed an inspection wears on from its reading's own date" {
+  tab = open_job(three_tube_job())
+  start_next_inspection(tab, "2035-01-01")
+  tab.click("Show tube 1-3")
+  expect forecast(tab) == ["Won’t last", "62%"]
+
+  tab.type("Latest loss, %", "38")
+  tab.press("enter")
+  expect forecast(tab) == ["Watch", "47%"]
 }
