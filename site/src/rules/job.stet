@@ -2,7 +2,7 @@
 import fields
 import json { Json }
 import ./layout { Layout, TubeId }
-import ./wear { Inspection, Loss, LossLimit, Readings, Schedule, verdict_of }
+import ./wear { Inspection, Loss, LossLimit, Readings, Schedule, trend_of, verdict_of }
 
 pub type Tenths = Decimal(1)
 pub type Hundredths = Decimal(2)
@@ -131,6 +131,30 @@ pub fn Job.revised(self, described: Job) -> Job {
   claim identical(result, Job { ..described, records: result.records })
 
   Job { ..described, records: @with_layout(described.layout).records }
+}
+
+// Moves on one inspection, to the dates and the rest of the setup that are described.
+pub fn Job.at_next_inspection(self, described: Job) -> Job {
+  // A tube that missed the inspection just ended keeps its reading, with that reading's own date.
+  claim every id: TubeId {
+    (before, after) = (@record(id).readings, result.record(id).readings)
+    if described.layout.has(id) and before.earlier is not none and before.latest is none {
+      after.earlier == before.earlier
+        and after.date_of(:earlier, result.schedule) == before.date_of(:earlier, @schedule)
+    }
+  }
+
+  // So missing an inspection never makes a tube seem to be wearing more slowly.
+  claim every id: TubeId {
+    (before, after) = (@record(id).readings, result.record(id).readings)
+    if described.layout.has(id)
+        and before.latest is none
+        and described.schedule.installed == @schedule.installed {
+      trend_of(after, result.schedule) == trend_of(before, @schedule)
+    }
+  }
+
+  @revised(described).rolled_over()
 }
 
 // Moves on one inspection. The plugs have been fitted, and each tube's deepest reading so far

@@ -41,6 +41,10 @@ pub fn Readings.at(self, inspection: Inspection) -> Loss? {
   if inspection == :earlier { @earlier } else { @latest }
 }
 
+pub fn Readings.date_of(self, inspection: Inspection, schedule: Schedule) -> Date {
+  schedule.date_of(inspection)
+}
+
 // A straight line that starts from `loss` at `age`, and rises by `gain` points every `days`.
 pub data Trend { age: Int, loss: Loss, gain: Loss, days: Int } where days >= 1
 

@@ -65,7 +65,7 @@ fn adopt(described: Job, purpose: Purpose, opened_on: Job) {
       viewpoint.start_afresh(:earlier)
     }
     :next_inspection => {
-      workspace.change_job(opened_on, job => job.revised(described).rolled_over())
+      workspace.change_job(opened_on, job => job.at_next_inspection(described))
       viewpoint.start_afresh(:latest)
     }
   }
