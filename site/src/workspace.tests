@@ -1,7 +1,7 @@
 import json
 import test_tabs { BrowserTab, css, open_tab }
 import ./driving { classes, concerns, open_job }
-import ./rules/fixtures { id, measure, new_year, sound_job }
+import ./rules/fixtures { four_years_on, id, measure, sound_job }
 import ./rules/job { Job }
 
 with test_tabs
@@ -111,12 +111,7 @@ fn set_up_again(take job: Job, setup: NewSetup) -> Job {
   match setup {
     :lower_limit => job.limits.wall_loss = 35
     :other_exchanger => job.tag = "E-2"
-    :next_inspection => {
-      job = job.rolled_over()
-      job.schedule.shutdown = new_year(2035)
-      job.schedule.latest = new_year(2031)
-      job.schedule.earlier = new_year(2027)
-    }
+    :next_inspection => job = four_years_on(job)
   }
 
   job

@@ -53,3 +53,15 @@ pub fn three_tube_job() -> Job {
   measure(edit job, [id(1, 3)], 25, none)
   job
 }
+
+// The next inspection is at the shutdown, and the next shutdown is four years after that.
+pub fn four_years_on(job: Job) -> Job {
+  schedule = Schedule {
+    ..job.schedule,
+    earlier: job.schedule.latest,
+    latest: job.schedule.shutdown,
+    shutdown: new_year(job.schedule.shutdown.year + 4),
+  }
+
+  job.at_next_inspection(Job { ..job, schedule, records: Map() })
+}

@@ -1,6 +1,7 @@
 // A job is all that's known about one exchanger. It's what gets saved, and what Undo restores.
 import fields
 import json { Json }
+import time { Date }
 import ./layout { Layout, TubeId }
 import ./wear { Inspection, Loss, LossLimit, Readings, Schedule, trend_of, verdict_of }
 
@@ -47,7 +48,7 @@ pub data Job {
   records: Map<TubeId, Record> = Map(),
 }
   // A plug on a tube that the layout doesn't have would be on neither map.
-  where records.all((id, _) => layout.has(id))
+  where records.all((id, record) => layout.has(id) and record.readings.fit(schedule))
 
 Job is Json
 
@@ -67,6 +68,10 @@ pub fn Record.marked(self, mark: Mark) -> Record {
     == if mark is :reading(:earlier, loss) { loss } else { @readings.earlier }
   claim result.readings.latest
     == if mark is :reading(:latest, loss) { loss } else { @readings.latest }
+
+  // A new earlier reading takes its inspection's date, and no other mark changes a date.
+  claim result.readings.kept_from
+    == if mark is :reading(:earlier, _) { none } else { @readings.kept_from }
   claim if mark is :plug(plug) {
     (result.plug == :open) == (plug == :open)
   } else {
@@ -77,7 +82,10 @@ pub fn Record.marked(self, mark: Mark) -> Record {
   claim if mark is :plug(plug) and @plug != :existing { result.plug == plug }
 
   match mark {
-    :reading(:earlier, loss) => Record { ..self, readings: Readings { ..@readings, earlier: loss } }
+    :reading(:earlier, loss) => Record {
+      ..self,
+      readings: Readings { earlier: loss, latest: @readings.latest, kept_from: none },
+    }
     :reading(:latest, loss) => Record { ..self, readings: Readings { ..@readings, latest: loss } }
     // Brushing over an old plug mustn't put it on the list of plugs to fit.
     :plug(:planned) if @plug == :existing => self
@@ -122,23 +130,51 @@ pub fn Job.with_layout(self, layout: Layout) -> Job {
   Job { ..self, layout, records }
 }
 
+// New dates would put this tube's kept reading too early or too late.
+pub data StrandedReading { id: TubeId, taken: Date }
+
 // Takes a new description of the exchanger, and keeps the work that's been done on it.
 pub fn Job.revised(self, described: Job) -> Job {
   claim every id: TubeId {
-    if described.layout.has(id) { result.record(id) == @record(id) }
+    if succeeds and described.layout.has(id) { result.record(id) == @record(id) }
   }
 
-  claim identical(result, Job { ..described, records: result.records })
+  claim if succeeds {
+    identical(result, Job { ..described, records: result.records })
+  }
 
-  Job { ..described, records: @with_layout(described.layout).records }
+  // It's refused just for a reading that's kept, and that the new dates leave no room for.
+  claim fails == any id: TubeId {
+    described.layout.has(id)
+      and @record(id).readings.kept_from is some(taken)
+      and (taken.day_number() <= described.schedule.installed.day_number()
+        or taken.day_number() > described.schedule.earlier.day_number())
+  }
+
+  records = @with_layout(described.layout).records
+  for id, record in records {
+    if record.readings.kept_from is some(taken) and not record.readings.fit(described.schedule) {
+      fail StrandedReading { id, taken }
+    }
+  }
+
+  Job { ..described, records }
 }
 
 // Moves on one inspection, to the dates and the rest of the setup that are described.
 pub fn Job.at_next_inspection(self, described: Job) -> Job {
+  claim if succeeds {
+    identical(result, Job { ..described, records: result.records })
+  }
+
   // A tube that missed the inspection just ended keeps its reading, with that reading's own date.
   claim every id: TubeId {
-    (before, after) = (@record(id).readings, result.record(id).readings)
-    if described.layout.has(id) and before.earlier is not none and before.latest is none {
+    before = @record(id).readings
+    if succeeds
+        and described.layout.has(id)
+        and before.earlier is not none
+        and before.latest is none {
+      after = result.record(id).readings
       after.earlier == before.earlier
         and after.date_of(:earlier, result.schedule) == before.date_of(:earlier, @schedule)
     }
@@ -146,20 +182,32 @@ pub fn Job.at_next_inspection(self, described: Job) -> Job {
 
   // So missing an inspection never makes a tube seem to be wearing more slowly.
   claim every id: TubeId {
-    (before, after) = (@record(id).readings, result.record(id).readings)
-    if described.layout.has(id)
+    before = @record(id).readings
+    if succeeds
+        and described.layout.has(id)
         and before.latest is none
         and described.schedule.installed == @schedule.installed {
-      trend_of(after, result.schedule) == trend_of(before, @schedule)
+      trend_of(result.record(id).readings, result.schedule) == trend_of(before, @schedule)
     }
   }
 
-  @revised(described).rolled_over()
+  // A tube that was inspected takes the date of the inspection just ended.
+  claim every id: TubeId {
+    if succeeds and @record(id).readings.latest is not none {
+      result.record(id).readings.date_of(:earlier, result.schedule) == described.schedule.earlier
+    }
+  }
+
+  // What's claimed of the records below holds for the new setup too.
+  claim every id: TubeId {
+    if succeeds and described.layout.has(id) { result.record(id) == @rolled_over().record(id) }
+  }
+
+  @rolled_over().revised(described)
 }
 
-// Moves on one inspection. The plugs have been fitted, and each tube's deepest reading so far
-// becomes its earlier one.
-pub fn Job.rolled_over(self) -> Job {
+// The plugs have been fitted, and each tube's deepest reading so far becomes its earlier one.
+fn Job.rolled_over(self) -> Job {
   claim every id: TubeId { result.record(id).readings.latest is none }
   claim every id: TubeId {
     (result.record(id).plug == :open) == (@record(id).plug == :open)
@@ -175,7 +223,7 @@ pub fn Job.rolled_over(self) -> Job {
   claim identical(result, Job { ..self, records: result.records })
 
   var records = @records
-  for _, edit record in records { record = record.rolled_over() }
+  for _, edit record in records { record = record.rolled_over(@schedule) }
   Job { ..self, records }
 }
 
@@ -198,11 +246,13 @@ pub proof fn a_spent_tube_is_never_forgotten(job: Job, id: TubeId, next: Loss?, 
   claim verdict_of(record.readings, dates, job.limits.wall_loss) == :spent
 }
 
-fn Record.rolled_over(self) -> Record {
+fn Record.rolled_over(self, schedule: Schedule) -> Record {
+  is_kept = @readings.latest is none and @readings.earlier is not none
   is_latest_deeper = (@readings.latest else -1) >= (@readings.earlier else -1)
   Record {
     readings: Readings {
       earlier: if is_latest_deeper { @readings.latest } else { @readings.earlier },
+      kept_from: if is_kept { @readings.date_of(:earlier, schedule) } else { none },
     },
     plug: if @plug == :open { :open } else { :existing },
   }

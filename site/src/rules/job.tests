@@ -1,4 +1,4 @@
-import ./fixtures { blank_job, id, measure }
+import ./fixtures { blank_job, four_years_on, id, measure, new_year, three_tube_job }
 
 test "a mark changes one thing about a tube, and erasing leaves no trace" {
   var job = blank_job()
@@ -36,9 +36,11 @@ test "a reading outlasts the inspections that miss its tube" {
   measure(edit job, [id(1, 1)], 55, none)
   measure(edit job, [id(1, 2)], none, 0)
   job.mark([id(1, 3)], :plug(:planned))
-  later = job.rolled_over().rolled_over()
-  expect later.record(id(1, 1)) == Record { readings: Readings { earlier: 55 } }
-  expect later.record(id(1, 2)) == Record { readings: Readings { earlier: 0 } }
+  later = four_years_on(four_years_on(job))
+  expect later.record(id(1, 1))
+    == Record { readings: Readings { earlier: 55, kept_from: new_year(2023) } }
+  expect later.record(id(1, 2))
+    == Record { readings: Readings { earlier: 0, kept_from: new_year(2027) } }
   expect later.record(id(1, 3)) == Record { plug: :existing }
 }
 
@@ -53,4 +55,51 @@ test "a job file is refused if its dates, numbers or layout make no sense" {
     (`"partitions":[2]`, `"partitions":[2,2]`),
   )
   expect json.try_decode<Job>(json.encode(job).replace(good, bad)) is none
+}
+
+type Step = roll_over | save_and_open | read(Inspection, Loss?) | plug(Plug)
+
+test "through any work, an earlier reading has the year that a diary gives it" (steps: List<Step>) {
+  var job = blank_job()
+  var earlier: (Loss, Int)? = none
+  var latest: Loss? = none
+  var year = 2027
+  for step in steps {
+    match step {
+      :roll_over => {
+        job = four_years_on(job)
+        if latest is some(loss) { earlier = (max(loss, earlier?.0 else 0), year) }
+        (latest, year) = (none, year + 4)
+      }
+      :save_and_open => job = json.decode<Job>(json.encode(job))
+      :read(inspection, loss) => {
+        job.mark([id(1, 1)], :reading(inspection, loss))
+        if inspection == :latest { latest = loss } else { earlier = loss.map(it => (it, year - 4)) }
+      }
+      :plug(plug) => job.mark([id(1, 1)], :plug(plug))
+    }
+
+    readings = job.record(id(1, 1)).readings
+    expect readings.earlier.map(it => (it, readings.date_of(:earlier, job.schedule).year))
+      == earlier
+  }
+}
+
+test "a job file is refused if a kept reading's date makes no sense" {
+  saved = json.encode(four_years_on(three_tube_job()))
+  (good, bad) =
+    each(("2023-01-01", "2015-01-01"), ("2023-01-01", "2027-01-02"), (`"earlier":25,`, ""))
+  expect json.try_decode<Job>(saved) is not none
+  expect json.try_decode<Job>(saved.replace(good, bad)) is none
+}
+
+test "a job that was saved before readings had dates opens as it did" {
+  saved = """
+    \{"tag":"E-9","layout":\{"rows":[3]},"tube_side":\{"flow":5.00,"bore":19.86},"schedule":
+    \{"installed":"2015-01-01","earlier":"2027-01-01","latest":"2031-01-01","shutdown":"2035-01-01"},
+    "records":[[\{"row":1,"tube":3},\{"readings":\{"earlier":25,"latest":38},"plug":"open"}]]}
+    """
+  job = json.decode<Job>(saved)
+  trend = trend_of(job.record(id(1, 3)).readings, job.schedule) else panic("it's measured")
+  expect trend.loss_at(job.schedule.age_on(job.schedule.shutdown)) == 51
 }

@@ -31,10 +31,9 @@ pub fn Schedule.date_of(self, inspection: Inspection) -> Date {
 // How many days the bundle has been in service on a date.
 pub fn Schedule.age_on(self, date: Date) -> Int { date.day_number() - @installed.day_number() }
 
-pub fn Schedule.age_at(self, inspection: Inspection) -> Int { @age_on(@date_of(inspection)) }
-
-// A missing reading is none, and never zero.
-pub data Readings { earlier: Loss? = none, latest: Loss? = none }
+// A missing reading is none, and never zero. If the tube missed the earlier inspection, its earlier
+// reading is one that was kept from before, and `kept_from` is the day that it was taken.
+pub data Readings { earlier: Loss? = none, latest: Loss? = none, kept_from: Date? = none }
 Readings is Json
 
 pub fn Readings.at(self, inspection: Inspection) -> Loss? {
@@ -42,7 +41,14 @@ pub fn Readings.at(self, inspection: Inspection) -> Loss? {
 }
 
 pub fn Readings.date_of(self, inspection: Inspection, schedule: Schedule) -> Date {
-  schedule.date_of(inspection)
+  if inspection == :earlier { @kept_from else schedule.earlier } else { schedule.latest }
+}
+
+// A kept date needs a reading, taken after the tubes were new and by the earlier inspection's day.
+pub fn Readings.fit(self, schedule: Schedule) -> Bool {
+  taken = @kept_from else return true
+  @earlier is not none
+    and schedule.installed.day_number() < taken.day_number() <= schedule.earlier.day_number()
 }
 
 // A straight line that starts from `loss` at `age`, and rises by `gain` points every `days`.
@@ -50,9 +56,10 @@ pub data Trend { age: Int, loss: Loss, gain: Loss, days: Int } where days >= 1
 
 // Returns none for a tube that was never measured, since nothing is known about it.
 pub fn trend_of(readings: Readings, schedule: Schedule) -> Trend? {
+  require readings.fit(schedule)
   claim (result is none) == (readings.earlier is none and readings.latest is none)
 
-  earlier_age = schedule.age_on(schedule.earlier)
+  earlier_age = schedule.age_on(readings.date_of(:earlier, schedule))
   latest = readings.latest else return since_new(try readings.earlier, earlier_age)
 
   // Without an earlier reading, all of the loss may be recent, which gives the fastest rate.
@@ -129,18 +136,21 @@ spec fn stays_within(gain: Int, days: Int, run: Int, room: Int) -> Bool { gain *
 pub proof fn lasts_at_both_rates(
   earlier: Loss,
   latest: Loss,
+  kept_from: Date?,
   schedule: Schedule,
   limit: LossLimit,
 ) {
+  require Readings { earlier, latest, kept_from }.fit(schedule)
+
   spec life = schedule.latest.day_number() - schedule.installed.day_number()
-  spec gap = schedule.latest.day_number() - schedule.earlier.day_number()
+  spec gap = schedule.latest.day_number() - (kept_from else schedule.earlier).day_number()
   spec run = schedule.shutdown.day_number() - schedule.latest.day_number()
   spec worst = max(earlier, latest)
   spec room = limit - worst
-  claim verdict_of(Readings { earlier, latest }, schedule, limit).will_last
+  claim verdict_of(Readings { earlier, latest, kept_from }, schedule, limit).will_last
     == (stays_within(latest - earlier, gap, run, room) and stays_within(worst, life, run, room))
 
-  trend = trend_of(Readings { earlier, latest }, schedule) else return
+  trend = trend_of(Readings { earlier, latest, kept_from }, schedule) else return
   projection_is_exact(trend, limit, schedule.age_on(schedule.shutdown))
   if latest > earlier and (latest - earlier) * life > latest * gap {
     prove trend.gain == latest - earlier and trend.days == gap
@@ -155,15 +165,16 @@ pub proof fn lasts_at_both_rates(
 pub proof fn a_missing_reading_never_helps(
   earlier: Loss,
   latest: Loss,
+  kept_from: Date?,
   schedule: Schedule,
   limit: LossLimit,
 ) {
-  require earlier <= latest
+  require earlier <= latest and Readings { earlier, latest, kept_from }.fit(schedule)
   require verdict_of(Readings { latest }, schedule, limit).will_last
-  claim verdict_of(Readings { earlier, latest }, schedule, limit).will_last
+  claim verdict_of(Readings { earlier, latest, kept_from }, schedule, limit).will_last
 
-  lasts_at_both_rates(0, latest, schedule, limit)
-  lasts_at_both_rates(earlier, latest, schedule, limit)
+  lasts_at_both_rates(0, latest, none, schedule, limit)
+  lasts_at_both_rates(earlier, latest, kept_from, schedule, limit)
 }
 
 proof fn projection_is_exact(trend: Trend, limit: LossLimit, age: Int) {

@@ -1,9 +1,11 @@
 // The form that describes an exchanger. Nothing changes until it's saved.
 import widgets/dialog
 import ../rules/draft { Draft }
-import ../rules/job { Job }
+import ../rules/job { Job, StrandedReading }
+import ../rules/problem { Problem }
 import ../viewpoint
 import ../workspace
+import ./format
 import ./layout_fields { LayoutFields }
 
 pub table Purpose | title: Str {
@@ -24,7 +26,11 @@ pub view SetupDialog(purpose: Purpose, on.close) {
 
   fn save() {
     adopt(@draft.job(), purpose, @opened_on) catch refusal {
-      @problem = refusal.message
+      @problem = match refusal {
+        Problem(plain) => plain.message
+        StrandedReading(kept) => "Tube {kept.id.label()} has a reading from {format.day(kept.taken)}. That has to be after the tubes were new, and no later than the earlier inspection."
+      }
+
       return
     }
 

@@ -1,6 +1,6 @@
 import test_tabs { css }
 import ../driving { classes, concerns, face, forecast, open_job, start_next_inspection }
-import ../rules/fixtures { id, measure, sound_job, three_tube_job }
+import ../rules/fixtures { four_years_on, id, measure, sound_job, three_tube_job }
 import ../rules/job { Job, Limits }
 import ../rules/layout { Layout }
 
@@ -131,4 +131,37 @@ test "a tube that missed an inspection wears on from its reading's own date" {
   tab.type("Latest loss, %", "38")
   tab.press("enter")
   expect forecast(tab) == ["Watch", "47%"]
+}
+
+test "dates are refused just when they leave no room for a kept reading" {
+  (field, typed, is_refused) = each(
+    ("Tubes new on", "2024-01-01", true),
+    ("Tubes new on", "2023-01-01", true),
+    ("Tubes new on", "2022-12-31", false),
+    ("Earlier inspection on", "2026-12-31", true),
+    ("Earlier inspection on", "2027-01-01", false),
+  )
+  tab = open_job(four_years_on(four_years_on(three_tube_job())))
+  tab.click("Setup")
+  tab.type(field, typed)
+  tab.click("Save")
+  expect tab.has_text(css("body"), "has a reading from") == is_refused
+  expect tab.is_disabled("Undo") == is_refused
+}
+
+test "the next inspection's dates have to leave room for the readings that it keeps" {
+  tab = open_job(three_tube_job())
+  tab.click("File")
+  tab.click("Start the next inspection…")
+  tab.type("Tubes new on", "2024-01-01")
+  tab.type("Next shutdown on", "2035-01-01")
+  tab.click("Save")
+  expect tab.texts(css("dialog [role=alert]")) == [
+    "Tube 1-3 has a reading from 1 Jan 2023. That has to be after the tubes were new, and no later than the earlier inspection.",
+  ]
+
+  // A reading that the new layout drops is no obstacle.
+  tab.type("Tubes in each row", "2")
+  tab.click("Save")
+  expect tab.count(css("dialog")) == 0
 }

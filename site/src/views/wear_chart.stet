@@ -14,12 +14,16 @@ fn x_of(age: Int, schedule: Schedule) -> Int {
   left + (right - left) * age / schedule.age_on(schedule.shutdown)
 }
 
+fn x_of_reading(tube: Tube, inspection: Inspection, schedule: Schedule) -> Int {
+  x_of(schedule.age_on(tube.readings.date_of(inspection, schedule)), schedule)
+}
+
 // The points of a line from the new tube through each of its readings.
 fn history(tube: Tube, schedule: Schedule) -> Text {
   var points = "{left},{bottom}"
   for inspection in Inspection.all {
     loss = tube.readings.at(inspection) else continue
-    points.add(" {x_of(schedule.age_at(inspection), schedule)},{y_of(loss)}")
+    points.add(" {x_of_reading(tube, inspection, schedule)},{y_of(loss)}")
   }
 
   points
@@ -52,7 +56,7 @@ pub view WearChart(tube: Tube, schedule: Schedule, limit: LossLimit) {
     <polyline class="history" points={history(tube, schedule)}/>
     for inspection in Inspection.all {
       loss = tube.readings.at(inspection) else continue
-      x = x_of(schedule.age_at(inspection), schedule)
+      x = x_of_reading(tube, inspection, schedule)
       <circle cx={x} cy={y_of(loss)} r="4" data-inspection={inspection.name}/>
       <text class="reading" x={x - 7} y={max(y_of(loss) - 3, top + 3)} text-anchor="end">
         "{loss}%"
