@@ -1,6 +1,6 @@
 import test_tabs { BrowserTab, css }
-import ./driving { face, open_job }
-import ./rules/fixtures { id, measure, sound_job }
+import ./driving { face, forecast, open_job, start_next_inspection }
+import ./rules/fixtures { id, measure, sound_job, three_tube_job }
 
 with test_tabs
 
@@ -46,4 +46,21 @@ test "the plugging list is exported for a spreadsheet" {
   tab = open_planned_job()
   pick(tab, "Export plugging list as CSV")
   expect tab.downloads()[0].text().lines()[1..] == ["1,2,1,3,,", "3,14,2,20,40,60"]
+}
+
+test "a kept reading's date is in the saved file" {
+  tab = open_job(three_tube_job())
+  start_next_inspection(tab, "2035-01-01")
+  pick(tab, "Save job to a file")
+  [saved] = tab.downloads() else panic("there should be one download")
+  pick(tab, "Open the sample")
+  tab.click("Replace")
+  tab.add_file(saved.name, "application/json", saved.body)
+  tab.type(css("#job-file"), saved.name)
+
+  tab.click("Show tube 1-2")
+  expect tab.texts(css(".tube-fields small")) == ["1 Jan 2027"]
+  tab.click("Show tube 1-3")
+  expect tab.texts(css(".tube-fields small")) == ["1 Jan 2023"]
+  expect forecast(tab) == ["Won’t last", "62%"]
 }

@@ -78,7 +78,8 @@
 
 .inspector h2 small { font-weight: 400; }
 .inspector ol { display: grid; gap: 0.35rem; margin: 0; padding-left: 1.2rem; }
-.tube-fields { display: grid; grid-template-columns: 1fr 1fr 1.5fr; gap: 0.5rem; }
+.tube-fields { display: grid; grid-template-columns: 1fr 1fr 1.5fr; align-items: start; gap: 0.5rem; }
+.tube-fields > div { min-width: 0; }
 .tube-fields label { gap: 0.15rem; min-width: 0; font-size: 0.8rem; }
 
 .figures { display: flex; justify-content: space-between; gap: 0.5rem; margin: 0; }

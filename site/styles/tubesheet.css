@@ -21,6 +21,8 @@
 .tube circle { fill: var(--paint); stroke: var(--rim, none); stroke-width: 2; }
 .tube text { fill: var(--ink); font-size: 12.5px; font-weight: 600; }
 
+.kept-mark { fill: white; stroke: #10181e; stroke-width: 1.5; }
+
 .shade-0 { --paint: #21414f; --ink: #9dbcc8; }
 .shade-1 { --paint: #225160; --ink: #abcbd4; }
 .shade-2 { --paint: #236270; --ink: #c0dde2; }

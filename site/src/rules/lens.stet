@@ -8,8 +8,8 @@ pub const shades = 10
 
 pub type Lens = measured(Inspection) | projected(age: Int) | plan
 
-// A plug is drawn with the number that it holds.
-pub type Face = unknown | loss(Loss) | judged(Verdict) | plug(TubeId)
+// A plug is drawn with the number that it holds. A kept loss is from before the inspection shown.
+pub type Face = unknown | loss(Loss) | kept(Loss) | judged(Verdict) | plug(TubeId)
 
 pub fn Lens.face(self, tube: Tube, limit: LossLimit) -> Face {
   // Only a plugged tube shows a plug, and the number on it is the tube's own.
@@ -24,12 +24,15 @@ pub fn Lens.face(self, tube: Tube, limit: LossLimit) -> Face {
   }
 
   claim if result is :judged(_) { self is :plan }
+  claim if result is :kept(_) { self is :measured(_) }
 
-  // An inspection's map shows just the readings that were taken then.
+  // An inspection's map shows just its readings, and sets apart those that were kept from before.
   claim every loss: Loss {
     if self is :measured(inspection) {
       reading = if inspection == :latest { tube.readings.latest } else { tube.readings.earlier }
-      (result == :loss(loss)) == (reading == loss)
+      is_kept = inspection == :earlier and tube.readings.kept_from is not none
+      (result == :loss(loss)) == (reading == loss and not is_kept)
+        and (result == :kept(loss)) == (reading == loss and is_kept)
     }
   }
 
@@ -40,6 +43,7 @@ pub fn Lens.face(self, tube: Tube, limit: LossLimit) -> Face {
 
   match self {
     :measured(inspection) => match tube.readings.at(inspection) {
+      some(loss) if inspection == :earlier and tube.readings.kept_from is not none => :kept(loss)
       some(loss) => :loss(loss)
       none => if tube.is_plugged() { :plug(tube.id) } else { :unknown }
     }

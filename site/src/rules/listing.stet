@@ -12,6 +12,7 @@ pub data Entry {
   id: TubeId,
   pass: Int,
   earlier: Loss?,
+  kept_from: Date?,
   latest: Loss?,
   at_shutdown: Loss?,
   due: Date?,
@@ -28,6 +29,7 @@ pub fn entry_of(tube: Tube, job: Job) -> Entry {
     id: tube.id,
     pass: tube.pass,
     earlier: tube.readings.earlier,
+    kept_from: tube.readings.kept_from,
     latest: tube.readings.latest,
     at_shutdown: outlook?.at_shutdown,
     due: outlook?.due,
@@ -58,6 +60,7 @@ spec fn is_true_to_its_record(entry: Entry, job: Job) -> Bool {
   job.layout.has(entry.id)
     and entry.pass == job.layout.pass_of(entry.id)
     and entry.earlier == readings.earlier
+    and entry.kept_from == readings.kept_from
     and entry.latest == readings.latest
     and entry.verdict == verdict_of(readings, job.schedule, job.limits.wall_loss)
 }

@@ -38,15 +38,20 @@ view Details(tube: Tube) {
   </header>
   <div class="tube-fields">
     for inspection in Inspection.all {
-      <label>
-        "{inspection.label} loss, %"
-        <input
-          inputmode="numeric"
-          placeholder="None"
-          value={tube.readings.at(inspection)}
-          on.change={workspace.mark_tubes([tube.id], :reading(inspection, value))}
-        />
-      </label>
+      <div>
+        <label>
+          "{inspection.label} loss, %"
+          <input
+            inputmode="numeric"
+            placeholder="None"
+            value={tube.readings.at(inspection)}
+            on.change={workspace.mark_tubes([tube.id], :reading(inspection, value))}
+          />
+        </label>
+        if tube.readings.at(inspection) is not none {
+          <small>{format.day(tube.readings.date_of(inspection, job.schedule))}</small>
+        }
+      </div>
     }
     <label>
       "State"

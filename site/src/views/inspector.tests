@@ -1,6 +1,6 @@
-import test_tabs { css, wait }
-import ../driving { classes, face, open_job, tube }
-import ../rules/fixtures { id, measure, sound_job }
+import test_tabs { BrowserTab, css, wait }
+import ../driving { classes, face, forecast, open_job, start_next_inspection, tube }
+import ../rules/fixtures { four_years_on, id, measure, sound_job, three_tube_job }
 
 with test_tabs
 
@@ -98,4 +98,45 @@ test "the chart carries an old reading on to the shutdown only if that condemns 
     tab.click("Show tube {number}")
     expect tab.count(css(".projection")) == lines
   }
+}
+
+fn dates(tab: BrowserTab) -> List<Text> { tab.texts(css(".tube-fields small")) }
+
+test "a reading keeps its date through two missed inspections, until it's typed afresh" {
+  tab = open_job(three_tube_job())
+  for shutdown in ["2035-01-01", "2039-01-01"] { start_next_inspection(tab, shutdown) }
+  tab.click("Show tube 1-2")
+  expect dates(tab) == ["1 Jan 2027"] and forecast(tab) == ["Not inspected"]
+  tab.click("Show tube 1-3")
+  expect dates(tab) == ["1 Jan 2023"] and forecast(tab) == ["Won’t last", "75%"]
+
+  // 2023 is a third of the way from 2015 to 2039.
+  expect tab.attribute(css("[data-inspection=earlier]"), "cx") == "122"
+  expect tab.attribute(css(".history"), "points") == "8,108 122,83"
+  expect tab.attribute(css(".projection"), "x1") == "122"
+
+  tab.type("Earlier loss, %", "26")
+  tab.press("enter")
+  expect dates(tab) == ["1 Jan 2031"] and forecast(tab) == ["Not inspected"]
+}
+
+test "the earlier map marks a kept reading, until it's painted or imported afresh" {
+  tab = open_job(four_years_on(three_tube_job()))
+  expect tab.count(css(".kept-mark")) == 0
+  tab.click("Earlier inspection")
+  tab.click("Show tube 1-3")
+  expect tab.count(css("#map .kept-mark")) == 1 and tab.is_visible("Older reading")
+  expect tab.count(css("#map [data-tube='1-3'] .kept-mark")) == 1 and face(tab, "1-3") == "25"
+
+  if each(true, false) {
+    tab.click("Paint loss")
+    tab.press_in(css("#map"), "space")
+  } else {
+    tab.click("File")
+    tab.click("Import readings…")
+    tab.type("Readings", "1,3,25")
+    tab.click("Import")
+  }
+
+  expect dates(tab) == ["1 Jan 2027"] and tab.count(css(".kept-mark")) == 0
 }

@@ -2,8 +2,9 @@
 import ../rules/job { Plug }
 import ../rules/lens { Lens, shades }
 import ../rules/wear { LossLimit, Verdict }
+import ./tubesheet { KeptMark }
 
-pub view Legend(lens: Lens, limit: LossLimit, has_clusters: Bool = false) {
+pub view Legend(lens: Lens, limit: LossLimit, has_clusters: Bool = false, has_kept: Bool = false) {
   <ul class="legend" aria-label="Key">
     if lens is :plan {
       for verdict in [Verdict.sound, :watch, :failing, :spent] {
@@ -18,6 +19,7 @@ pub view Legend(lens: Lens, limit: LossLimit, has_clusters: Bool = false) {
         "{limit}% wall loss, the limit"
       </li>
     }
+    if has_kept { <li><Swatch class="shade-2"><KeptMark/></Swatch>"Older reading"</li> }
     <li><Swatch class="verdict-uninspected" symbol="?"/>"Not inspected"</li>
     for plug in [Plug.planned, :existing] {
       <li><Swatch class="{plug.name}" class.plug={lens is not :measured(_)}/>{plug.label}</li>
@@ -26,9 +28,10 @@ pub view Legend(lens: Lens, limit: LossLimit, has_clusters: Bool = false) {
   </ul>
 }
 
-view Swatch(symbol: Str = "", ...svg) {
+view Swatch(symbol: Str = "", children: view(), ...svg) {
   <svg class="tube swatch" viewBox="-15 -15 30 30" aria-hidden="true" ...>
     <circle r="13"/>
     <text>{symbol}</text>
+    children()
   </svg>
 }

@@ -1,6 +1,6 @@
 import test_tabs { BrowserTab, css }
 import ../driving { open_job }
-import ../rules/fixtures { id, measure, sound_job }
+import ../rules/fixtures { four_years_on, id, measure, sound_job, three_tube_job }
 
 with test_tabs
 
@@ -67,4 +67,14 @@ test "the browser's own Print gives the whole list and both maps, and no control
   expect tab.is_visible(css(".sheet-front")) and tab.is_visible(css(".sheet-rear"))
   expect tab.count(css(".plugging-list tbody tr")) == 50
   expect tab.has_text(css(".capacity"), "No flow") and not tab.is_visible(css("#map"))
+}
+
+test "the table of tubes and the printed list give a kept reading's date" {
+  var job = four_years_on(three_tube_job())
+  job.mark([id(1, 2), id(1, 3)], :plug(:planned))
+  tab = open_job(job)
+  expect tab.texts(css(".tube-table td:nth-child(3)")) == ["80%", "25% (1 Jan 2023)", "6%"]
+  tab.click("List and maps")
+  expect rows(tab, ".plugging-list td:not(:has(.tick-box))", 6)
+    == ["1-2 | 1 | 6% | — | — | Not inspected", "1-3 | 1 | 25% (1 Jan 2023) | — | 62% | Won’t last"]
 }

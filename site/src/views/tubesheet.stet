@@ -100,6 +100,10 @@ view TubeEnd(spot: Spot, face: Face, limit: LossLimit) {
     match face {
       :unknown => <text>"?"</text>
       :loss(loss) => <text>"{loss}"</text>
+      :kept(loss) => {
+        <text>"{loss}"</text>
+        <KeptMark/>
+      }
       :judged(verdict) => <text>{verdict.symbol}</text>
       :plug(number) => {
         <text y="-5">"{number.row}"</text>
@@ -109,10 +113,15 @@ view TubeEnd(spot: Spot, face: Face, limit: LossLimit) {
   </g>
 }
 
+// A corner on a tube's rim, for a reading that's older than the map.
+pub view KeptMark() {
+  <path class="kept-mark" d="M2 -13 h11 v11 z"/>
+}
+
 fn face_class(face: Face, limit: LossLimit) -> HtmlName {
   match face {
     :unknown => "verdict-uninspected"
-    :loss(loss) => "shade-{shade_of(loss, limit)}"
+    :loss(loss) | :kept(loss) => "shade-{shade_of(loss, limit)}"
     :judged(verdict) => "verdict-{verdict.name}"
     :plug(_) => "plug"
   }
