@@ -79,10 +79,14 @@ class Printing(unittest.TestCase):
     def print(self, paper, **options):
         return read_pages(self.tab.print_to_pdf(paper, **options))
 
-    def check_list(self, pages, tubes):
+    def check_rows(self, pages, tubes):
         text = "\n".join(line for page in pages for line in page.text_lines())
         listed = re.findall(r"^(\S+) \d 20% 40% 60% Won’t last$", text, re.M)
         self.assertEqual(listed, numbers_of(tubes, "Plug now"))
+
+    def check_list(self, pages, tubes):
+        self.check_rows(pages, tubes)
+        text = "\n".join(line for page in pages for line in page.text_lines())
         for title, kind, copies in [
             ("Plugged before", "Plugged before", 1),
             ("Left open, but not inspected", "Not inspected", 1),
@@ -186,6 +190,21 @@ class Printing(unittest.TestCase):
         pages = self.print(A4)
         self.assertGreater(len(pages), 4)
         self.check_list(pages, tubes)
+
+    def check_headings(self, pages, tag):
+        for number, page in enumerate(pages, 1):
+            text = " ".join(page.text_lines())
+            self.assertIn(tag, text, f"page {number} should name its exchanger")
+            self.assertEqual(re.findall(r"Page \d+ of \d+", text), [f"Page {number} of {len(pages)}"])
+
+    def test_each_page_of_a_long_list_has_the_tag_and_its_place_in_the_set(self):
+        tubes = bundle([30] * 30, lambda row, tube: "Will last" if tube % 10 else "Plug now")
+        self.tab.open_job(job_of(tubes, partition=15) | {"tag": "E-9"})
+        for paper in [A4, LETTER]:
+            pages = self.print(paper)
+            self.assertGreater(len(pages), 4)
+            self.check_headings(pages, "E-9")
+            self.check_rows(pages, tubes)
 
 
 unittest.main()
