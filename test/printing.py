@@ -1,5 +1,6 @@
 #!/usr/bin/env python3
 """Prints jobs from the built site, and reads the paper as a crew would, without the page's markup."""
+import itertools
 import os
 import re
 import sys
@@ -77,7 +78,29 @@ class Printing(unittest.TestCase):
         cls.tab = cls.enterClassContext(open_tab(os.environ["SITE"]))
 
     def print(self, paper, **options):
-        return read_pages(self.tab.print_to_pdf(paper, **options))
+        """Whatever a test prints, each page has to name its exchanger and its place in the set."""
+        pages = read_pages(self.tab.print_to_pdf(paper, **options))
+        for number, page in enumerate(pages, 1):
+            self.check_tag(page)
+            self.assertEqual(page.text_lines()[-1], f"Page {number} of {len(pages)}")
+            self.check_gap(page, len(page.lines()) - 1)
+        return pages
+
+    def check_tag(self, page):
+        # A long tag may take several lines, and break anywhere.
+        heads = list(itertools.accumulate(line.replace(" ", "") for line in page.text_lines()[:9]))
+        tag = self.tab.heading().replace(" ", "")
+        self.assertIn(tag, heads, "the page should begin with its exchanger's tag")
+        self.check_gap(page, heads.index(tag) + 1)
+
+    def check_gap(self, page, line_count):
+        """Checks that this many lines are clear of those below, with no circle between them."""
+        lines = page.lines()
+        top = min(run.baseline - run.size / 4 for line in lines[:line_count] for run in line)
+        bottom = max(run.baseline + run.size for line in lines[line_count:] for run in line)
+        self.assertGreater(top, bottom)
+        for disc in page.discs:
+            self.assertTrue(disc.at.imag - disc.radius > bottom or disc.at.imag + disc.radius < top)
 
     def check_rows(self, pages, tubes):
         text = "\n".join(line for page in pages for line in page.text_lines())
@@ -191,20 +214,28 @@ class Printing(unittest.TestCase):
         self.assertGreater(len(pages), 4)
         self.check_list(pages, tubes)
 
-    def check_headings(self, pages, tag):
-        for number, page in enumerate(pages, 1):
-            text = " ".join(page.text_lines())
-            self.assertIn(tag, text, f"page {number} should name its exchanger")
-            self.assertEqual(re.findall(r"Page \d+ of \d+", text), [f"Page {number} of {len(pages)}"])
-
     def test_each_page_of_a_long_list_has_the_tag_and_its_place_in_the_set(self):
         tubes = bundle([30] * 30, lambda row, tube: "Will last" if tube % 10 else "Plug now")
         self.tab.open_job(job_of(tubes, partition=15) | {"tag": "E-9"})
         for paper in [A4, LETTER]:
             pages = self.print(paper)
             self.assertGreater(len(pages), 4)
-            self.check_headings(pages, "E-9")
             self.check_rows(pages, tubes)
+
+    def test_any_tag_heads_each_page_whole_and_follows_an_undo(self):
+        tubes = bundle([10] * 6, lambda *_: "Plug now")
+        for tag in ['E-9 "A/B" \\ <b>; }', "Crude overhead condenser " * 8 + "E-" + "9" * 150]:
+            self.tab.open_job(job_of(tubes, partition=3) | {"tag": tag})
+            self.check_rows(self.print(A4), tubes)
+        self.tab.run("document.querySelector('[aria-label=Undo]').click()")
+        self.tab.wait_for("h1", "E-2104 (sample)")
+        self.print(A4)
+
+    def test_each_page_has_the_tag_even_if_its_printed_with_no_margins(self):
+        self.tab.open_job(job_of(bundle([10] * 9, lambda *_: "Plug now"), partition=3))
+        self.tab.add_style("@page { margin: 0 !important }")
+        for page in read_pages(self.tab.print_to_pdf(A4)):
+            self.check_tag(page)
 
 
 unittest.main()

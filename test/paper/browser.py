@@ -111,6 +111,16 @@ class Tab:
         }}""")
         self.wait_for("h1", job["tag"])
 
+    def heading(self):
+        return self.run("document.querySelector('h1').textContent")
+
+    def add_style(self, rules):
+        self.run(f"""{{
+            const sheet = new CSSStyleSheet();
+            sheet.replaceSync({json.dumps(rules)});
+            document.adoptedStyleSheets.push(sheet);
+        }}""")
+
     def set_dark_mode(self):
         dark = {"name": "prefers-color-scheme", "value": "dark"}
         self.call("Emulation.setEmulatedMedia", features=[dark])

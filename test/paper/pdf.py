@@ -97,15 +97,18 @@ class Page:
     def shows(self, point, ink):
         return abs(self.tone_at(point, ink) - self.tone_at(point)) >= LEAST_CONTRAST
 
-    def text_lines(self):
+    def lines(self):
         lines = []
         for run in sorted(self.runs, key=lambda run: -run.baseline):
             if not lines or lines[-1][0].baseline - run.baseline > 1:
                 lines.append([])
             lines[-1].append(run)
+        return lines
+
+    def text_lines(self):
         return [
             " ".join(" ".join(run.text for run in sorted(line, key=lambda run: run.at.real)).split())
-            for line in lines
+            for line in self.lines()
         ]
 
     def follow(self, body, name):
