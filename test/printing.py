@@ -109,7 +109,9 @@ class Printing(unittest.TestCase):
 
     def check_list(self, pages, tubes):
         self.check_rows(pages, tubes)
-        text = "\n".join(line for page in pages for line in page.text_lines())
+
+        # A run of numbers goes on over the page, past the page's number and the tag.
+        text = "\n".join(line for page in pages for line in page.text_lines()[1:-1])
         for title, kind, copies in [
             ("Plugged before", "Plugged before", 1),
             ("Left open, but not inspected", "Not inspected", 1),

@@ -1,8 +1,19 @@
 /* The printed sheets. They're meant to survive a black and white copier. */
-@page { margin: 12mm; }
+@page {
+  margin: 7mm 12mm 12mm;
+
+  @bottom-right {
+    content: "Page " counter(page) " of " counter(pages);
+    padding-top: 1.5mm;
+    color: black;
+    font: 9pt sans-serif;
+    vertical-align: top;
+  }
+}
 
 @media screen {
   .app:not(.previewing) .printout, .previewing .workbench { display: none; }
+  .running-head { display: none; }
   .printout { padding: 1.5rem; overflow-x: auto; background: #46535d; }
 
   .sheet {
@@ -15,11 +26,19 @@
 
 @media print {
   .top-bar, .workbench, .toasts, .app dialog { display: none; }
+
+  /* A table's header is repeated on each page. Unlike a margin, it makes room for a long tag, and
+     can't be turned off in the print dialog. */
+  .printout { display: table; width: 100%; table-layout: fixed; }
+  .running-head { display: table-header-group; break-inside: avoid; }
+  .running-head p { margin: 0 0 1.5mm; color: black; font: bold 9pt / 3.5mm var(--font-sans); text-align: right; }
+  .running-head, .title-block { overflow-wrap: anywhere; }
+
   .sheet + .sheet { break-before: page; }
   .sheet :is(tr, .signatures) { break-inside: avoid; }
 
   /* The two maps look alike, so each has to fit on the page that says which end it is. */
-  .sheet .tubesheet { max-height: calc(100vh - 55mm); }
+  .sheet .tubesheet { max-height: calc(100vh - 60mm); }
 }
 
 .sheet { color: black; background: white; font-size: 10pt; }

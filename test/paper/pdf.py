@@ -190,7 +190,7 @@ class Page:
                     text += "".join(letters[int(it, 16)] for it in re.findall(r"\w{4}", glyphs))
                 case ["ET"]:
                     at, is_upright = start + along / 4 + rise / 3, along.real > 0 and rise.imag > 0
-                    if pen.clip.has(at):
+                    if text and pen.clip.has(at):
                         ink = self.ink(pen, pen.fill)
                         self.runs.append(Run(text, at, start.imag, abs(rise), is_upright, ink))
                     text = ""

@@ -19,6 +19,7 @@ pub view Printout(job: Job, tubes: List<Tube>) {
   live maps = end_maps(job)
 
   <div class="printout light">
+    <div class="running-head"><p>{job.tag}</p></div>
     <section class="sheet">
       <TitleBlock title="Plugging list" job={job}/>
       <Findings review={@review}/>
