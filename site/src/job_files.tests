@@ -64,3 +64,18 @@ test "a kept reading's date is in the saved file" {
   expect tab.texts(css(".tube-fields small")) == ["1 Jan 2023"]
   expect forecast(tab) == ["Won’t last", "62%"]
 }
+
+test "the exported list's name says when the plan isn't ready" {
+  tab = open_job(three_tube_job())
+  pick(tab, "Export plugging list as CSV")
+  for (number, loss) in [("1-1", "6"), ("1-3", "26")] {
+    tab.click("Show tube {number}")
+    tab.type("Latest loss, %", loss)
+    tab.press("enter")
+  }
+
+  pick(tab, "Export plugging list as CSV")
+  expect tab.downloads().map(file => file.name)
+    == ["E-9 plugging list (not ready).csv", "E-9 plugging list.csv"]
+  expect tab.downloads()[0].text() == tab.downloads()[1].text()
+}
