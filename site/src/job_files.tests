@@ -79,3 +79,23 @@ test "the exported list's name says when the plan isn't ready" {
     == ["E-9 plugging list (not ready).csv", "E-9 plugging list.csv"]
   expect tab.downloads()[0].text() == tab.downloads()[1].text()
 }
+
+type Flaw = nothing | condemned | uninspected | pass_over | bundle_over | too_fast
+
+test "whatever holds a plan back, its export isn't named as if it were final" {
+  var job = sound_job()
+  flaw = each(Flaw.all)
+  match flaw {
+    :nothing => job.mark([id(1, 1)], :plug(:planned))
+    :condemned => measure(edit job, [id(1, 1)], 10, 30)
+    :uninspected => measure(edit job, [id(1, 1)], 4, none)
+    :pass_over => job.mark(job.layout.ids()[..4], :plug(:planned))
+    :bundle_over => job.mark(job.layout.ids()[17..23], :plug(:planned))
+    :too_fast => job.limits.velocity = 1.5
+  }
+
+  tab = open_job(job)
+  pick(tab, "Export plugging list as CSV")
+  expect tab.downloads()[0].name
+    == if flaw == :nothing { "E-1 plugging list.csv" } else { "E-1 plugging list (not ready).csv" }
+}
