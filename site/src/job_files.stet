@@ -6,6 +6,7 @@ import widgets/dialog
 import widgets/toasts
 import ./rules/job { Job }
 import ./rules/listing { plugging_list }
+import ./rules/review { review_of }
 import ./rules/sample { sample_job }
 import ./rules/wear { Loss }
 import ./viewpoint
@@ -63,7 +64,11 @@ pub fn export_list() {
     sheet.end_row()
   }
 
-  download(sheet.take_text(), "plugging list.csv")
+  is_ready = review_of(workspace.saved_job, workspace.saved_tubes).is_ready()
+  download(
+    sheet.take_text(),
+    if is_ready { "plugging list.csv" } else { "plugging list (not ready).csv" },
+  )
 }
 
 fn loss_cell(loss: Loss?) -> Text { "{loss else return ""}" }
