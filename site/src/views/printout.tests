@@ -1,6 +1,7 @@
 import test_tabs { BrowserTab, css }
 import ../driving { open_job }
-import ../rules/fixtures { four_years_on, id, measure, sound_job, three_tube_job }
+import ../rules/fixtures { blank_job, four_years_on, id, measure, sound_job, three_tube_job }
+import ../rules/layout { Layout }
 
 with test_tabs
 
@@ -77,4 +78,18 @@ test "the table of tubes and the printed list give a kept reading's date" {
   tab.click("List and maps")
   expect rows(tab, ".plugging-list td:not(:has(.tick-box))", 6)
     == ["1-2 | 1 | 6% | — | — | Not inspected", "1-3 | 1 | 25% (1 Jan 2023) | — | 62% | Won’t last"]
+}
+
+test "the preview says when the maps are too fine for A4, and names a larger paper" {
+  set_time_limit(120s)
+  (size, warning) = each(
+    (10, ""),
+    (
+      30,
+      "On A4, some type on these maps would be under 5 points, which is too small to read. Print them on A3 or larger paper, in portrait.",
+    ),
+  )
+  tab = open_job(blank_job().with_layout(Layout { rows: List.filled(size, size) }))
+  tab.click("List and maps")
+  expect tab.texts(css(".paper-warning")).join("") == warning
 }
