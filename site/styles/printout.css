@@ -1,4 +1,5 @@
-/* The printed sheets. They're meant to survive a black and white copier. */
+/* The printed sheets. They're meant to survive a black and white copier.
+   rules/paper.stet goes by the margins here, and by the sizes of type in tubesheet.css. */
 @page {
   margin: 7mm 12mm 12mm;
 
@@ -15,6 +16,7 @@
   .app:not(.previewing) .printout, .previewing .workbench { display: none; }
   .running-head { display: none; }
   .printout { padding: 1.5rem; overflow-x: auto; background: #46535d; }
+  .paper-warning { max-width: 210mm; margin: 0 auto 1.5rem; background: #fff4e0; }
 
   .sheet {
     width: 210mm;
@@ -25,7 +27,7 @@
 }
 
 @media print {
-  .top-bar, .workbench, .toasts, .app dialog { display: none; }
+  .top-bar, .workbench, .toasts, .paper-warning, .app dialog { display: none; }
 
   /* A table's header is repeated on each page. Unlike a margin, it makes room for a long tag, and
      can't be turned off in the print dialog. */

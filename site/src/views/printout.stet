@@ -4,6 +4,7 @@ import ../rules/capacity { Tally }
 import ../rules/end_map { End, Spot, end_maps, printed_lens }
 import ../rules/job { Job, Share }
 import ../rules/listing { plugging_list }
+import ../rules/paper { least_paper_for, least_points }
 import ../rules/plate { Plate }
 import ../rules/review { Review, review_of }
 import ../rules/survey { Tube }
@@ -17,9 +18,15 @@ import ./tubesheet { Tubesheet }
 pub view Printout(job: Job, tubes: List<Tube>) {
   live review = review_of(job, tubes)
   live maps = end_maps(job)
+  live paper = least_paper_for(tubes)
 
   <div class="printout light">
     <div class="running-head"><p>{job.tag}</p></div>
+    if @paper != :a4 {
+      <p class="alert warning paper-warning" role="alert">
+        "On A4, some type on these maps would be under {least_points} points, which is too small to read. Print them on {@paper.label} or larger paper, in portrait."
+      </p>
+    }
     <section class="sheet">
       <TitleBlock title="Plugging list" job={job}/>
       <Findings review={@review}/>
