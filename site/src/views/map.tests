@@ -1,4 +1,4 @@
-import test_tabs { css }
+import test_tabs { BrowserTab, css, open_tab, wait }
 import ../driving { open_job, tube }
 import ../rules/fixtures { sound_job }
 import ../rules/layout { Layout }
@@ -51,4 +51,35 @@ test "a narrow pass's label is level with it, and not with the pass above" {
   label = tab.bounding_box(css("#map .pass-label", text: "Pass 2"))
   own = tab.bounding_box(tube("2-4"))
   expect own.y < label.y + label.height / 2.0 < own.y + own.height
+}
+
+fn zoom_in(tab: BrowserTab, times: Int) {
+  for _ in 0..times { tab.click("Zoom in") }
+  tab.focus(css("#map"))
+  wait(1s)
+}
+
+fn map_width(tab: BrowserTab) -> F64 { tab.bounding_box(css("#map")).width.round() }
+
+// The selected tube's ring has to be wholly in the frame, and clear of the zoom's buttons.
+fn press_and_expect_in_view(tab: BrowserTab, key: Str) {
+  tab.press(key)
+  wait(1s)
+  (ring, frame) = (tab.bounding_box(css("#map .selection")), tab.bounding_box(css(".map-frame")))
+  expect frame.x <= ring.x and ring.x + ring.width <= frame.x + frame.width
+  expect frame.y <= ring.y and ring.y + ring.height <= frame.y + frame.height
+  expect not tab.bounding_boxes(css(".map-frame button")).any(button => button.overlaps(ring))
+}
+
+test "a zoomed map of the sample follows the arrows from either end, and keeps its zoom" {
+  set_time_limit(240s)
+  tab = open_tab("/")
+  (end, onward) = each(("Front end", "right"), ("Rear end", "left"))
+  tab.click(end)
+  zoom_in(tab, 2)
+  width = map_width(tab)
+  for _ in 0..2 { press_and_expect_in_view(tab, onward) }
+  expect tab.texts(css(".inspector h2")) == ["Tube 1-2 in pass 1"]
+  for _ in 2..=27 { press_and_expect_in_view(tab, "down") }
+  expect tab.has_text(css(".inspector h2"), "Tube 27-") and map_width(tab) == width
 }
