@@ -1,6 +1,9 @@
 // The map that the person works on.
+import browser
+import extra/zoomable { Zoom, Zoomable }
 import ../rules/clusters { Cluster }
 import ../rules/end_map { spots }
+import ../rules/framing { Span }
 import ../painting
 import ../rules/layout { Point, row_height }
 import ../rules/picking { Brush, tube_at }
@@ -36,20 +39,63 @@ fn hear_press(event: PointerEvent) {
   painting.press(event.id, point)
 }
 
-fn hear_key(event: KeyEvent) {
+// Returns false for a key that the map has no use for.
+fn hear_key(event: KeyEvent) -> Bool {
   match event.key {
     "ArrowLeft" => viewpoint.step(Point { x: -1, y: 0 })
     "ArrowRight" => viewpoint.step(Point { x: 1, y: 0 })
     "ArrowUp" => viewpoint.step(Point { x: 0, y: -1 })
     "ArrowDown" => viewpoint.step(Point { x: 0, y: 1 })
     " " | "Enter" => painting.dab()
-    else => return
+    else => return false
   }
 
   event.prevent_default()
+  true
 }
 
-pub view WorkingMap() {
+// Space acts on the selected tube, so the keys never leave that out of sight.
+pub view FramedMap() {
+  var zoom = Zoom()
+
+  fn show_selected() {
+    tube = viewpoint.selected else return
+    if @zoom.scale == 1.0 { return }
+
+    frame = document.get_element_by_id("map-frame") else panic("the map is drawn in its frame")
+    (width, height) = (F64(frame.client_width), F64(frame.client_height))
+    side = min(width, height)
+    at = viewpoint.end.seen(tube.center)
+    moved = Zoom(
+      scale: @zoom.scale,
+      x: Span { frame: width, map: side }.middle_to_show(@plate, at.x, @zoom.x, @zoom.scale),
+      y: Span { frame: height, map: side }.middle_to_show(@plate, at.y, @zoom.y, @zoom.scale),
+    )
+
+    // A stroke can't go on once other tubes are under the pointer.
+    if moved != @zoom { painting.cancel() }
+    @zoom = moved
+  }
+
+  task follow_a_turn {
+    restart on viewpoint.end
+
+    show_selected()
+  }
+
+  <div class="map-frame" id="map-frame">
+    <Zoomable label="Tubesheet" fills={true} zoom={edit @zoom}>
+      <WorkingMap
+        on.key={
+          show_selected()
+          Window.scroll_into_view("map-frame")
+        }
+      />
+    </Zoomable>
+  </div>
+}
+
+view WorkingMap(on.key) {
   var pointer_at: Point? = none
   live hovered: Tube? = if @pointer_at is some(point) {
     tube_at(workspace.tubes, point)
@@ -69,7 +115,7 @@ pub view WorkingMap() {
     end={viewpoint.end}
     lens={viewpoint.lens}
     class.has-brush={painting.tool != :select}
-    on.keydown={hear_key(event)}
+    on.keydown={if hear_key(event) { on.key() }}
     on.pointerdown={hear_press(event)}
     on.pointermove={
       @pointer_at = point_under(event)

@@ -1,12 +1,11 @@
 // The map, with the controls that choose what it shows.
-import extra/zoomable { Zoomable }
 import widgets/tabs
 import ../rules/end_map { End }
 import ../viewpoint { Layer }
 import ../workspace
 import ./format
 import ./legend { Legend }
-import ./map { WorkingMap }
+import ./map { FramedMap }
 import ./toolbox { Toolbox }
 
 pub view Stage() {
@@ -26,9 +25,7 @@ pub view Stage() {
         <Toolbox/>
         <Ends/>
       </div>
-      <div class="map-frame">
-        <Zoomable key={viewpoint.reframings} label="Tubesheet" fills={true}><WorkingMap/></Zoomable>
-      </div>
+      <FramedMap key={viewpoint.reframings}/>
       <Legend
         lens={viewpoint.lens}
         limit={workspace.job.limits.wall_loss}
