@@ -1,4 +1,4 @@
-// Works out where to move a zoomed map, so that a tube is in view. Each direction is done by itself.
+// Works out where to move a zoomed map so that a tube is in view, one direction at a time.
 import ./plate { Plate, tube_radius }
 
 // A tube is kept within this share of the frame from its middle, which leaves its neighbors showing

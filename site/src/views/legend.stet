@@ -19,7 +19,9 @@ pub view Legend(lens: Lens, limit: LossLimit, has_clusters: Bool = false, has_ke
         "{limit}% wall loss, the limit"
       </li>
     }
-    if has_kept { <li><Swatch class="shade-2"><KeptMark/></Swatch>"Older reading"</li> }
+    if has_kept {
+      <li><Swatch class="shade-2"><KeptMark/></Swatch>"Older reading"</li>
+    }
     <li><Swatch class="verdict-uninspected" symbol="?"/>"Not inspected"</li>
     for plug in [Plug.planned, :existing] {
       <li><Swatch class="{plug.name}" class.plug={lens is not :measured(_)}/>{plug.label}</li>
