@@ -147,18 +147,23 @@ pub fn Job.revised(self, described: Job) -> Job {
   claim fails == any id: TubeId {
     described.layout.has(id)
       and @record(id).readings.kept_from is some(taken)
-      and (taken.day_number() <= described.schedule.installed.day_number()
-        or taken.day_number() > described.schedule.earlier.day_number())
+      and leaves_no_room(described.schedule, taken)
   }
 
   records = @with_layout(described.layout).records
   for id, record in records {
     if record.readings.kept_from is some(taken) and not record.readings.fit(described.schedule) {
+      prove described.layout.has(id) and @record(id) == record
       fail StrandedReading { id, taken }
     }
   }
 
   Job { ..described, records }
+}
+
+spec fn leaves_no_room(dates: Schedule, taken: Date) -> Bool {
+  taken.day_number() <= dates.installed.day_number()
+    or taken.day_number() > dates.earlier.day_number()
 }
 
 // Moves on one inspection, to the dates and the rest of the setup that are described.
@@ -167,13 +172,17 @@ pub fn Job.at_next_inspection(self, described: Job) -> Job {
     identical(result, Job { ..described, records: result.records })
   }
 
+  claim fails == any id: TubeId {
+    before = @record(id).readings
+    described.layout.has(id)
+      and has_only_an_old_reading(before)
+      and leaves_no_room(described.schedule, before.date_of(:earlier, @schedule))
+  }
+
   // A tube that missed the inspection just ended keeps its reading, with that reading's own date.
   claim every id: TubeId {
     before = @record(id).readings
-    if succeeds
-        and described.layout.has(id)
-        and before.earlier is not none
-        and before.latest is none {
+    if succeeds and described.layout.has(id) and has_only_an_old_reading(before) {
       after = result.record(id).readings
       after.earlier == before.earlier
         and after.date_of(:earlier, result.schedule) == before.date_of(:earlier, @schedule)
@@ -206,6 +215,10 @@ pub fn Job.at_next_inspection(self, described: Job) -> Job {
   @rolled_over().revised(described)
 }
 
+spec fn has_only_an_old_reading(readings: Readings) -> Bool {
+  readings.earlier is not none and readings.latest is none
+}
+
 // The plugs have been fitted, and each tube's deepest reading so far becomes its earlier one.
 fn Job.rolled_over(self) -> Job {
   claim every id: TubeId { result.record(id).readings.latest is none }
@@ -218,6 +231,17 @@ fn Job.rolled_over(self) -> Job {
   // A tube's deepest reading is kept, and one that was never measured gains none.
   claim every id: TubeId {
     is_deepest(result.record(id).readings.earlier, @record(id).readings)
+  }
+
+  // Just the tubes that were missed have a date of their own afterward, and it's the one they had.
+  claim every id: TubeId {
+    before = @record(id).readings
+    result.record(id).readings.kept_from
+      == if has_only_an_old_reading(before) {
+        some(before.date_of(:earlier, @schedule))
+      } else {
+        none
+      }
   }
 
   claim identical(result, Job { ..self, records: result.records })

@@ -142,6 +142,8 @@ pub fn imported(job: Job, inspection: Inspection, results: Results, answer: Answ
     }
   }
 
+  claim if succeeds { identical(result, Job { ..job, records: result.records }) }
+
   lowerings = lowerings_of(job, inspection, results)
   var taken = copy results
   match answer {
