@@ -34,3 +34,16 @@ pub fn start_next_inspection(tab: BrowserTab, shutdown: Str) {
 pub fn forecast(tab: BrowserTab) -> List<Text> {
   tab.texts(css(".inspector .verdict-badge, .figures div:nth-child(2) dd"))
 }
+
+// `field` is "Earlier" or "Latest".
+pub fn type_reading(tab: BrowserTab, number: Str, field: Str, loss: Str) {
+  tab.click("Show tube {number}")
+  tab.type("{field} loss, %", loss)
+  tab.press("enter")
+}
+
+pub fn change_setup(tab: BrowserTab, field: Str, typed: Str) {
+  tab.click("Setup")
+  tab.type(field, typed)
+  tab.click("Save")
+}

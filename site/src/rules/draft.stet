@@ -5,7 +5,7 @@ import ./layout { Corner, Layout }
 import ./problem { Problem }
 import ./round_layout { Across, Arrangement, least_across, most_across, round_layout }
 import ./row_counts { read_layout, write_rows }
-import ./wear { LossLimit, Schedule, are_in_order }
+import ./wear { FirstReadings, LossLimit, Schedule, are_in_order }
 
 const usual = Limits {}
 
@@ -23,6 +23,7 @@ pub data Draft {
   per_pass: Share? = usual.per_pass,
   bundle: Share? = usual.bundle,
   velocity: Quantity? = usual.velocity,
+  first_readings: FirstReadings = :since_earlier,
   flow: Quantity? = none,
   bore: Quantity? = none,
 }
@@ -42,6 +43,7 @@ pub fn Draft.from_job(job: Job) -> Draft {
     per_pass: job.limits.per_pass,
     bundle: job.limits.bundle,
     velocity: job.limits.velocity,
+    first_readings: job.first_readings,
     flow: job.tube_side.flow,
     bore: job.tube_side.bore,
   }
@@ -88,6 +90,7 @@ pub fn Draft.job(self) -> Job {
       bundle: given(@bundle, "the plugging limit for the bundle"),
       velocity: given(@velocity, "the velocity limit"),
     },
+    first_readings: @first_readings,
     tube_side: TubeSide { flow: given(@flow, "the flow"), bore: given(@bore, "the tube bore") },
   }
 }

@@ -3,7 +3,6 @@ import ./job { Job }
 import ./layout { Point, TubeId }
 import ./lens { Face, Lens }
 import ./survey { Tube, tubes_of }
-import ./wear { verdict_of }
 
 pub table End | label: Str  | first_tube_side: Str {
   front       | "Front end" | "left"
@@ -42,7 +41,7 @@ pub fn end_maps(job: Job) -> EndMaps {
   claim every spot in result.rear { is_truthful(spot, job) }
   claim every spot in result.front {
     if printed_face(spot, job) is :judged(verdict) {
-      verdict == verdict_of(job.record(spot.tube.id).readings, job.schedule, job.limits.wall_loss)
+      verdict == job.verdict_on(job.record(spot.tube.id).readings)
     }
   }
 

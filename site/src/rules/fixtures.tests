@@ -65,3 +65,23 @@ pub fn four_years_on(job: Job) -> Job {
 
   job.at_next_inspection(Job { ..job, schedule, records: Map() })
 }
+
+// Each pass has 9 tubes. Five were probed in the first, and one in the second.
+pub fn short_sample_job() -> Job {
+  var job = Job {
+    tag: "E-9",
+    layout: Layout { rows: [5, 4, 5, 4], partitions: [2] },
+    schedule: round_schedule,
+    tube_side: TubeSide { flow: 5, bore: 19.86 },
+  }
+
+  measure(edit job, [id(1, 1), id(1, 3), id(1, 5), id(2, 1), id(2, 4), id(4, 1)], 5, 6)
+  job
+}
+
+// With two more probed in the second pass, the sample is large enough.
+pub fn sampled_job() -> Job {
+  var job = short_sample_job()
+  measure(edit job, [id(3, 5), id(4, 3)], 5, 6)
+  job
+}

@@ -3,7 +3,9 @@ import fields
 import json { Json }
 import time { Date }
 import ./layout { Layout, TubeId }
-import ./wear { Inspection, Loss, LossLimit, Readings, Schedule, trend_of, verdict_of }
+import ./wear {
+  FirstReadings, Inspection, Loss, LossLimit, Readings, Schedule, Verdict, trend_of, verdict_of,
+}
 
 pub type Tenths = Decimal(1)
 pub type Hundredths = Decimal(2)
@@ -44,6 +46,7 @@ pub data Job {
   layout: Layout,
   schedule: Schedule,
   limits: Limits = Limits {},
+  first_readings: FirstReadings = :since_earlier,
   tube_side: TubeSide,
   records: Map<TubeId, Record> = Map(),
 }
@@ -53,6 +56,10 @@ pub data Job {
 Job is Json
 
 pub fn Job.record(self, id: TubeId) -> Record { @records.get(id) else Record {} }
+
+pub fn Job.verdict_on(self, readings: Readings) -> Verdict {
+  verdict_of(readings, @schedule, @first_readings, @limits.wall_loss)
+}
 
 // Whether two jobs differ in nothing but their readings and plugs.
 pub fn Job.has_same_setup(self, other: Job) -> Bool {
@@ -196,7 +203,8 @@ pub fn Job.at_next_inspection(self, described: Job) -> Job {
         and described.layout.has(id)
         and before.latest is none
         and described.schedule.installed == @schedule.installed {
-      trend_of(result.record(id).readings, result.schedule) == trend_of(before, @schedule)
+      trend_of(result.record(id).readings, result.schedule, result.first_readings)
+        == trend_of(before, @schedule, @first_readings)
     }
   }
 
@@ -263,11 +271,17 @@ pub spec fn is_at_least(kept: Loss?, reading: Loss?) -> Bool {
 }
 
 // A tube that was measured at its limit is still at it after a rollover, whatever it reads next.
-pub proof fn a_spent_tube_is_never_forgotten(job: Job, id: TubeId, next: Loss?, dates: Schedule) {
-  require verdict_of(job.record(id).readings, job.schedule, job.limits.wall_loss) == :spent
+pub proof fn a_spent_tube_is_never_forgotten(
+  job: Job,
+  id: TubeId,
+  next: Loss?,
+  dates: Schedule,
+  first: FirstReadings,
+) {
+  require job.verdict_on(job.record(id).readings) == :spent
 
   spec record = job.rolled_over().record(id).marked(:reading(:latest, next))
-  claim verdict_of(record.readings, dates, job.limits.wall_loss) == :spent
+  claim verdict_of(record.readings, dates, first, job.limits.wall_loss) == :spent
 }
 
 fn Record.rolled_over(self, schedule: Schedule) -> Record {

@@ -100,6 +100,7 @@ test "a job that was saved before readings had dates opens as it did" {
     "records":[[\{"row":1,"tube":3},\{"readings":\{"earlier":25,"latest":38},"plug":"open"}]]}
     """
   job = json.decode<Job>(saved)
-  trend = trend_of(job.record(id(1, 3)).readings, job.schedule) else panic("it's measured")
+  trend = trend_of(job.record(id(1, 3)).readings, job.schedule, job.first_readings)
+    else panic("it's measured")
   expect trend.loss_at(job.schedule.age_on(job.schedule.shutdown)) == 51
 }

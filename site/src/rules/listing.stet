@@ -5,7 +5,7 @@ import ./job { Job, Plug }
 import ./layout { TubeId, comes_before, tube_named }
 import ./outlook { outlook_of }
 import ./survey { Tube, tubes_of }
-import ./wear { Loss, Verdict, verdict_of }
+import ./wear { Loss, Verdict }
 
 pub data Entry {
   key number: Text,
@@ -62,5 +62,5 @@ spec fn is_true_to_its_record(entry: Entry, job: Job) -> Bool {
     and entry.earlier == readings.earlier
     and entry.kept_from == readings.kept_from
     and entry.latest == readings.latest
-    and entry.verdict == verdict_of(readings, job.schedule, job.limits.wall_loss)
+    and entry.verdict == job.verdict_on(readings)
 }

@@ -3,7 +3,7 @@ import time { Date }
 import ./job { Job }
 import ./layout { TubeId }
 import ./survey { Tube, tube_of }
-import ./wear { Loss }
+import ./wear { FirstReadings, Loss, verdict_of }
 
 // `due` is when the tube reaches its limit. For one that's there already, it's the day of its last
 // reading.
@@ -32,13 +32,28 @@ pub proof fn no_figure_clears_an_uninspected_tube(job: Job, id: TubeId) {
   }
 }
 
+// The open tubes that are judged by the choice of Since new, and how many of those pass only by it.
+pub data Reliance { tubes: Size, spared: Size }
+
+pub fn reliance_of(job: Job, tubes: [Tube]) -> Reliance? {
+  if job.first_readings != :since_new { return none }
+  relying = tubes.filter(tube => tube.plug == :open and tube.readings.is_first())
+  Reliance {
+    tubes: relying.size,
+    spared: relying.count(tube => tube.verdict.will_last
+      and verdict_of(tube.readings, job.schedule, :since_earlier, job.limits.wall_loss).needs_plug),
+  }
+}
+
 // Explains any assumption that the tube's verdict rests on.
-pub fn caveat_of(tube: Tube) -> Str? {
+pub fn caveat_of(tube: Tube, first: FirstReadings) -> Str? {
   if tube.plug == :existing { return "This tube is already out of service." }
   match (tube.readings.earlier, tube.readings.latest) {
     (none, none) => "Never measured, so it can’t be counted as sound."
     (_, none) =>
       "Missed at the latest inspection. An old reading can condemn a tube, but can’t clear it."
+    (none, _) if first == :since_new =>
+      "Since new: with no earlier reading, its loss is spread over its whole life."
     (none, _) => "With no earlier reading, all of its loss is taken to be recent."
     (some(earlier), some(latest)) if latest < earlier =>
       "The readings disagree, so the higher one is used."

@@ -24,7 +24,7 @@ pub fn tube_of(job: Job, id: TubeId) -> Tube {
   require job.layout.has(id)
 
   record = job.record(id)
-  verdict = verdict_of(record.readings, job.schedule, job.limits.wall_loss)
+  verdict = job.verdict_on(record.readings)
   Tube {
     id,
     pass: job.layout.pass_of(id),
@@ -32,7 +32,7 @@ pub fn tube_of(job: Job, id: TubeId) -> Tube {
     center: job.layout.center_of(id),
     readings: record.readings,
     plug: record.plug,
-    trend: if verdict == :uninspected { none } else { trend_of(record.readings, job.schedule) },
+    trend: if verdict == :uninspected { none } else { trend_of(record.readings, job.schedule, job.first_readings) },
     verdict,
   }
 }
@@ -52,7 +52,7 @@ pub fn tubes_of(job: Job) -> List<Tube> {
   // Each tube is judged by its own readings, and isn't passed without a latest one.
   claim every tube in result { tube.readings == job.record(tube.id).readings }
   claim every tube in result {
-    tube.verdict == verdict_of(tube.readings, job.schedule, job.limits.wall_loss)
+    tube.verdict == verdict_of(tube.readings, job.schedule, job.first_readings, job.limits.wall_loss)
   }
 
   claim every tube in result {

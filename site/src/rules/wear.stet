@@ -15,6 +15,14 @@ pub table Inspection | label: Str {
   latest             | "Latest"
 }
 
+// When the loss is taken to have happened, in a tube that has a latest reading and no earlier one.
+pub table FirstReadings | label: Str {
+  since_earlier         | "Since the earlier inspection"
+  since_new             | "Since new"
+}
+
+FirstReadings is Json
+
 pub data Schedule { installed: Date, earlier: Date, latest: Date, shutdown: Date }
   where are_in_order(installed, earlier, latest, shutdown)
 
@@ -44,6 +52,8 @@ pub fn Readings.date_of(self, inspection: Inspection, schedule: Schedule) -> Dat
   if inspection == :earlier { @kept_from else schedule.earlier } else { schedule.latest }
 }
 
+pub fn Readings.is_first(self) -> Bool { @earlier is none and @latest is not none }
+
 // A kept date needs a reading, taken after the tubes were new and by the earlier inspection's day.
 pub fn Readings.fit(self, schedule: Schedule) -> Bool {
   taken = @kept_from else return true
@@ -55,16 +65,18 @@ pub fn Readings.fit(self, schedule: Schedule) -> Bool {
 pub data Trend { age: Int, loss: Loss, gain: Loss, days: Int } where days >= 1
 
 // Returns none for a tube that was never measured, since nothing is known about it.
-pub fn trend_of(readings: Readings, schedule: Schedule) -> Trend? {
+pub fn trend_of(readings: Readings, schedule: Schedule, first: FirstReadings) -> Trend? {
   require readings.fit(schedule)
   claim (result is none) == (readings.earlier is none and readings.latest is none)
 
   earlier_age = schedule.age_on(readings.date_of(:earlier, schedule))
   latest = readings.latest else return since_new(try readings.earlier, earlier_age)
 
-  // Without an earlier reading, all of the loss may be recent, which gives the fastest rate.
-  earlier = readings.earlier else 0
   age = schedule.age_on(schedule.latest)
+  if readings.earlier is none and first == :since_new { return since_new(latest, age) }
+
+  // Otherwise all of a first reading's loss is taken to be recent, which gives the fastest rate.
+  earlier = readings.earlier else 0
 
   // A wall doesn't grow back, so a lower second reading doesn't cancel the first.
   if latest <= earlier { return since_new(earlier, age) }
@@ -111,7 +123,12 @@ claim every a: Verdict {
   every b: Verdict { a == b or (a.symbol != b.symbol and a.label != b.label) }
 }
 
-pub fn verdict_of(readings: Readings, schedule: Schedule, limit: LossLimit) -> Verdict {
+pub fn verdict_of(
+  readings: Readings,
+  schedule: Schedule,
+  first: FirstReadings,
+  limit: LossLimit,
+) -> Verdict {
   // An uninspected tube is never assumed sound, however good it was the time before.
   claim if readings.latest is none { not result.will_last }
   claim if readings.latest is not none { result != :uninspected }
@@ -120,7 +137,7 @@ pub fn verdict_of(readings: Readings, schedule: Schedule, limit: LossLimit) -> V
   claim (result == :spent)
     == ((readings.earlier else 0) >= limit or (readings.latest else 0) >= limit)
 
-  trend = trend_of(readings, schedule) else return :uninspected
+  trend = trend_of(readings, schedule, first) else return :uninspected
   projected = trend.loss_at(schedule.age_on(schedule.shutdown))
   if trend.loss >= limit { return :spent }
   if projected >= limit { return :failing }
@@ -138,6 +155,7 @@ pub proof fn lasts_at_both_rates(
   latest: Loss,
   kept_from: Date?,
   schedule: Schedule,
+  first: FirstReadings,
   limit: LossLimit,
 ) {
   require Readings { earlier, latest, kept_from }.fit(schedule)
@@ -147,10 +165,10 @@ pub proof fn lasts_at_both_rates(
   spec run = schedule.shutdown.day_number() - schedule.latest.day_number()
   spec worst = max(earlier, latest)
   spec room = limit - worst
-  claim verdict_of(Readings { earlier, latest, kept_from }, schedule, limit).will_last
+  claim verdict_of(Readings { earlier, latest, kept_from }, schedule, first, limit).will_last
     == (stays_within(latest - earlier, gap, run, room) and stays_within(worst, life, run, room))
 
-  trend = trend_of(Readings { earlier, latest, kept_from }, schedule) else return
+  trend = trend_of(Readings { earlier, latest, kept_from }, schedule, first) else return
   projection_is_exact(trend, limit, schedule.age_on(schedule.shutdown))
   if latest > earlier and (latest - earlier) * life > latest * gap {
     prove trend.gain == latest - earlier and trend.days == gap
@@ -161,20 +179,45 @@ pub proof fn lasts_at_both_rates(
   }
 }
 
-// A tube that passes on its latest reading alone would pass whenever that loss had happened.
+// A first reading is judged by just the rate that was chosen for it.
+pub proof fn a_first_reading_lasts_at_the_chosen_rate(
+  latest: Loss,
+  schedule: Schedule,
+  first: FirstReadings,
+  limit: LossLimit,
+) {
+  spec start = if first == :since_new { schedule.installed } else { schedule.earlier }
+  spec days = schedule.latest.day_number() - start.day_number()
+  spec run = schedule.shutdown.day_number() - schedule.latest.day_number()
+  claim verdict_of(Readings { latest }, schedule, first, limit).will_last
+    == stays_within(latest, days, run, limit - latest)
+
+  trend = trend_of(Readings { latest }, schedule, first) else return
+  projection_is_exact(trend, limit, schedule.age_on(schedule.shutdown))
+}
+
+// The choice can't clear a tube that has an earlier reading, or one that has no latest.
+pub proof fn the_choice_is_for_first_readings_alone(readings: Readings, schedule: Schedule) {
+  require readings.fit(schedule) and (readings.earlier is not none or readings.latest is none)
+  claim trend_of(readings, schedule, :since_new) == trend_of(readings, schedule, :since_earlier)
+}
+
+// By default, a tube that passes on its latest reading alone would pass whenever that loss had
+// happened.
 pub proof fn a_missing_reading_never_helps(
   earlier: Loss,
   latest: Loss,
   kept_from: Date?,
   schedule: Schedule,
+  first: FirstReadings,
   limit: LossLimit,
 ) {
   require earlier <= latest and Readings { earlier, latest, kept_from }.fit(schedule)
-  require verdict_of(Readings { latest }, schedule, limit).will_last
-  claim verdict_of(Readings { earlier, latest, kept_from }, schedule, limit).will_last
+  require verdict_of(Readings { latest }, schedule, :since_earlier, limit).will_last
+  claim verdict_of(Readings { earlier, latest, kept_from }, schedule, first, limit).will_last
 
-  lasts_at_both_rates(0, latest, none, schedule, limit)
-  lasts_at_both_rates(earlier, latest, kept_from, schedule, limit)
+  lasts_at_both_rates(0, latest, none, schedule, first, limit)
+  lasts_at_both_rates(earlier, latest, kept_from, schedule, first, limit)
 }
 
 proof fn projection_is_exact(trend: Trend, limit: LossLimit, age: Int) {

@@ -1,12 +1,12 @@
 import ./fixtures { new_year, round_schedule }
 
-fn projected(earlier: Loss?, latest: Loss?) -> Loss? {
-  trend = try trend_of(Readings { earlier, latest }, round_schedule)
+fn projected(earlier: Loss?, latest: Loss?, first: FirstReadings = :since_earlier) -> Loss? {
+  trend = try trend_of(Readings { earlier, latest }, round_schedule, first)
   trend.loss_at(round_schedule.age_on(round_schedule.shutdown))
 }
 
 fn verdict(earlier: Loss?, latest: Loss?, limit: LossLimit = 50) -> Verdict {
-  verdict_of(Readings { earlier, latest }, round_schedule, limit)
+  verdict_of(Readings { earlier, latest }, round_schedule, :since_earlier, limit)
 }
 
 test "wear goes on at the faster of its recent and lifetime rates" {
@@ -24,6 +24,12 @@ test "a wall doesn't grow back" {
 test "a tube with only a latest reading may have lost it all in one run" {
   expect projected(none, 20) == 40
   expect verdict(none, 25) == :failing
+}
+
+test "Since new slows a first reading's wear, and no other tube's" {
+  expect projected(none, 30, :since_new) == 40
+  expect projected(0, 30, :since_new) == 60
+  expect projected(25, none, :since_new) == 50
 }
 
 test "an old reading can condemn a tube but can't clear it" {
@@ -46,7 +52,8 @@ test "verdicts change exactly at their limits" {
 }
 
 test "the limit is reached on the day that the line crosses it" {
-  trend = trend_of(Readings { earlier: 10, latest: 30 }, round_schedule) else panic("it's measured")
+  trend = trend_of(Readings { earlier: 10, latest: 30 }, round_schedule, :since_earlier)
+    else panic("it's measured")
   expect trend.age_at_limit(50) == round_schedule.age_on(new_year(2031))
   expect trend.points_a_year() == 5.0
   expect since_new(0, 100).age_at_limit(50) is none

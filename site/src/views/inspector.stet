@@ -62,7 +62,7 @@ view Details(tube: Tube) {
   </div>
   <WearChart tube={tube} schedule={job.schedule} limit={job.limits.wall_loss}/>
   if outlook_of(tube, job) is some(outlook) { <Figures outlook={outlook} verdict={tube.verdict}/> }
-  if caveat_of(tube) is some(caveat) { <small class="caveat">{caveat}</small> }
+  if caveat_of(tube, job.first_readings) is some(caveat) { <small class="caveat">{caveat}</small> }
 }
 
 view Figures(outlook: Outlook, verdict: Verdict) {

@@ -1,6 +1,8 @@
 import test_tabs { BrowserTab, css, wait }
-import ../driving { classes, face, forecast, open_job, start_next_inspection, tube }
-import ../rules/fixtures { four_years_on, id, measure, sound_job, three_tube_job }
+import ../driving {
+  change_setup, classes, face, forecast, open_job, start_next_inspection, tube, type_reading,
+}
+import ../rules/fixtures { four_years_on, id, measure, sampled_job, sound_job, three_tube_job }
 
 with test_tabs
 
@@ -139,4 +141,22 @@ test "the earlier map marks a kept reading, until it's painted or imported afres
   }
 
   expect dates(tab) == ["1 Jan 2027"] and tab.count(css(".kept-mark")) == 0
+}
+
+test "a first reading's verdict, rate and chart follow the choice, until it has an earlier one" {
+  tab = open_job(sampled_job())
+  type_reading(tab, "3-1", "Latest", "28")
+  expect forecast(tab) == ["Won’t last", "56%"] and tab.is_visible("7.0% a year")
+  expect tab.attribute(css(".projection"), "y2") == "52"
+  expect tab.has_text(css(".caveat"), "taken to be recent")
+
+  change_setup(tab, "First readings", "Since new")
+  expect forecast(tab) == ["Will last", "37%"] and tab.is_visible("2.3% a year")
+  expect tab.attribute(css(".projection"), "y2") == "71" and face(tab, "3-1") == "37"
+  expect tab.has_text(css(".caveat"), "Since new")
+
+  type_reading(tab, "3-1", "Earlier", "0")
+  expect forecast(tab) == ["Won’t last", "56%"] and tab.count(css(".caveat")) == 0
+  change_setup(tab, "First readings", "Since the earlier inspection")
+  expect forecast(tab) == ["Won’t last", "56%"]
 }

@@ -4,6 +4,7 @@ import ../rules/capacity { Tally }
 import ../rules/end_map { End, Spot, end_maps, printed_lens }
 import ../rules/job { Job, Share }
 import ../rules/listing { plugging_list }
+import ../rules/outlook { Reliance, reliance_of }
 import ../rules/paper { least_paper_for, least_points }
 import ../rules/plate { Plate }
 import ../rules/review { Review, review_of }
@@ -30,6 +31,7 @@ pub view Printout(job: Job, tubes: List<Tube>) {
     <section class="sheet">
       <TitleBlock title="Plugging list" job={job}/>
       <Findings review={@review}/>
+      if reliance_of(job, tubes) is some(reliance) { <RelianceNote reliance={reliance}/> }
       <CapacityTable job={job} review={@review}/>
       <PluggingList job={job}/>
       <Numbers title="Plugged before" tubes={tubes.filter(tube => tube.plug == :existing)}/>
@@ -61,6 +63,14 @@ view TitleBlock(title: Str, job: Job) {
       "Limits: {job.limits.wall_loss}% wall loss, {job.limits.velocity} m/s"
     </p>
   </header>
+}
+
+view RelianceNote(reliance: Reliance) {
+  <p class="reliance">
+    <b>"First readings: Since new. "</b>
+    "{reliance.tubes.with_noun("open tube relies", "open tubes rely")} on that choice, having no earlier reading."
+    if reliance.spared > 0 { " Without it, {reliance.spared} more would be condemned." }
+  </p>
 }
 
 view CapacityTable(job: Job, review: Review) {

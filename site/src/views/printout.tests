@@ -1,6 +1,8 @@
 import test_tabs { BrowserTab, css }
-import ../driving { open_job }
-import ../rules/fixtures { blank_job, four_years_on, id, measure, sound_job, three_tube_job }
+import ../driving { change_setup, open_job, type_reading }
+import ../rules/fixtures {
+  blank_job, four_years_on, id, measure, sampled_job, sound_job, three_tube_job,
+}
 import ../rules/layout { Layout }
 
 with test_tabs
@@ -92,4 +94,26 @@ test "the preview says when the maps are too fine for A4, and names a larger pap
   tab = open_job(blank_job().with_layout(Layout { rows: List.filled(size, size) }))
   tab.click("List and maps")
   expect tab.texts(css(".paper-warning")).join("") == warning
+}
+
+test "the list says how many open tubes rely on Since new" {
+  tab = open_job(sampled_job())
+  type_reading(tab, "3-1", "Latest", "28")
+  expect tab.count(css(".reliance")) == 0
+  change_setup(tab, "First readings", "Since new")
+  tab.click("List and maps")
+  expect tab.texts(css(".reliance")) == [
+    "First readings: Since new. 1 open tube relies on that choice, having no earlier reading. Without it, 1 more would be condemned.",
+  ]
+
+  // The first would pass either way, the second fails either way, and the third is plugged.
+  tab.click("Back to the map")
+  for (number, loss) in [("3-2", "5"), ("3-3", "45"), ("3-4", "28")] {
+    type_reading(tab, number, "Latest", loss)
+  }
+
+  tab.type("State", "Plug now")
+  tab.click("List and maps")
+  expect tab.has_text(css(".reliance"), "3 open tubes rely on that choice")
+  expect tab.has_text(css(".reliance"), "Without it, 1 more would")
 }

@@ -3,6 +3,7 @@ import widgets/dialog
 import ../rules/draft { Draft }
 import ../rules/job { Job, StrandedReading }
 import ../rules/problem { Problem }
+import ../rules/wear { FirstReadings }
 import ../viewpoint
 import ../workspace
 import ./format
@@ -49,6 +50,7 @@ pub view SetupDialog(purpose: Purpose, on.close) {
       <LayoutFields draft={edit @draft}/>
       <DateFields draft={edit @draft}/>
       <LimitFields draft={edit @draft}/>
+      <SamplingFields draft={edit @draft}/>
       <footer>
         if @problem is some(problem) {
           <p class="danger" role="alert">{problem}</p>
@@ -117,5 +119,18 @@ view LimitFields(edit draft: Draft) {
     <label>"Plugged in a pass, %" <input inputmode="decimal" value={edit @draft.per_pass}/></label>
     <label>"Plugged in all, %" <input inputmode="decimal" value={edit @draft.bundle}/></label>
     <label>"Velocity, m/s" <input inputmode="decimal" value={edit @draft.velocity}/></label>
+  </div>
+}
+
+view SamplingFields(edit draft: Draft) {
+  <h3>"Sampling " <small>"for a bundle that’s only partly probed"</small></h3>
+  <div class="field-row">
+    <label>
+      "First readings"
+      <select aria-label="First readings" value={edit @draft.first_readings}>
+        for choice in FirstReadings.all { <option value={choice.name}>{choice.label}</option> }
+      </select>
+      <small>"When the loss happened, in a tube with no earlier reading."</small>
+    </label>
   </div>
 }

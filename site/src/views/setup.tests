@@ -18,6 +18,7 @@ test "saving the setup untouched changes nothing" {
       first_pass: :bottom_right,
     },
     limits: Limits { wall_loss: 41, per_pass: 7.5, bundle: 6.5, velocity: 1.85 },
+    first_readings: :since_new,
   }
 
   tab = open_job(each(sound_job(), unusual))
