@@ -2,6 +2,7 @@ import widgets/dialog
 import widgets/toasts
 import widgets/tooltips
 import ./views/cluster_list { ClusterList }
+import ./views/coverage_table { CoverageTable }
 import ./views/tube_table { TubeTable }
 import ./commands
 import ./views/help { HelpDialog }
@@ -23,11 +24,15 @@ view Page() {
     <main class="workbench">
       <Stage/>
       <Sidebar/>
+      <section class="pass-coverage">
+        <h2>"Coverage"</h2>
+        <CoverageTable review={workspace.saved_review}/>
+      </section>
       <TubeTable/>
       <ClusterList/>
     </main>
     // This is always drawn, so the browser's own Print command gives the sheets too.
-    <Printout job={workspace.saved_job} tubes={workspace.saved_tubes}/>
+    <Printout job={workspace.saved_job} tubes={workspace.saved_tubes} review={workspace.saved_review}/>
     if commands.shows_help { <HelpDialog on.close={commands.set_help(false)}/> }
     <dialog.ConfirmDialog/>
     <toasts.ToastList/>

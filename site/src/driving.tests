@@ -47,3 +47,7 @@ pub fn change_setup(tab: BrowserTab, field: Str, typed: Str) {
   tab.type(field, typed)
   tab.click("Save")
 }
+
+pub fn rows(tab: BrowserTab, cells: Str, width: Int) -> List<Text> {
+  tab.texts(css(cells)).chunks(width).list().map(row => row.join(" | "))
+}

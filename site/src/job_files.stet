@@ -6,7 +6,6 @@ import widgets/dialog
 import widgets/toasts
 import ./rules/job { Job }
 import ./rules/listing { plugging_list }
-import ./rules/review { review_of }
 import ./rules/sample { sample_job }
 import ./rules/wear { Loss }
 import ./viewpoint
@@ -64,7 +63,7 @@ pub fn export_list() {
     sheet.end_row()
   }
 
-  is_ready = review_of(workspace.saved_job, workspace.saved_tubes).is_ready()
+  is_ready = workspace.saved_review.is_ready()
   download(
     sheet.take_text(),
     if is_ready { "plugging list.csv" } else { "plugging list (not ready).csv" },

@@ -1,6 +1,6 @@
 import test_tabs { BrowserTab, css }
 import ./driving { face, forecast, open_job, start_next_inspection }
-import ./rules/fixtures { id, measure, sound_job, three_tube_job }
+import ./rules/fixtures { id, measure, sampled_job, sound_job, three_tube_job }
 
 with test_tabs
 
@@ -98,4 +98,21 @@ test "whatever holds a plan back, its export isn't named as if it were final" {
   pick(tab, "Export plugging list as CSV")
   expect tab.downloads()[0].name
     == if flaw == :nothing { "E-1 plugging list.csv" } else { "E-1 plugging list (not ready).csv" }
+}
+
+test "the least to probe and the choice for first readings survive a rollover and a file" {
+  var job = sampled_job()
+  job.first_readings = :since_new
+  tab = open_job(job)
+  start_next_inspection(tab, "2035-01-01")
+  pick(tab, "Save job to a file")
+  [saved] = tab.downloads() else panic("there should be one download")
+  pick(tab, "Open the sample")
+  tab.click("Replace")
+  tab.add_file(saved.name, "application/json", saved.body)
+  tab.type(css("#job-file"), saved.name)
+
+  tab.click("Setup")
+  expect tab.value("Least to probe in a pass, %") == "30"
+  expect tab.value("First readings") == "since_new"
 }

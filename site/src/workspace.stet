@@ -34,6 +34,7 @@ pub live clusters = clusters_of(@tubes)
 
 // The lists follow this, so they aren't rebuilt at each move of a brush.
 pub live saved_tubes = tubes_of(@saved_job)
+pub live saved_review = review_of(@saved_job, @saved_tubes)
 
 pub live is_save_unreadable = @store.is_unreadable
 pub live can_undo = @history.can_undo()

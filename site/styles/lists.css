@@ -1,5 +1,7 @@
-/* The table of tubes and the list of clusters, under the map. */
-.tube-table, .clusters {
+/* The tables and the list of clusters, under the map. */
+.pass-coverage { grid-column: 1 / -1; }
+
+.pass-coverage, .tube-table, .clusters {
   display: grid;
   grid-template-columns: minmax(0, 1fr);
   align-content: start;

@@ -48,7 +48,7 @@
 .sheet h3 { font-size: 12pt; break-after: avoid; }
 .sheet table { width: 100%; }
 .sheet table :is(th, td) { height: auto; padding: 0.8mm 2mm; color: black; font-size: 9.5pt; }
-.sheet .plugging-list tr { --row-background: white; }
+.sheet tr { --row-background: white; }
 .sheet .plugging-list td:first-child { font-weight: 700; }
 .tick-box { display: block; width: 3.6mm; height: 3.6mm; border: 1px solid black; }
 .numbers { font-size: 9pt; }

@@ -1,6 +1,6 @@
 // What's in the setup form, which may be half filled, and how that becomes a job.
 import time { Date }
-import ./job { Job, Limits, Quantity, Share, TubeSide }
+import ./job { Job, LeastProbed, Limits, Quantity, Share, TubeSide }
 import ./layout { Corner, Layout }
 import ./problem { Problem }
 import ./round_layout { Across, Arrangement, least_across, most_across, round_layout }
@@ -23,6 +23,7 @@ pub data Draft {
   per_pass: Share? = usual.per_pass,
   bundle: Share? = usual.bundle,
   velocity: Quantity? = usual.velocity,
+  least_probed: LeastProbed? = usual.least_probed,
   first_readings: FirstReadings = :since_earlier,
   flow: Quantity? = none,
   bore: Quantity? = none,
@@ -43,6 +44,7 @@ pub fn Draft.from_job(job: Job) -> Draft {
     per_pass: job.limits.per_pass,
     bundle: job.limits.bundle,
     velocity: job.limits.velocity,
+    least_probed: job.limits.least_probed,
     first_readings: job.first_readings,
     flow: job.tube_side.flow,
     bore: job.tube_side.bore,
@@ -89,6 +91,7 @@ pub fn Draft.job(self) -> Job {
       per_pass: given(@per_pass, "the plugging limit for a pass"),
       bundle: given(@bundle, "the plugging limit for the bundle"),
       velocity: given(@velocity, "the velocity limit"),
+      least_probed: given(@least_probed, "the least to probe in a pass"),
     },
     first_readings: @first_readings,
     tube_side: TubeSide { flow: given(@flow, "the flow"), bore: given(@bore, "the tube bore") },

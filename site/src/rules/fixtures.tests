@@ -1,6 +1,6 @@
 // Values that the tests share.
 import time { Date }
-import ./job { Job, TubeSide }
+import ./job { Job, Limits, TubeSide }
 import ./layout { Layout, TubeId }
 import ./wear { Loss, Schedule }
 
@@ -66,12 +66,13 @@ pub fn four_years_on(job: Job) -> Job {
   job.at_next_inspection(Job { ..job, schedule, records: Map() })
 }
 
-// Each pass has 9 tubes. Five were probed in the first, and one in the second.
+// Each pass has 9 tubes, and needs 3 probed. Five were probed in the first, and one in the second.
 pub fn short_sample_job() -> Job {
   var job = Job {
     tag: "E-9",
     layout: Layout { rows: [5, 4, 5, 4], partitions: [2] },
     schedule: round_schedule,
+    limits: Limits { least_probed: 30 },
     tube_side: TubeSide { flow: 5, bore: 19.86 },
   }
 

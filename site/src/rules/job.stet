@@ -12,6 +12,7 @@ pub type Hundredths = Decimal(2)
 
 pub type Share = Tenths where 0 <= it <= 100, "Enter a percentage from 0 to 100."
 pub type Quantity = Hundredths where it > 0, "Enter a number above zero."
+pub type LeastProbed = Int where 1 <= it <= 100, "Enter a whole percentage from 1 to 100."
 
 pub table Plug | label: Str {
   open         | "Open"
@@ -32,6 +33,8 @@ pub data Limits {
   bundle: Share = 10,
   // In meters a second.
   velocity: Quantity = 2.4,
+  // The coverage that each pass has to reach, as a percentage.
+  least_probed: LeastProbed = 100,
 }
 
 Limits is Json

@@ -51,6 +51,7 @@ test "a job file is refused if its dates, numbers or layout make no sense" {
     ("2031-01-01", "2027-01-01"),
     (`"latest":30`, `"latest":-30`),
     (`"per_pass":15.0`, `"per_pass":150.0`),
+    (`"least_probed":100`, `"least_probed":0`),
     (`"partitions":[2]`, `"partitions":[4]`),
     (`"partitions":[2]`, `"partitions":[2,2]`),
   )
@@ -100,6 +101,7 @@ test "a job that was saved before readings had dates opens as it did" {
     "records":[[\{"row":1,"tube":3},\{"readings":\{"earlier":25,"latest":38},"plug":"open"}]]}
     """
   job = json.decode<Job>(saved)
+  expect job.limits.least_probed == 100 and job.first_readings == :since_earlier
   trend = trend_of(job.record(id(1, 3)).readings, job.schedule, job.first_readings)
     else panic("it's measured")
   expect trend.loss_at(job.schedule.age_on(job.schedule.shutdown)) == 51

@@ -1,11 +1,19 @@
 // Checks a plugging plan, and lists all that stands in the way of signing it off.
 import ./capacity { Flow, Tally, flow_of, pass_tally, tally_of }
-import ./job { Job, Limits, Share }
+import ./coverage { Coverage, coverage_of }
+import ./job { Job, LeastProbed, Limits, Share }
 import ./layout { TubeId }
 import ./survey { Tube, tubes_of }
 
-// `excess` is how many more plugs there are than the limit allows.
-pub data PassReview { key number: Int, tally: Tally, excess: Int }
+// `excess` is how many more plugs there are than the limit allows, and `shortfall` is how many more
+// tubes have to be probed.
+pub data PassReview {
+  key number: Int,
+  tally: Tally,
+  excess: Int,
+  coverage: Coverage,
+  shortfall: Int,
+}
 
 pub data Review {
   passes: List<PassReview>,
@@ -13,6 +21,8 @@ pub data Review {
   bundle_excess: Int,
   flow: Flow?,
   too_fast: List<Int>,
+  coverage: Coverage,
+  least_probed: LeastProbed,
 }
 
 pub fn review_of(job: Job, tubes: [Tube]) -> Review {
@@ -34,6 +44,14 @@ pub fn review_of(job: Job, tubes: [Tube]) -> Review {
 
   claim is_count_of(result.bundle, tubes)
 
+  // Each pass has to reach the least by itself.
+  claim result.least_probed == job.limits.least_probed and result.coverage == coverage_of(tubes)
+  claim every i in 0..result.passes.size {
+    pass = result.passes[i]
+    pass.coverage == coverage_of(tubes.filter(tube => tube.pass == i + 1))
+      and (pass.shortfall > 0) == is_short(pass.coverage, job.limits.least_probed)
+  }
+
   // Each open tube that's in doubt is counted, and under its own heading.
   claim result.bundle.condemned
     == tubes.count(tube => tube.plug == :open and tube.verdict is :spent | :failing)
@@ -52,7 +70,14 @@ pub fn review_of(job: Job, tubes: [Tube]) -> Review {
 
   passes = List.filled_by(job.layout.pass_count(), index => {
     tally = pass_tally(tubes, index + 1)
-    PassReview { number: index + 1, tally, excess: tally.excess(job.limits.per_pass) }
+    coverage = coverage_of(tubes.filter(tube => tube.pass == index + 1))
+    PassReview {
+      number: index + 1,
+      tally,
+      excess: tally.excess(job.limits.per_pass),
+      coverage,
+      shortfall: coverage.shortfall(job.limits.least_probed),
+    }
   })
 
   bundle = tally_of(tubes)
@@ -63,12 +88,18 @@ pub fn review_of(job: Job, tubes: [Tube]) -> Review {
     bundle_excess: bundle.excess(job.limits.bundle),
     flow,
     too_fast: flow.map(it => it.passes_faster_than(job.limits.velocity)) else [],
+    coverage: coverage_of(tubes),
+    least_probed: job.limits.least_probed,
   }
 }
 
 // A share's units are tenths of a percent.
 spec fn is_overplugged(tubes: [Tube], limit: Share) -> Bool {
   tubes.count(tube => tube.plug != :open) * 1000 > tubes.size * limit.units
+}
+
+spec fn is_short(coverage: Coverage, least: LeastProbed) -> Bool {
+  coverage.probed * 100 < least * (coverage.probed + coverage.unprobed)
 }
 
 spec fn is_count_of(tally: Tally, tubes: [Tube]) -> Bool {
@@ -131,6 +162,7 @@ pub type Concern =
   | no_flow
   | too_fast(pass: Int)
   | uninspected_open(count: Int)
+  | pass_short(pass: Int, shortfall: Int)
 
 pub fn Review.concerns(self) -> List<Concern> {
   claim every pass in @passes {
@@ -141,11 +173,21 @@ pub fn Review.concerns(self) -> List<Concern> {
   claim if @bundle.condemned > 0 { result.has(:condemned_open(@bundle.condemned)) }
   claim if @bundle.uninspected > 0 { result.has(:uninspected_open(@bundle.uninspected)) }
 
+  // With a least of 100, the open tubes that hold a plan back are already counted above.
+  claim every pass in @passes {
+    if @least_probed < 100 and pass.shortfall > 0 {
+      result.has(:pass_short(pass.number, pass.shortfall))
+    }
+  }
+
   claim every concern in result {
     match concern {
       :pass_over(number, excess) =>
         excess > 0 and @passes.any(pass => pass.number == number and pass.excess == excess)
       :bundle_over(excess) => excess > 0 and excess == @bundle_excess
+      :pass_short(number, shortfall) => @least_probed < 100
+        and shortfall > 0
+        and @passes.any(pass => pass.number == number and pass.shortfall == shortfall)
       else => true
     }
   }
@@ -160,6 +202,12 @@ pub fn Review.concerns(self) -> List<Concern> {
   if @flow is none { concerns.push(:no_flow) }
   for pass in @too_fast { concerns.push(:too_fast(pass)) }
   if @bundle.uninspected > 0 { concerns.push(:uninspected_open(@bundle.uninspected)) }
+  if @least_probed == 100 { return concerns }
+
+  for pass in @passes {
+    if pass.shortfall > 0 { concerns.push(:pass_short(pass.number, pass.shortfall)) }
+  }
+
   concerns
 }
 
@@ -170,7 +218,8 @@ pub fn Review.is_ready(self) -> Bool {
       and @bundle_excess <= 0
       and @passes.all(pass => pass.excess <= 0)
       and @flow is not none
-      and @too_fast.is_empty())
+      and @too_fast.is_empty()
+      and (@least_probed == 100 or @passes.all(pass => pass.shortfall <= 0)))
 
   @concerns().is_empty()
 }
@@ -184,6 +233,8 @@ pub fn Concern.sentence(self) -> Text {
     :too_fast(pass) => "Pass {pass} runs faster than the velocity limit."
     :uninspected_open(count) =>
       "{open_tubes(count)} missed the latest inspection, and can’t be counted as sound."
+    :pass_short(pass, shortfall) =>
+      "Pass {pass} is {shortfall.with_noun("tube", "tubes")} short of the least to probe."
   }
 }
 

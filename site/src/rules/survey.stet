@@ -20,6 +20,11 @@ pub fn Tube.is_open_but_condemned(self) -> Bool { @plug == :open and @verdict.ne
 
 pub fn Tube.is_open_but_uninspected(self) -> Bool { @plug == :open and @verdict == :uninspected }
 
+// A tube that's marked to plug without a latest reading is neither probed nor unprobed.
+pub fn Tube.is_probed(self) -> Bool { @plug != :existing and @readings.latest is not none }
+
+pub fn Tube.is_unprobed(self) -> Bool { @plug == :open and @readings.latest is none }
+
 pub fn tube_of(job: Job, id: TubeId) -> Tube {
   require job.layout.has(id)
 

@@ -7,8 +7,9 @@ import ../rules/listing { plugging_list }
 import ../rules/outlook { Reliance, reliance_of }
 import ../rules/paper { least_paper_for, least_points }
 import ../rules/plate { Plate }
-import ../rules/review { Review, review_of }
+import ../rules/review { Review }
 import ../rules/survey { Tube }
+import ./coverage_table { CoverageTable }
 import ./findings { Findings }
 import ./format
 import ./legend { Legend }
@@ -16,8 +17,7 @@ import ./tube_numbers { TubeNumbers }
 import ./tube_table { cell_text, whole_list }
 import ./tubesheet { Tubesheet }
 
-pub view Printout(job: Job, tubes: List<Tube>) {
-  live review = review_of(job, tubes)
+pub view Printout(job: Job, tubes: List<Tube>, review: Review) {
   live maps = end_maps(job)
   live paper = least_paper_for(tubes)
 
@@ -30,9 +30,10 @@ pub view Printout(job: Job, tubes: List<Tube>) {
     }
     <section class="sheet">
       <TitleBlock title="Plugging list" job={job}/>
-      <Findings review={@review}/>
+      <Findings review={review}/>
       if reliance_of(job, tubes) is some(reliance) { <RelianceNote reliance={reliance}/> }
-      <CapacityTable job={job} review={@review}/>
+      <CapacityTable job={job} review={review}/>
+      <CoverageTable review={review}/>
       <PluggingList job={job}/>
       <Numbers title="Plugged before" tubes={tubes.filter(tube => tube.plug == :existing)}/>
       <Numbers
@@ -47,8 +48,8 @@ pub view Printout(job: Job, tubes: List<Tube>) {
         <span>"Prepared by"</span><span>"Plugged by"</span><span>"Checked by"</span>
       </div>
     </section>
-    <MapSheet job={job} review={@review} end={:front} spots={@maps.front}/>
-    <MapSheet job={job} review={@review} end={:rear} spots={@maps.rear}/>
+    <MapSheet job={job} review={review} end={:front} spots={@maps.front}/>
+    <MapSheet job={job} review={review} end={:rear} spots={@maps.rear}/>
   </div>
 }
 

@@ -1,5 +1,5 @@
 import test_tabs { BrowserTab, css }
-import ../driving { change_setup, open_job, type_reading }
+import ../driving { change_setup, open_job, rows, type_reading }
 import ../rules/fixtures {
   blank_job, four_years_on, id, measure, sampled_job, sound_job, three_tube_job,
 }
@@ -16,10 +16,6 @@ fn open_preview() -> BrowserTab {
   tab = open_job(job)
   tab.click("List and maps")
   tab
-}
-
-fn rows(tab: BrowserTab, cells: Str, width: Int) -> List<Text> {
-  tab.texts(css(cells)).chunks(width).list().map(row => row.join(" | "))
 }
 
 test "the list has the new plugs in order, and names the tubes that are left in doubt" {

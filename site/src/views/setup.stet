@@ -126,6 +126,10 @@ view SamplingFields(edit draft: Draft) {
   <h3>"Sampling " <small>"for a bundle that’s only partly probed"</small></h3>
   <div class="field-row">
     <label>
+      "Least to probe in a pass, %"
+      <input inputmode="numeric" value={edit @draft.least_probed}/>
+    </label>
+    <label>
       "First readings"
       <select aria-label="First readings" value={edit @draft.first_readings}>
         for choice in FirstReadings.all { <option value={choice.name}>{choice.label}</option> }

@@ -17,7 +17,7 @@ test "saving the setup untouched changes nothing" {
       is_split: true,
       first_pass: :bottom_right,
     },
-    limits: Limits { wall_loss: 41, per_pass: 7.5, bundle: 6.5, velocity: 1.85 },
+    limits: Limits { wall_loss: 41, per_pass: 7.5, bundle: 6.5, velocity: 1.85, least_probed: 35 },
     first_readings: :since_new,
   }
 
