@@ -1,7 +1,7 @@
 // Finds patches of damaged tubes. A patch points to a shared cause, such as an inlet jet or
 // deposits. Those act on the shell side, so a patch may cross a pass partition.
 import ./layout { Point }
-import ./survey { Tube }
+import ./survey { Place, Tube, neighbor_steps }
 
 pub const least_cluster_size = 3
 
@@ -45,21 +45,17 @@ pub fn clusters_of(tubes: [Tube]) -> List<Cluster> {
 }
 
 // In here, a tube is known by its index in `tubes`.
-type Lattice { tubes: [Tube], by_row_and_column: Map<(Int, Int), Int> }
+type Lattice { tubes: [Tube], by_row_and_column: Map<Place, Int> }
 
 fn Lattice.new(tubes: [Tube]) -> Lattice {
-  var by_row_and_column = Map<(Int, Int), Int>()
-  for index, tube in tubes { by_row_and_column[(tube.id.row, tube.column)] = index }
+  var by_row_and_column = Map<Place, Int>()
+  for index, tube in tubes { by_row_and_column[tube.place()] = index }
   Lattice { tubes, by_row_and_column }
 }
 
-const neighbor_steps = [(-1, -1), (-1, 1), (0, -2), (0, 2), (1, -1), (1, 1)]
-
 fn Lattice.neighbors(self, index: Int) -> List<Int> {
   tube = @tubes[index]
-  neighbor_steps.filter_map(
-    ((down, across)) => @by_row_and_column.get((tube.id.row + down, tube.column + across))
-  )
+  neighbor_steps.filter_map(step => @by_row_and_column.get(tube.place_after(step)))
 }
 
 fn Lattice.spread_from(self, start: Int, edit is_taken: List<Bool>) -> List<Int> {

@@ -14,6 +14,16 @@ pub data Tube {
   verdict: Verdict,
 }
 
+// A row and a column of the lattice, which runs on through the partitions.
+pub type Place = (Int, Int)
+
+// The steps from a tube to the six places that touch it.
+pub const neighbor_steps = [(-1, -1), (-1, 1), (0, -2), (0, 2), (1, -1), (1, 1)]
+
+pub fn Tube.place(self) -> Place { (@id.row, @column) }
+
+pub fn Tube.place_after(self, step: (Int, Int)) -> Place { (@id.row + step.0, @column + step.1) }
+
 pub fn Tube.is_plugged(self) -> Bool { @plug != :open }
 
 pub fn Tube.is_open_but_condemned(self) -> Bool { @plug == :open and @verdict.needs_plug }
