@@ -2,7 +2,7 @@ import widgets/dialog
 import widgets/toasts
 import widgets/tooltips
 import ./views/cluster_list { ClusterList }
-import ./views/coverage_table { CoverageTable }
+import ./views/probe_list { ProbeList }
 import ./views/tube_table { TubeTable }
 import ./commands
 import ./views/help { HelpDialog }
@@ -24,10 +24,7 @@ view Page() {
     <main class="workbench">
       <Stage/>
       <Sidebar/>
-      <section class="pass-coverage">
-        <h2>"Coverage"</h2>
-        <CoverageTable review={workspace.saved_review}/>
-      </section>
+      <ProbeList/>
       <TubeTable/>
       <ClusterList/>
     </main>

@@ -51,3 +51,5 @@ pub fn change_setup(tab: BrowserTab, field: Str, typed: Str) {
 pub fn rows(tab: BrowserTab, cells: Str, width: Int) -> List<Text> {
   tab.texts(css(cells)).chunks(width).list().map(row => row.join(" | "))
 }
+
+pub fn to_probe(tab: BrowserTab) -> List<Text> { rows(tab, ".probe-list td:not([colspan])", 3) }

@@ -47,6 +47,13 @@ pub live lens: Lens = match @layer {
 // Clusters come from the forecast, so they aren't drawn over bare readings.
 pub live clusters: List<Cluster> = if @lens is :measured(_) { [] } else { workspace.clusters }
 
+// The tubes that are marked to probe, which is only on the latest inspection's map.
+pub live to_probe: Set<TubeId> = if @layer == :latest {
+  Set.of(workspace.review.to_probe.map(probe => probe.id))
+} else {
+  Set()
+}
+
 pub fn show_layer(chosen: Layer) { @layer = chosen }
 pub fn face(chosen: End) { @end = chosen }
 pub fn set_previewing(is_on: Bool) { @is_previewing = is_on }

@@ -1,7 +1,5 @@
 /* The tables and the list of clusters, under the map. */
-.pass-coverage { grid-column: 1 / -1; }
-
-.pass-coverage, .tube-table, .clusters {
+.probe-list, .pass-coverage, .tube-table, .clusters {
   display: grid;
   grid-template-columns: minmax(0, 1fr);
   align-content: start;

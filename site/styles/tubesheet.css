@@ -21,6 +21,7 @@
 .tube circle { fill: var(--paint); stroke: var(--rim, none); stroke-width: 2; }
 .tube text { fill: var(--ink); font-size: 12.5px; font-weight: 600; }
 
+.probe-mark { fill: none; stroke: #ff9de2; stroke-width: 3; }
 .kept-mark { fill: white; stroke: #10181e; stroke-width: 1.5; }
 
 .shade-0 { --paint: #21414f; --ink: #9dbcc8; }

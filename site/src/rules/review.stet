@@ -3,6 +3,7 @@ import ./capacity { Flow, Tally, flow_of, pass_tally, tally_of }
 import ./coverage { Coverage, coverage_of }
 import ./job { Job, LeastProbed, Limits, Share }
 import ./layout { TubeId }
+import ./probing { Probe, tubes_to_probe }
 import ./survey { Tube, tubes_of }
 
 // `excess` is how many more plugs there are than the limit allows, and `shortfall` is how many more
@@ -23,6 +24,7 @@ pub data Review {
   too_fast: List<Int>,
   coverage: Coverage,
   least_probed: LeastProbed,
+  to_probe: List<Probe>,
 }
 
 pub fn review_of(job: Job, tubes: [Tube]) -> Review {
@@ -90,6 +92,7 @@ pub fn review_of(job: Job, tubes: [Tube]) -> Review {
     too_fast: flow.map(it => it.passes_faster_than(job.limits.velocity)) else [],
     coverage: coverage_of(tubes),
     least_probed: job.limits.least_probed,
+    to_probe: tubes_to_probe(job, tubes),
   }
 }
 
@@ -163,6 +166,7 @@ pub type Concern =
   | too_fast(pass: Int)
   | uninspected_open(count: Int)
   | pass_short(pass: Int, shortfall: Int)
+  | left_to_probe(count: Int)
 
 pub fn Review.concerns(self) -> List<Concern> {
   claim every pass in @passes {
@@ -180,6 +184,8 @@ pub fn Review.concerns(self) -> List<Concern> {
     }
   }
 
+  claim if @least_probed < 100 and not @to_probe.is_empty() { result.has(:left_to_probe(@to_probe.size)) }
+
   claim every concern in result {
     match concern {
       :pass_over(number, excess) =>
@@ -188,6 +194,7 @@ pub fn Review.concerns(self) -> List<Concern> {
       :pass_short(number, shortfall) => @least_probed < 100
         and shortfall > 0
         and @passes.any(pass => pass.number == number and pass.shortfall == shortfall)
+      :left_to_probe(count) => @least_probed < 100 and count > 0 and count == @to_probe.size
       else => true
     }
   }
@@ -208,6 +215,7 @@ pub fn Review.concerns(self) -> List<Concern> {
     if pass.shortfall > 0 { concerns.push(:pass_short(pass.number, pass.shortfall)) }
   }
 
+  if not @to_probe.is_empty() { concerns.push(:left_to_probe(@to_probe.size)) }
   concerns
 }
 
@@ -219,7 +227,7 @@ pub fn Review.is_ready(self) -> Bool {
       and @passes.all(pass => pass.excess <= 0)
       and @flow is not none
       and @too_fast.is_empty()
-      and (@least_probed == 100 or @passes.all(pass => pass.shortfall <= 0)))
+      and (@least_probed == 100 or (@passes.all(pass => pass.shortfall <= 0) and @to_probe.is_empty())))
 
   @concerns().is_empty()
 }
@@ -235,6 +243,7 @@ pub fn Concern.sentence(self) -> Text {
       "{open_tubes(count)} missed the latest inspection, and can’t be counted as sound."
     :pass_short(pass, shortfall) =>
       "Pass {pass} is {shortfall.with_noun("tube", "tubes")} short of the least to probe."
+    :left_to_probe(count) => "{count.with_noun("tube is", "tubes are")} left to probe."
   }
 }
 

@@ -2,9 +2,9 @@
 import ../rules/job { Plug }
 import ../rules/lens { Lens, shades }
 import ../rules/wear { LossLimit, Verdict }
-import ./tubesheet { KeptMark }
+import ./tubesheet { KeptMark, ProbeMark }
 
-pub view Legend(lens: Lens, limit: LossLimit, has_clusters: Bool = false, has_kept: Bool = false) {
+pub view Legend(lens: Lens, limit: LossLimit, has_clusters: Bool = false, has_kept: Bool = false, has_probes: Bool = false) {
   <ul class="legend" aria-label="Key">
     if lens is :plan {
       for verdict in [Verdict.sound, :watch, :failing, :spent] {
@@ -23,6 +23,9 @@ pub view Legend(lens: Lens, limit: LossLimit, has_clusters: Bool = false, has_ke
       <li><Swatch class="shade-2"><KeptMark/></Swatch>"Older reading"</li>
     }
     <li><Swatch class="verdict-uninspected" symbol="?"/>"Not inspected"</li>
+    if has_probes {
+      <li><Swatch class="verdict-uninspected" symbol="?"><ProbeMark/></Swatch>"To probe"</li>
+    }
     for plug in [Plug.planned, :existing] {
       <li><Swatch class="{plug.name}" class.plug={lens is not :measured(_)}/>{plug.label}</li>
     }

@@ -114,6 +114,7 @@ view WorkingMap(on.key) {
     passes={workspace.review.passes}
     end={viewpoint.end}
     lens={viewpoint.lens}
+    to_probe={viewpoint.to_probe}
     class.has-brush={painting.tool != :select}
     on.keydown={if hear_key(event) { on.key() }}
     on.pointerdown={hear_press(event)}
@@ -136,6 +137,7 @@ view WorkingMap(on.key) {
   <p class="sr-only" role="status">
     if viewpoint.selected is some(tube) {
       "{tube.id.label()}: {tube.verdict.label}. {tube.plug.label}."
+      if viewpoint.to_probe.has(tube.id) { " To probe." }
     }
   </p>
 }

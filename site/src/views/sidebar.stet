@@ -1,4 +1,5 @@
 // The results beside the map.
+import ../viewpoint
 import ../workspace
 import ./findings { Findings }
 import ./inspector { Inspector }
@@ -17,6 +18,9 @@ pub view Sidebar() {
           <button class="small" on.click={workspace.plug_condemned()}>
             if count == 1 { "Plug it" } else { "Plug them" }
           </button>
+        }
+        if concern is :left_to_probe(_) {
+          <button class="small" on.click={viewpoint.show_layer(:latest)}>"Show on the map"</button>
         }
       }
     </Findings>

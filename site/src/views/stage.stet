@@ -30,6 +30,7 @@ pub view Stage() {
         lens={viewpoint.lens}
         limit={workspace.job.limits.wall_loss}
         has_clusters={not viewpoint.clusters.is_empty()}
+        has_probes={viewpoint.layer == :latest}
         has_kept={
           viewpoint.layer == :earlier
             and workspace.tubes.any(tube => tube.readings.kept_from is not none)

@@ -1,7 +1,7 @@
 // Draws one end of the bundle. The screen and the printout both use this.
 import ../rules/end_map { End, Spot }
 import ../rules/job { Job }
-import ../rules/layout { Layout }
+import ../rules/layout { Layout, TubeId }
 import ../rules/lens { Face, Lens, shade_of }
 import ../rules/plate {
   Plate, flange_width, label_height, label_width, row_number_offset, tube_radius,
@@ -19,6 +19,7 @@ pub view Tubesheet(
   passes: List<PassReview>,
   end: End,
   lens: Lens,
+  to_probe: Set<TubeId> = Set(),
   underlay: view(),
   children: view(),
   ...svg,
@@ -35,6 +36,7 @@ pub view Tubesheet(
         spot={spot}
         face={lens.face(spot.tube, job.limits.wall_loss)}
         limit={job.limits.wall_loss}
+        is_to_probe={to_probe.has(spot.tube.id)}
       />
     }
     for spot in spots.filter(it => it.tube.id.tube == 1) key spot.tube.id {
@@ -88,7 +90,7 @@ view Partitions(plate: Plate, layout: Layout) {
   }
 }
 
-view TubeEnd(spot: Spot, face: Face, limit: LossLimit) {
+view TubeEnd(spot: Spot, face: Face, limit: LossLimit, is_to_probe: Bool) {
   id = spot.tube.id
 
   <g
@@ -110,7 +112,13 @@ view TubeEnd(spot: Spot, face: Face, limit: LossLimit) {
         <text y="5.5">"{number.tube}"</text>
       }
     }
+    if is_to_probe { <ProbeMark/> }
   </g>
+}
+
+// A tube to probe gets a hollow square, since a plug is drawn as a ring or a disc.
+pub view ProbeMark() {
+  <rect class="probe-mark" x="-11.5" y="-11.5" width="23" height="23"/>
 }
 
 // A corner on a tube's rim, for a reading that's older than the map.
