@@ -9,6 +9,7 @@ import ./views/help { HelpDialog }
 import ./viewpoint
 import ./workspace
 import ./views/printout { Printout }
+import ./views/probe_sheet { ProbeSheet }
 import ./views/sidebar { Sidebar }
 import ./views/stage { Stage }
 import ./views/top_bar { TopBar }
@@ -28,8 +29,13 @@ view Page() {
       <TubeTable/>
       <ClusterList/>
     </main>
-    // This is always drawn, so the browser's own Print command gives the sheets too.
-    <Printout job={workspace.saved_job} tubes={workspace.saved_tubes} review={workspace.saved_review}/>
+    (job, tubes, review) = (workspace.saved_job, workspace.saved_tubes, workspace.saved_review)
+    if viewpoint.preview == :probe_sheet {
+      <ProbeSheet job={job} tubes={tubes} review={review} end={viewpoint.end}/>
+    } else {
+      // This is drawn even without its preview, so the browser's own Print command gives it too.
+      <Printout job={job} tubes={tubes} review={review}/>
+    }
     if commands.shows_help { <HelpDialog on.close={commands.set_help(false)}/> }
     <dialog.ConfirmDialog/>
     <toasts.ToastList/>

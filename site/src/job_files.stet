@@ -1,4 +1,4 @@
-// Saves and opens jobs as files, and exports the plugging list.
+// Saves and opens jobs as files, and exports the lists.
 import browser
 import csv
 import json
@@ -68,6 +68,17 @@ pub fn export_list() {
     sheet.take_text(),
     if is_ready { "plugging list.csv" } else { "plugging list (not ready).csv" },
   )
+}
+
+// The headings are ones that the import takes, so the file can come back once it's filled in.
+pub fn export_tubes_to_probe() {
+  var sheet = csv.Writer.for_people(',')
+  sheet.write_row(["Row", "Tube", "Wall loss %"])
+  for probe in workspace.saved_review.to_probe {
+    sheet.write_row(["{probe.id.row}", "{probe.id.tube}", ""])
+  }
+
+  download(sheet.take_text(), "tubes to probe.csv")
 }
 
 fn loss_cell(loss: Loss?) -> Text { "{loss else return ""}" }

@@ -1,6 +1,6 @@
 import test_tabs { BrowserTab, css }
-import ./driving { face, forecast, open_job, start_next_inspection }
-import ./rules/fixtures { id, measure, sampled_job, sound_job, three_tube_job }
+import ./driving { face, forecast, open_job, start_next_inspection, to_probe }
+import ./rules/fixtures { id, measure, sampled_job, short_sample_job, sound_job, three_tube_job }
 
 with test_tabs
 
@@ -115,4 +115,19 @@ test "the least to probe and the choice for first readings survive a rollover an
   tab.click("Setup")
   expect tab.value("Least to probe in a pass, %") == "30"
   expect tab.value("First readings") == "since_new"
+}
+
+test "the tubes to probe are exported, and can be imported once they're filled in" {
+  tab = open_job(short_sample_job())
+  expect to_probe(tab) == ["3-1 | 2 | Coverage", "3-4 | 2 | Coverage"]
+  pick(tab, "Export tubes to probe as CSV")
+  [exported] = tab.downloads() else panic("there should be one download")
+  expect exported.name == "E-9 tubes to probe.csv"
+  expect exported.text().lines() == ["Row,Tube,Wall loss %", "3,1,", "3,4,"]
+
+  pick(tab, "Import readings…")
+  tab.add_file(exported.name, "text/csv", exported.text().replace(",\r\n", ",NDD\r\n").bytes)
+  tab.type(css("dialog input[type=file]"), exported.name)
+  tab.click("Import")
+  expect face(tab, "3-4") == "0" and tab.is_visible("Nothing’s left to probe.")
 }

@@ -15,9 +15,12 @@ pub table Layer | label: Str {
   plan          | "Plugging plan"
 }
 
+pub type Printable = list_and_maps | probe_sheet
+
 pub var layer = Layer.forecast
 pub var end = End.front
-pub var is_previewing = false
+pub var preview: Printable? = none
+pub live is_previewing = @preview is not none
 
 // The map zooms back out whenever this changes.
 pub var reframings = 0
@@ -56,7 +59,7 @@ pub live to_probe: Set<TubeId> = if @layer == :latest {
 
 pub fn show_layer(chosen: Layer) { @layer = chosen }
 pub fn face(chosen: End) { @end = chosen }
-pub fn set_previewing(is_on: Bool) { @is_previewing = is_on }
+pub fn show_preview(chosen: Printable?) { @preview = chosen }
 pub fn select(id: TubeId?) { @selected_id = id }
 pub fn move_forecast(months: Int) { @months_off = months }
 

@@ -27,7 +27,7 @@
 }
 
 @media print {
-  .top-bar, .workbench, .toasts, .paper-warning, .app dialog { display: none; }
+  .top-bar, .workbench, .toasts, .paper-warning, .sheet .notice, .app dialog { display: none; }
 
   /* A table's header is repeated on each page. Unlike a margin, it makes room for a long tag, and
      can't be turned off in the print dialog. */
@@ -41,6 +41,8 @@
 
   /* The two maps look alike, so each has to fit on the page that says which end it is. */
   .sheet .tubesheet { max-height: calc(100vh - 60mm); }
+  .probe-sheet .sheet .tubesheet { max-height: calc(100vh - 66mm); }
+  .printout .sheet > .notice + * { margin-top: 0; }
 }
 
 .sheet { color: black; background: white; font-size: 10pt; }
@@ -49,8 +51,10 @@
 .sheet table { width: 100%; }
 .sheet table :is(th, td) { height: auto; padding: 0.8mm 2mm; color: black; font-size: 9.5pt; }
 .sheet tr { --row-background: white; }
-.sheet .plugging-list td:first-child { font-weight: 700; }
+.sheet :is(.plugging-list, .probe-table) td:first-child { font-weight: 700; }
 .tick-box { display: block; width: 3.6mm; height: 3.6mm; border: 1px solid black; }
+.reading-box { display: block; width: 30mm; height: 6mm; border: 1px solid black; }
+.printout p.notice { font-size: 13pt; font-weight: 700; line-height: 4.5mm; text-align: right; }
 .numbers { font-size: 9pt; }
 
 .title-block {
@@ -77,5 +81,6 @@
 .sheet .tube circle { stroke-width: 1; }
 .sheet .tube:is(.verdict-failing, .verdict-spent) { --paint: #ffd9c7; --rim: black; }
 .sheet .tube.verdict-uninspected { --rim: black; }
+.sheet .probe-mark { stroke: black; stroke-width: 3.5; }
 .sheet .tube.plug.planned { --paint: black; --ink: white; --rim: black; }
 .sheet .tube.plug.existing { --paint: #c4c4c4; --ink: black; --rim: black; }

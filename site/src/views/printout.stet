@@ -19,15 +19,8 @@ import ./tubesheet { Tubesheet }
 
 pub view Printout(job: Job, tubes: List<Tube>, review: Review) {
   live maps = end_maps(job)
-  live paper = least_paper_for(tubes)
 
-  <div class="printout light">
-    <div class="running-head"><p>{job.tag}</p></div>
-    if @paper != :a4 {
-      <p class="alert warning paper-warning" role="alert">
-        "On A4, some type on these maps would be under {least_points} points, which is too small to read. Print them on {@paper.label} or larger paper, in portrait."
-      </p>
-    }
+  <Sheets job={job} tubes={tubes}>
     <section class="sheet">
       <TitleBlock title="Plugging list" job={job}/>
       <Findings review={review}/>
@@ -50,10 +43,37 @@ pub view Printout(job: Job, tubes: List<Tube>, review: Review) {
     </section>
     <MapSheet job={job} review={review} end={:front} spots={@maps.front}/>
     <MapSheet job={job} review={review} end={:rear} spots={@maps.rear}/>
+  </Sheets>
+}
+
+// A set of sheets. On paper, the tag and any notice head each of its pages.
+pub view Sheets(job: Job, tubes: List<Tube>, notice: Str = "", children: view(), ...div) {
+  live paper = least_paper_for(tubes)
+
+  <div class="printout light" ...>
+    <div class="running-head">
+      <p>{job.tag}</p>
+      if notice != "" { <p class="notice">{notice}</p> }
+    </div>
+    if @paper != :a4 {
+      <p class="alert warning paper-warning" role="alert">
+        "On A4, some type on these maps would be under {least_points} points, which is too small to read. Print them on {@paper.label} or larger paper, in portrait."
+      </p>
+    }
+    children()
   </div>
 }
 
-view TitleBlock(title: Str, job: Job) {
+pub view Bearings(end: End, children: view()) {
+  <p class="bearings">
+    "Drawn as you face the {end.name} tubesheet. Rows count from the top, and "
+    <b>"tubes count from the {end.first_tube_side}"</b>
+    ". Each plug shows its row over its tube."
+    children()
+  </p>
+}
+
+pub view TitleBlock(title: Str, job: Job) {
   <header class="title-block">
     <div><h2>{title}</h2><p><b>{job.tag}</b> " {job.service}"</p></div>
     <p>
@@ -164,14 +184,11 @@ view MapSheet(job: Job, review: Review, end: End, spots: List<Spot>) {
 
   <section class="sheet sheet-{end.name}">
     <TitleBlock title="{end.label} map" job={job}/>
-    <p class="bearings">
-      "Drawn as you face the {end.name} tubesheet. Rows count from the top, and "
-      <b>"tubes count from the {end.first_tube_side}"</b>
-      ". Each plug shows its row over its tube."
+    <Bearings end={end}>
       if not review.is_ready() {
         <b class="danger">" This plan isn’t ready: see the plugging list."</b>
       }
-    </p>
+    </Bearings>
     <Tubesheet
       role="img"
       aria-label="{end.label} map"

@@ -16,9 +16,7 @@ pub view ProbeList() {
   live table = data_table.table(@probes, probe => probe.id.label(), @columns)
 
   <section class="probe-list">
-    <header>
-      <h2>"Tubes to probe ({@probes.size})"</h2>
-    </header>
+    <h2>"Tubes to probe ({@probes.size})"</h2>
     <data_table.Table
       table={@table}
       label="Tubes to probe"

@@ -18,7 +18,7 @@ pub view TopBar() {
     <span class="page-name">"Tube Plugging Map"</span>
     <hgroup><h1>{workspace.job.tag}</h1><p>{workspace.job.service}</p></hgroup>
     if viewpoint.is_previewing {
-      <button class="ghost" on.click={viewpoint.set_previewing(false)}>
+      <button class="ghost" on.click={viewpoint.show_preview(none)}>
         <Icon name={icons.arrow_left}/>"Back to the map"
       </button>
       <button class="primary" autofocus on.click={Window.print()}>
@@ -38,7 +38,10 @@ pub view TopBar() {
       <button class="ghost" on.click={@form = :setup(:revise)}>
         <Icon name={icons.settings_2}/>"Setup"
       </button>
-      <button class="primary" on.click={viewpoint.set_previewing(true)}>
+      <button class="ghost" on.click={viewpoint.show_preview(:probe_sheet)}>
+        <Icon name={icons.scan_search}/>"Probe sheet"
+      </button>
+      <button class="primary" on.click={viewpoint.show_preview(:list_and_maps)}>
         <Icon name={icons.printer}/>"List and maps"
       </button>
     }
@@ -69,6 +72,9 @@ view FileMenu() {
     <menus.MenuItem on.click={@form = :readings}>"Import readings…"</menus.MenuItem>
     <menus.MenuItem on.click={job_files.export_list()}>
       "Export plugging list as CSV"
+    </menus.MenuItem>
+    <menus.MenuItem on.click={job_files.export_tubes_to_probe()}>
+      "Export tubes to probe as CSV"
     </menus.MenuItem>
   </menus.Menu>
   <input
