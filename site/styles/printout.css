@@ -41,7 +41,7 @@
 
   /* The two maps look alike, so each has to fit on the page that says which end it is. */
   .sheet .tubesheet { max-height: calc(100vh - 60mm); }
-  .probe-sheet .sheet .tubesheet { max-height: calc(100vh - 66mm); }
+  .probe-sheet .sheet .tubesheet { max-height: calc(100vh - 74mm); }
   .printout .sheet > .notice + * { margin-top: 0; }
 }
 
@@ -55,6 +55,7 @@
 .tick-box { display: block; width: 3.6mm; height: 3.6mm; border: 1px solid black; }
 .reading-box { display: block; width: 30mm; height: 6mm; border: 1px solid black; }
 .printout p.notice { font-size: 13pt; font-weight: 700; line-height: 4.5mm; text-align: right; }
+.probe-sheet .legend { column-gap: 2mm; }
 .numbers { font-size: 9pt; }
 
 .title-block {

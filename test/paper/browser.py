@@ -95,14 +95,22 @@ class Tab:
     def click(self, label):
         self.run(self.wait_for("button", label) + ".click()")
 
-    def open_job(self, job):
-        """Starts with empty storage, and opens the job from a file."""
+    def type(self, label, text):
+        self.run(self.wait_for("label", label) + ".querySelector('input').select()")
+        self.run(self.wait_for("label", label) + ".querySelector('input').focus()")
+        self.call("Input.insertText", text=text)
+
+    def open_sample(self):
+        """Starts with empty storage."""
         self.session = {}
         context = self.call("Target.createBrowserContext")
         target = self.call("Target.createTarget", url="about:blank", **context)
         self.session = self.call("Target.attachToTarget", flatten=True, **target)
         self.call("Page.navigate", url=self.address)
         self.wait_for("h1", "E-2104 (sample)")
+
+    def open_job(self, job):
+        self.open_sample()
         self.run(f"""{{
             const chosen = new DataTransfer(), field = document.querySelector("#job-file");
             chosen.items.add(new File([{json.dumps(json.dumps(job))}], "job.json"));

@@ -73,11 +73,17 @@ def disc_of(outlines):
     return Disc(middle, radius) if is_round and len(outlines) == 1 and len(outlines[0]) > 4 else None
 
 
+def middle_of(corners):
+    """It's rounded to a point, so that a square can be looked up by the circle that's in it."""
+    middle = sum(corners) / len(corners)
+    return round(middle.real), round(middle.imag)
+
+
 class Page:
     def __init__(self, objects, body):
         self.objects, self.order = objects, 0
         self.fills, self.discs, self.runs = defaultdict(list), [], []
-        self.strokes, self.rings = [], set()
+        self.strokes, self.rings, self.squares = [], set(), set()
         paper = Box(*map(float, re.search(r"/MediaBox \[(.*?)\]", body)[1].split()))
         self.draw(body, stream_of(self.follow(body, "/Contents")), Pen(paper))
 
@@ -96,6 +102,10 @@ class Page:
 
     def shows(self, point, ink):
         return abs(self.tone_at(point, ink) - self.tone_at(point)) >= LEAST_CONTRAST
+
+    def has_square_round(self, disc):
+        x, y = middle_of([disc.at])
+        return any((x + i, y + j) in self.squares for i in (-1, 0, 1) for j in (-1, 0, 1))
 
     def lines(self):
         lines = []
@@ -171,6 +181,7 @@ class Page:
                     self.strokes += [(ends, ink) for ends in outlines if len(ends) == 2]
                     if (1 - ink.tone) * ink.opacity >= LEAST_CONTRAST:
                         self.rings.add(disc_of(outlines))
+                        self.squares.update(middle_of(it) for it in outlines if len(it) == 4)
                     outlines = []
                 case ["n"]:
                     outlines = []

@@ -4,7 +4,7 @@ from collections import defaultdict, namedtuple
 # A copier can tell two grays apart if they differ by this much.
 TONE_STEP = 0.1
 
-Look = namedtuple("Look", "tone words")
+Look = namedtuple("Look", "tone words is_squared")
 
 
 class TubeMap:
@@ -39,18 +39,25 @@ class TubeMap:
         return [run.text for run in sorted(runs, key=lambda run: -run.baseline)]
 
     def look_of(self, disc):
-        return Look(self.page.tone_at(disc.at), self.words_at(disc.at, disc.radius))
+        words = self.words_at(disc.at, disc.radius)
+        return Look(self.page.tone_at(disc.at), words, self.page.has_square_round(disc))
 
     def read(self, place):
         """Gives all that the key could call a tube, and the numbers in it from top to bottom."""
-        tone, words = self.look_of(self.tubes[place])
+        tone, words, is_squared = self.look_of(self.tubes[place])
         symbols = [word for word in words if not word.isdigit()]
         names = [
             name
             for name, look in self.key.items()
-            if look.words == symbols and abs(look.tone - tone) < TONE_STEP
+            if (look.words, look.is_squared) == (symbols, is_squared) and abs(look.tone - tone) < TONE_STEP
         ]
         return names, tuple(int(word) for word in words if word.isdigit())
+
+    def squared(self):
+        return [place for place, disc in self.tubes.items() if self.page.has_square_round(disc)]
+
+    def share_of_plate(self, place):
+        return (self.tubes[place].at - self.plate.at) / self.plate.radius
 
     def row_number(self, row):
         return self.words_beside(self.tubes[row, 1], -self.direction)
