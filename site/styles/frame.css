@@ -29,9 +29,14 @@
   .top-bar { flex-wrap: wrap; justify-content: space-between; gap: 0.4rem 0; padding-inline: 0.5rem; }
   .top-bar h1 { flex: none; max-width: 100%; }
   .top-bar hgroup { flex-basis: calc(100% - 3rem); padding-left: 0.5rem; }
-  .page-name { display: none; }
+}
+
+@media (max-width: 500px) {
+  .top-bar > button:not(.icon) { padding-inline: 0.4rem; }
+  .top-bar > button:not(.icon) svg { display: none; }
 }
 
 @media (max-width: 1050px) {
+  .page-name { display: none; }
   .workbench { grid-template-columns: minmax(0, 1fr); }
 }
