@@ -1,5 +1,6 @@
 // Values that the tests share.
 import time { Date }
+import ./acceptance { accepted }
 import ./job { Job, Limits, TubeSide }
 import ./layout { Layout, TubeId }
 import ./wear { Loss, Schedule }
@@ -86,3 +87,5 @@ pub fn sampled_job() -> Job {
   measure(edit job, [id(3, 5), id(4, 3)], 5, 6)
   job
 }
+
+pub fn accepted_job() -> Job { accepted(sampled_job(), sampled_job(), "Inspection office") }

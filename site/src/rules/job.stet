@@ -43,6 +43,11 @@ Limits is Json
 pub data TubeSide { flow: Quantity, bore: Quantity }
 TubeSide is Json
 
+// Who accepted the plan on a sample, and a digest of that plan. Only `accepted_by` can say whether
+// it still stands.
+pub data Acceptance { name: Text = "", digest: Text = "" }
+Acceptance is Json
+
 pub data Job {
   tag: Text,
   service: Text = "",
@@ -52,6 +57,7 @@ pub data Job {
   first_readings: FirstReadings = :since_earlier,
   tube_side: TubeSide,
   records: Map<TubeId, Record> = Map(),
+  acceptance: Acceptance? = none,
 }
   // A plug on a tube that the layout doesn't have would be on neither map.
   where records.all((id, record) => layout.has(id) and record.readings.fit(schedule))
@@ -64,10 +70,10 @@ pub fn Job.verdict_on(self, readings: Readings) -> Verdict {
   verdict_of(readings, @schedule, @first_readings, @limits.wall_loss)
 }
 
-// Whether two jobs differ in nothing but their readings and plugs.
-pub fn Job.has_same_setup(self, other: Job) -> Bool {
-  Job { ..self, records: Map() } == Job { ..other, records: Map() }
-}
+// The job without its readings, its plugs and any acceptance.
+pub fn Job.setup(self) -> Job { Job { ..self, records: Map(), acceptance: none } }
+
+pub fn Job.has_same_setup(self, other: Job) -> Bool { @setup() == other.setup() }
 
 // What a brush does to a tube. A reading of none erases the one that was there.
 pub type Mark = reading(Inspection, Loss?) | plug(Plug)

@@ -232,6 +232,21 @@ pub fn Review.is_ready(self) -> Bool {
   @concerns().is_empty()
 }
 
+// Whether the plan can be accepted on its sample. It still isn't ready.
+pub fn Review.can_be_accepted(self) -> Bool {
+  claim result
+    == (@bundle.uninspected > 0
+      and @to_probe.is_empty()
+      and @bundle.condemned == 0
+      and @bundle_excess <= 0
+      and @passes.all(pass => pass.excess <= 0)
+      and @flow is not none
+      and @too_fast.is_empty()
+      and (@least_probed == 100 or @passes.all(pass => pass.shortfall <= 0)))
+
+  @to_probe.is_empty() and @bundle.uninspected > 0 and @concerns().all(concern => concern is :uninspected_open(_))
+}
+
 pub fn Concern.sentence(self) -> Text {
   match self {
     :condemned_open(count) => "{open_tubes(count)} won’t last to the next shutdown."
