@@ -28,6 +28,12 @@ def text_of(pages):
     return "\n".join(line for page in pages for line in page.text_lines())
 
 
+def map_titled(pages, title, direction):
+    [page] = [page for page in pages if any(run.text == title for run in page.runs)]
+    assert min(run.size for run in page.runs) >= LEAST_TYPE_POINTS, "some type is too small"
+    return TubeMap(page, direction)
+
+
 class ProbeSheet(PaperCase):
     def preview(self, *buttons):
         for button in buttons:
@@ -41,11 +47,6 @@ class ProbeSheet(PaperCase):
         self.assertNotRegex(text_of(pages), "Plugging list|Plug now")
         return pages
 
-    def map_titled(self, pages, title, direction):
-        [page] = [page for page in pages if any(run.text == title for run in page.runs)]
-        self.assertGreaterEqual(min(run.size for run in page.runs), LEAST_TYPE_POINTS)
-        return TubeMap(page, direction)
-
     def listed(self, pages):
         return re.findall(r"^(\d+-\d+) (\d) (Old reading|Beside damage|Coverage)$", text_of(pages), re.M)
 
@@ -56,13 +57,13 @@ class ProbeSheet(PaperCase):
         self.preview("Save", "Rear end", "List and maps")
         pages = self.print(A4)
         self.assertNotRegex(text_of(pages), f"Probe sheet|probe map|{NOTICE}")
-        plugging = self.map_titled(pages, "Rear end map", -1)
+        plugging = map_titled(pages, "Rear end map", -1)
         self.assertEqual(plugging.squared(), [])
 
         self.preview("Back to the map", "Probe sheet")
         pages = self.print_probe_sheet(A4)
         self.assertEqual(self.listed(pages), [("6-10", "1", "Beside damage"), ("7-10", "1", "Beside damage")])
-        probing = self.map_titled(pages, "Rear end probe map", -1)
+        probing = map_titled(pages, "Rear end probe map", -1)
         self.assertEqual(probing.squared(), [(6, 10), (7, 10)])
         self.assertEqual(probing.tubes.keys(), plugging.tubes.keys())
         for place in probing.tubes:
@@ -73,7 +74,7 @@ class ProbeSheet(PaperCase):
         for end, direction in [("Front end", 1), ("Rear end", -1)]:
             self.preview(end, "Probe sheet")
             for paper in [A4, LETTER, A4[::-1], LETTER[::-1]]:
-                drawn = self.map_titled(self.print_probe_sheet(paper), f"{end} probe map", direction)
+                drawn = map_titled(self.print_probe_sheet(paper), f"{end} probe map", direction)
                 self.assertEqual(drawn.squared(), [(1, 3), (5, 10)])
                 for place in drawn.squared():
                     self.assertEqual(drawn.read(place), (["To probe"], ()))
@@ -88,7 +89,30 @@ class ProbeSheet(PaperCase):
         self.preview("Probe sheet")
         pages = self.print_probe_sheet(A1)
         self.assertEqual([row[0] for row in self.listed(pages)], numbers_of(tubes, "Not inspected"))
-        self.assertEqual(self.map_titled(pages, "Front end probe map", 1).squared(), list(tubes))
+        self.assertEqual(map_titled(pages, "Front end probe map", 1).squared(), list(tubes))
+
+
+class AcceptedSample(PaperCase):
+    def test_the_list_and_both_maps_say_who_accepted_the_sample_and_whats_in_doubt(self):
+        tubes = SMALL | {(1, 3): "Will last", (5, 10): "Will last", (4, 1): "Not inspected"}
+        name = "Inspection office, for the refinery’s chief inspector of static equipment"
+        self.tab.open_job(sampled(tubes, 25))
+        self.tab.click("Accept the sample")
+        self.tab.type("Accepted by", name)
+        self.tab.click("Accept")
+        self.tab.wait_for("h2", f"Accepted on a sample by {name}")
+        for paper in [A4, LETTER, A4[::-1]]:
+            pages = self.print(paper)
+            self.check_list(pages, tubes)
+            self.assertNotRegex(text_of(pages), "isn’t ready|passes every check")
+            maps = [map_titled(pages, "Front end map", 1), map_titled(pages, "Rear end map", -1)]
+            for page in [pages[0]] + [drawn.page for drawn in maps]:
+                text = " ".join(page.text_lines())
+                self.assertIn(f"Accepted on a sample by {name}", text)
+                self.assertIn("2 open tubes aren’t known to be sound.", text)
+            for drawn in maps:
+                self.assertEqual(drawn.read((3, 5)), (["Not inspected"], ()))
+            self.assertRegex(text_of(pages), r"Pass 4 16 of 17 94% Met\nBundle 60 of 62 96%")
 
 
 unittest.main()

@@ -34,7 +34,7 @@ view Page() {
       <ProbeSheet job={job} tubes={tubes} review={review} end={viewpoint.end}/>
     } else {
       // This is drawn even without its preview, so the browser's own Print command gives it too.
-      <Printout job={job} tubes={tubes} review={review}/>
+      <Printout job={job} tubes={tubes} review={review} accepter={workspace.saved_accepter}/>
     }
     if commands.shows_help { <HelpDialog on.close={commands.set_help(false)}/> }
     <dialog.ConfirmDialog/>

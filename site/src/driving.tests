@@ -53,3 +53,8 @@ pub fn rows(tab: BrowserTab, cells: Str, width: Int) -> List<Text> {
 }
 
 pub fn to_probe(tab: BrowserTab) -> List<Text> { rows(tab, ".probe-list td:not([colspan])", 3) }
+
+pub fn pick(tab: BrowserTab, item: Str) {
+  tab.click("File")
+  tab.click(item)
+}

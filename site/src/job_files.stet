@@ -63,11 +63,12 @@ pub fn export_list() {
     sheet.end_row()
   }
 
-  is_ready = workspace.saved_review.is_ready()
-  download(
-    sheet.take_text(),
-    if is_ready { "plugging list.csv" } else { "plugging list (not ready).csv" },
-  )
+  download(sheet.take_text(), "plugging list{standing()}.csv")
+}
+
+fn standing() -> Str {
+  if workspace.saved_accepter is not none { return " (sampled)" }
+  if workspace.saved_review.is_ready() { "" } else { " (not ready)" }
 }
 
 // The headings are ones that the import takes, so the file can come back once it's filled in.

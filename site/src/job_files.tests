@@ -1,5 +1,5 @@
 import test_tabs { BrowserTab, css }
-import ./driving { face, forecast, open_job, start_next_inspection, to_probe }
+import ./driving { face, forecast, open_job, pick, start_next_inspection, to_probe }
 import ./rules/fixtures { id, measure, sampled_job, short_sample_job, sound_job, three_tube_job }
 
 with test_tabs
@@ -11,11 +11,6 @@ fn open_planned_job() -> BrowserTab {
   job.mark([id(3, 14), id(1, 2)], :plug(:planned))
   job.mark([id(2, 2)], :plug(:existing))
   open_job(job)
-}
-
-fn pick(tab: BrowserTab, item: Str) {
-  tab.click("File")
-  tab.click(item)
 }
 
 test "a job that's saved to a file can be opened again" {

@@ -2,6 +2,7 @@
 import storage
 import extra/undo { History }
 import widgets/toasts
+import ./rules/acceptance { accepted, accepted_by, after_edit }
 import ./rules/clusters { clusters_of }
 import ./rules/job { Job, Mark, Plug }
 import ./rules/layout { TubeId }
@@ -23,28 +24,38 @@ var stroke: Stroke? = none
 pub live saved_job = @store.value
 
 pub live job = if @stroke is some(stroke) {
-  marked(@saved_job, stroke.ids.keys(), stroke.mark)
+  after_edit(@saved_job, marked(@saved_job, stroke.ids.keys(), stroke.mark))
 } else {
   @saved_job
 }
 
 pub live tubes = tubes_of(@job)
 pub live review = review_of(@job, @tubes)
+pub live accepter = accepted_by(@job)
 pub live clusters = clusters_of(@tubes)
 
 // The lists follow this, so they aren't rebuilt at each move of a brush.
 pub live saved_tubes = tubes_of(@saved_job)
 pub live saved_review = review_of(@saved_job, @saved_tubes)
+pub live saved_accepter = accepted_by(@saved_job)
 
 pub live is_save_unreadable = @store.is_unreadable
 pub live can_undo = @history.can_undo()
 pub live can_redo = @history.can_redo()
 
-pub fn replace_job(seen: Job, next: Job) { change_job(seen, _ => next) }
+// A job that's opened brings its own acceptance.
+pub fn replace_job(seen: Job, next: Job) { save(seen, _ => next) }
+
+pub fn accept_sample(seen: Job, name: Str) { save(seen, saved => accepted(saved, seen, name)) }
+
+// Every edit comes through here, and withdraws any acceptance unless it changes nothing.
+pub fn change_job<E>(seen: Job, change: fn(Job) -> Job fails E) {
+  save(seen, saved => after_edit(saved, change(saved)))
+}
 
 // Another tab may have saved since the person saw the job, so each change starts from what's saved.
 // If that has another setup, it may be another inspection or exchanger, so the change is refused.
-pub fn change_job<E>(seen: Job, change: fn(Job) -> Job fails E) {
+fn save<E>(seen: Job, change: fn(Job) -> Job fails E) {
   @store.read_again()
   if not @saved_job.has_same_setup(seen) {
     fail Problem("Another tab has changed this job’s setup. Check the job, and start this again.")

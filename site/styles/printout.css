@@ -56,6 +56,7 @@
 .reading-box { display: block; width: 30mm; height: 6mm; border: 1px solid black; }
 .printout p.notice { font-size: 13pt; font-weight: 700; line-height: 4.5mm; text-align: right; }
 .probe-sheet .legend { column-gap: 2mm; }
+.bearings { overflow-wrap: anywhere; }
 .numbers { font-size: 9pt; }
 
 .title-block {

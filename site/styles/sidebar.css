@@ -25,6 +25,8 @@
 }
 
 .findings.ready { --tone: light-dark(#14703f, #6fd39a); }
+.findings.accepted { --tone: light-dark(#5f3dc4, #c3b0ff); overflow-wrap: anywhere; }
+.findings h2 svg { flex: none; }
 .findings h2 { display: flex; align-items: center; gap: 0.4rem; color: var(--tone); }
 .findings ul { margin: 0; padding: 0; }
 .findings button { flex: none; }

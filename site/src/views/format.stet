@@ -24,3 +24,9 @@ pub fn velocity(flow: Flow?, pass: Int) -> Text {
   speed = (flow else return "No flow").passes[pass - 1]
   "{speed.velocity.to_fixed(2)} m/s ({rise(speed.speedup)})"
 }
+
+pub fn accepted_by(name: Str) -> Text { "Accepted on a sample by {name}" }
+
+pub fn in_doubt(count: Int) -> Text {
+  "{count.with_noun("open tube isn’t", "open tubes aren’t")} known to be sound."
+}

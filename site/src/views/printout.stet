@@ -17,13 +17,13 @@ import ./tube_numbers { TubeNumbers }
 import ./tube_table { cell_text, whole_list }
 import ./tubesheet { Tubesheet }
 
-pub view Printout(job: Job, tubes: List<Tube>, review: Review) {
+pub view Printout(job: Job, tubes: List<Tube>, review: Review, accepter: Text?) {
   live maps = end_maps(job)
 
   <Sheets job={job} tubes={tubes}>
     <section class="sheet">
       <TitleBlock title="Plugging list" job={job}/>
-      <Findings review={review}/>
+      <Findings review={review} accepter={accepter}/>
       if reliance_of(job, tubes) is some(reliance) { <RelianceNote reliance={reliance}/> }
       <CapacityTable job={job} review={review}/>
       <CoverageTable review={review}/>
@@ -41,8 +41,8 @@ pub view Printout(job: Job, tubes: List<Tube>, review: Review) {
         <span>"Prepared by"</span><span>"Plugged by"</span><span>"Checked by"</span>
       </div>
     </section>
-    <MapSheet job={job} review={review} end={:front} spots={@maps.front}/>
-    <MapSheet job={job} review={review} end={:rear} spots={@maps.rear}/>
+    <MapSheet job={job} review={review} accepter={accepter} end={:front} spots={@maps.front}/>
+    <MapSheet job={job} review={review} accepter={accepter} end={:rear} spots={@maps.rear}/>
   </Sheets>
 }
 
@@ -179,13 +179,15 @@ view Numbers(title: Str, tubes: List<Tube>) {
   }
 }
 
-view MapSheet(job: Job, review: Review, end: End, spots: List<Spot>) {
+view MapSheet(job: Job, review: Review, accepter: Text?, end: End, spots: List<Spot>) {
   live tubes = spots.map(spot => spot.tube)
 
   <section class="sheet sheet-{end.name}">
     <TitleBlock title="{end.label} map" job={job}/>
     <Bearings end={end}>
-      if not review.is_ready() {
+      if accepter is some(name) {
+        <b>" {format.accepted_by(name)}. {format.in_doubt(review.bundle.uninspected)}"</b>
+      } else if not review.is_ready() {
         <b class="danger">" This plan isn’t ready: see the plugging list."</b>
       }
     </Bearings>
