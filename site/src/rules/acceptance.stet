@@ -3,7 +3,9 @@ import codec
 import json
 import sha256
 import unicode
-import ./job { Acceptance, Job }
+import ./coverage { coverage_of }
+import ./job { Acceptance, Job, LeastProbed, Limits }
+import ./probing { tubes_to_probe }
 import ./problem { Problem }
 import ./review { review_of }
 import ./survey { tubes_of }
@@ -15,7 +17,9 @@ pub fn accepted(job: Job, seen: Job, name: Str) -> Job {
     identical(result, Job { ..job, acceptance: result.acceptance })
   }
 
-  claim if succeeds { result.acceptance?.name == unicode.trim(name) }
+  claim if succeeds {
+    result.acceptance == Acceptance { name: unicode.trim(name), digest: digest_of(job) }
+  }
 
   if job != seen {
     fail Problem("This job has changed. Cancel, check the plan, and start this again.")
@@ -41,6 +45,33 @@ pub fn accepted_by(job: Job) -> Text? {
   acceptance = try job.acceptance
   if unicode.trim(acceptance.name) == "" or acceptance.digest != digest_of(job) { return none }
   if qualifies(job) { acceptance.name } else { none }
+}
+
+// Whatever a file says, a plan shows as accepted only if all of these hold, and it's never ready
+// too.
+pub proof fn an_accepted_plan_qualifies(job: Job) {
+  require accepted_by(job) is not none
+
+  spec tubes = tubes_of(job)
+  spec review = review_of(job, tubes)
+  claim review.can_be_accepted() and not review.is_ready()
+  claim tubes_to_probe(job, tubes).is_empty()
+  claim every pass in 1..=job.layout.pass_count() {
+    coverage = coverage_of(tubes.filter(tube => tube.pass == pass))
+    coverage.probed * 100 >= job.limits.least_probed * (coverage.probed + coverage.unprobed)
+  }
+
+  claim every tube in tubes { tube.plug != :open or not tube.verdict.needs_plug }
+
+  // The number that's shown counts every open tube that isn't known to last.
+  claim review.bundle.uninspected
+    == tubes.count(tube => tube.plug == :open and not tube.verdict.will_last)
+}
+
+// Neither an acceptance nor the least to probe has any say in how a tube is judged or drawn.
+pub proof fn a_sample_clears_no_tube(job: Job, acceptance: Acceptance?, least_probed: LeastProbed) {
+  claim tubes_of(Job { ..job, acceptance, limits: Limits { ..job.limits, least_probed } })
+    == tubes_of(job)
 }
 
 fn qualifies(job: Job) -> Bool { review_of(job, tubes_of(job)).can_be_accepted() }

@@ -2,6 +2,7 @@
 import ./job { Job }
 import ./layout { Point, TubeId }
 import ./lens { Face, Lens }
+import ./probing { Probe, tubes_to_probe }
 import ./survey { Tube, tubes_of }
 
 pub table End | label: Str  | first_tube_side: Str {
@@ -66,6 +67,24 @@ pub fn end_maps(job: Job) -> EndMaps {
 
   tubes = tubes_of(job)
   EndMaps { front: spots(tubes, :front), rear: spots(tubes, :rear) }
+}
+
+// The probe sheet's map is one of those two. A tube that's listed to probe is on it under its own
+// number, and shows neither as a plug nor as lasting.
+pub proof fn a_tube_to_probe_is_no_plug(job: Job, probe: Probe, end: End) {
+  require tubes_to_probe(job, tubes_of(job)).has(probe)
+
+  spec map = spots(tubes_of(job), end)
+  claim if end_maps(job) returns maps {
+    map == if end == :front { maps.front } else { maps.rear }
+  }
+
+  claim job.layout.has(probe.id)
+  claim every spot in map {
+    if spot.tube.id == probe.id {
+      printed_face(spot, job) is :unknown | :judged(:failing | :spent)
+    }
+  }
 }
 
 spec fn printed_face(spot: Spot, job: Job) -> Face {

@@ -36,12 +36,23 @@ pub proof fn no_figure_clears_an_uninspected_tube(job: Job, id: TubeId) {
 pub data Reliance { tubes: Size, spared: Size }
 
 pub fn reliance_of(job: Job, tubes: [Tube]) -> Reliance? {
+  claim (result is none) == (job.first_readings == :since_earlier)
+  claim if result is some(reliance) {
+    reliance.tubes == tubes.count(
+      tube => tube.plug == :open
+        and tube.readings.earlier is none
+        and tube.readings.latest is not none
+    )
+  }
+
   if job.first_readings != :since_new { return none }
   relying = tubes.filter(tube => tube.plug == :open and tube.readings.is_first())
   Reliance {
     tubes: relying.size,
-    spared: relying.count(tube => tube.verdict.will_last
-      and verdict_of(tube.readings, job.schedule, :since_earlier, job.limits.wall_loss).needs_plug),
+    spared: relying.count(
+      tube => tube.verdict.will_last
+        and verdict_of(tube.readings, job.schedule, :since_earlier, job.limits.wall_loss).needs_plug
+    ),
   }
 }
 

@@ -2,7 +2,7 @@
 import fields
 import ./coverage { coverage_of }
 import ./job { Job, LeastProbed }
-import ./layout { TubeId }
+import ./layout { TubeId, comes_before }
 import ./survey { Place, Tube, neighbor_steps }
 
 pub table Reason | label: Str {
@@ -16,37 +16,164 @@ pub Reason is fields.Fields
 pub data Probe { id: TubeId, pass: Int, reason: Reason }
 pub Probe is fields.Fields
 
-// The list is in the order of the tubes' numbers.
 pub fn tubes_to_probe(job: Job, tubes: [Tube]) -> List<Probe> {
-  damage = Set.of(tubes.filter(marks_damage).map(tube => tube.place()))
-  var probes = List<Probe>()
-  for pass in 1..=job.layout.pass_count() {
-    own = tubes.filter(tube => tube.pass == pass)
-    probes.append(probes_in_pass(own, damage, job.limits.least_probed))
+  // Only unprobed tubes are listed, each with its own number and pass, and the first reason that
+  // fits.
+  claim every probe in result {
+    any tube in tubes { is_unread(tube) and probe == entry_for(tube, tubes) }
   }
 
-  probes.sorted_by(probe => (probe.id.row, probe.id.tube))
+  // None is left out that has a reason other than coverage.
+  claim every tube in tubes {
+    if is_unread(tube)
+        and 1 <= tube.pass <= job.layout.pass_count()
+        and entry_for(tube, tubes).reason != :coverage {
+      result.has(entry_for(tube, tubes))
+    }
+  }
+
+  // Each pass gets enough to reach the least, and none for coverage that it doesn't need.
+  claim every pass in 1..=job.layout.pass_count() {
+    is_just_enough(result, tubes, pass, job.limits.least_probed)
+  }
+
+  claim every later in 0..result.size {
+    every earlier in 0..later { not comes_before(result[later].id, result[earlier].id) }
+  }
+
+  candidates = candidates_in(tubes)
+  var probes = List<Probe>()
+  for pass in 1..=job.layout.pass_count() {
+    invariant every probe in probes { probe.pass < pass and candidates.has(probe) }
+    invariant every probe in candidates {
+      if 1 <= probe.pass < pass and probe.reason != :coverage { probes.has(probe) }
+    }
+
+    invariant every done in 1..pass { is_just_enough(probes, tubes, done, job.limits.least_probed) }
+
+    coverage = coverage_of(tubes.filter(tube => tube.pass == pass))
+    chosen = chosen_from(candidates, pass, coverage.shortfall(job.limits.least_probed))
+    prove every done in 1..=pass {
+      is_just_enough(probes + chosen, tubes, done, job.limits.least_probed)
+    } by {
+      passes_are_counted_apart(probes, chosen, pass, done)
+    }
+
+    probes.extend(chosen)
+  }
+
+  spec by_pass = probes
+  in_order = probes.sorted_by(probe => (probe.id.row, probe.id.tube))
+  prove every pass in 1..=job.layout.pass_count() {
+    listed_in(in_order, pass) == listed_in(by_pass, pass)
+      and suspects_in(in_order, pass) == suspects_in(by_pass, pass)
+  }
+
+  in_order
+}
+
+spec fn is_unread(tube: Tube) -> Bool { tube.plug == :open and tube.readings.latest is none }
+
+spec fn entry_for(tube: Tube, tubes: [Tube]) -> Probe {
+  is_beside_damage = any other in tubes { touches(tube, other) and shows_damage(other) }
+  reason: Reason = if tube.verdict is :spent | :failing {
+    :old_reading
+  } else if is_beside_damage {
+    :beside_damage
+  } else {
+    :coverage
+  }
+
+  Probe { id: tube.id, pass: tube.pass, reason }
+}
+
+// Columns are half a pitch apart.
+spec fn touches(a: Tube, b: Tube) -> Bool {
+  (rows, columns) = (a.id.row - b.id.row, a.column - b.column)
+  (rows == 0 and (columns == 2 or columns == -2))
+    or ((rows == 1 or rows == -1) and (columns == 1 or columns == -1))
+}
+
+spec fn shows_damage(tube: Tube) -> Bool {
+  tube.plug != :open
+    or (tube.readings.latest is not none and tube.verdict is :spent | :failing | :watch)
+}
+
+spec fn is_just_enough(probes: [Probe], tubes: [Tube], pass: Int, least: LeastProbed) -> Bool {
+  shortfall = coverage_of(tubes.filter(tube => tube.pass == pass)).shortfall(least)
+  listed_in(probes, pass) == max(shortfall, suspects_in(probes, pass))
+}
+
+spec fn listed_in(probes: [Probe], pass: Int) -> Int { probes.count(probe => probe.pass == pass) }
+
+spec fn suspects_in(probes: [Probe], pass: Int) -> Int {
+  probes.count(probe => probe.pass == pass and probe.reason != :coverage)
+}
+
+proof fn passes_are_counted_apart(before: [Probe], chosen: [Probe], pass: Int, counted: Int) {
+  require before.all(probe => probe.pass < pass) and chosen.all(probe => probe.pass == pass)
+
+  spec part = if counted == pass { chosen } else { before }
+  claim listed_in(before + chosen, counted) == listed_in(part, counted)
+  claim suspects_in(before + chosen, counted) == suspects_in(part, counted)
 }
 
 // An old reading alone doesn't count, since that tube is itself listed to probe.
 fn marks_damage(tube: Tube) -> Bool {
-  tube.is_plugged() or (tube.is_probed() and tube.verdict != :sound)
+  tube.is_plugged() or (tube.is_probed() and (tube.verdict.needs_plug or tube.verdict == :watch))
 }
 
-fn probes_in_pass(own: [Tube], damage: Set<Place>, least: LeastProbed) -> List<Probe> {
-  candidates = own
-    .filter(tube => tube.is_unprobed())
-    .sorted_by(spreading_rank)
-    .map(tube => Probe { id: tube.id, pass: tube.pass, reason: reason_for(tube, damage) })
-  suspects = candidates.filter(probe => probe.reason != :coverage)
-  others = candidates.filter(probe => probe.reason == :coverage)
-  wanted = max(0, coverage_of(own).shortfall(least) - suspects.size)
-  suspects + others[..wanted]
+// Every unprobed tube, with the reason that it would be listed for, in the order to take them.
+fn candidates_in(tubes: [Tube]) -> List<Probe> {
+  claim every probe in result {
+    any tube in tubes { is_unread(tube) and probe == entry_for(tube, tubes) }
+  }
+
+  claim every tube in tubes {
+    if is_unread(tube) { result.has(entry_for(tube, tubes)) }
+  }
+
+  damage = Damage(tubes)
+  unprobed = tubes.filter(tube => tube.is_unprobed()).sorted_by(spreading_rank)
+  var candidates = List<Probe>()
+  for done, tube in unprobed {
+    invariant candidates.size == done
+    invariant every i in 0..done { candidates[i] == entry_for(unprobed[i], tubes) }
+
+    candidates.push(Probe { id: tube.id, pass: tube.pass, reason: damage.reason_for(tube) })
+  }
+
+  candidates
 }
 
-fn reason_for(tube: Tube, damage: Set<Place>) -> Reason {
+fn chosen_from(candidates: [Probe], pass: Int, shortfall: Int) -> List<Probe> {
+  claim every probe in result { probe.pass == pass and candidates.has(probe) }
+  claim every probe in candidates {
+    if probe.pass == pass and probe.reason != :coverage { result.has(probe) }
+  }
+
+  claim listed_in(result, pass) == max(shortfall, suspects_in(result, pass))
+
+  suspects = candidates.filter(probe => probe.pass == pass and probe.reason != :coverage)
+  others = candidates.filter(probe => probe.pass == pass and probe.reason == :coverage)
+  suspects + others[..max(0, shortfall - suspects.size)]
+}
+
+// The places of the tubes whose neighbors have to be probed.
+type Damage { tubes: [Tube], places: Set<Place> }
+  claim every place: Place {
+    @places.has(place) == any tube in @tubes { shows_damage(tube) and tube.place() == place }
+  }
+
+fn Damage.new(tubes: [Tube]) -> Damage {
+  Damage { tubes, places: Set.of(tubes.filter(marks_damage).map(tube => tube.place())) }
+}
+
+fn Damage.reason_for(self, tube: Tube) -> Reason {
+  claim result == entry_for(tube, @tubes).reason
+
   if tube.verdict.needs_plug { return :old_reading }
-  if neighbor_steps.any(step => damage.has(tube.place_after(step))) { return :beside_damage }
+  if neighbor_steps.any(step => @places.has(tube.place_after(step))) { return :beside_damage }
   :coverage
 }
 

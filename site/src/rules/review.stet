@@ -54,6 +54,8 @@ pub fn review_of(job: Job, tubes: [Tube]) -> Review {
       and (pass.shortfall > 0) == is_short(pass.coverage, job.limits.least_probed)
   }
 
+  claim result.to_probe == tubes_to_probe(job, tubes)
+
   // Each open tube that's in doubt is counted, and under its own heading.
   claim result.bundle.condemned
     == tubes.count(tube => tube.plug == :open and tube.verdict is :spent | :failing)
@@ -68,6 +70,10 @@ pub fn review_of(job: Job, tubes: [Tube]) -> Review {
   // Nor is it held back by a tube that's plugged or lasts.
   claim if every tube in tubes { tube.plug != :open or tube.verdict.will_last } {
     result.bundle.condemned == 0 and result.bundle.uninspected == 0
+  }
+
+  claim if tubes.all(tube => not tube.is_unprobed()) {
+    result.to_probe.is_empty() and result.passes.all(pass => pass.shortfall == 0)
   }
 
   passes = List.filled_by(job.layout.pass_count(), index => {
@@ -118,8 +124,9 @@ pub proof fn a_ready_plan_has_measured_each_open_tube(job: Job, id: TubeId) {
   claim readings.latest is some(loss) and max(loss, readings.earlier else 0) < job.limits.wall_loss
 }
 
-pub proof fn a_ready_plan_is_within_each_limit(job: Job, pass: Int) {
+pub proof fn a_ready_or_accepted_plan_is_within_each_limit(job: Job, pass: Int) {
   require review_of(job, tubes_of(job)).is_ready()
+    or review_of(job, tubes_of(job)).can_be_accepted()
   require 1 <= pass <= job.layout.pass_count()
 
   spec ids = job.layout.ids()
@@ -176,6 +183,8 @@ pub fn Review.concerns(self) -> List<Concern> {
   claim if @bundle_excess > 0 { result.has(:bundle_over(@bundle_excess)) }
   claim if @bundle.condemned > 0 { result.has(:condemned_open(@bundle.condemned)) }
   claim if @bundle.uninspected > 0 { result.has(:uninspected_open(@bundle.uninspected)) }
+  claim if @flow is none { result.has(:no_flow) }
+  claim every pass in @too_fast { result.has(:too_fast(pass)) }
 
   // With a least of 100, the open tubes that hold a plan back are already counted above.
   claim every pass in @passes {
@@ -184,7 +193,9 @@ pub fn Review.concerns(self) -> List<Concern> {
     }
   }
 
-  claim if @least_probed < 100 and not @to_probe.is_empty() { result.has(:left_to_probe(@to_probe.size)) }
+  claim if @least_probed < 100 and not @to_probe.is_empty() {
+    result.has(:left_to_probe(@to_probe.size))
+  }
 
   claim every concern in result {
     match concern {
@@ -195,7 +206,10 @@ pub fn Review.concerns(self) -> List<Concern> {
         and shortfall > 0
         and @passes.any(pass => pass.number == number and pass.shortfall == shortfall)
       :left_to_probe(count) => @least_probed < 100 and count > 0 and count == @to_probe.size
-      else => true
+      :condemned_open(_) => @bundle.condemned > 0
+      :uninspected_open(_) => @bundle.uninspected > 0
+      :no_flow => @flow is none
+      :too_fast(pass) => @too_fast.has(pass)
     }
   }
 
@@ -227,7 +241,8 @@ pub fn Review.is_ready(self) -> Bool {
       and @passes.all(pass => pass.excess <= 0)
       and @flow is not none
       and @too_fast.is_empty()
-      and (@least_probed == 100 or (@passes.all(pass => pass.shortfall <= 0) and @to_probe.is_empty())))
+      and (@least_probed == 100
+        or (@passes.all(pass => pass.shortfall <= 0) and @to_probe.is_empty())))
 
   @concerns().is_empty()
 }
@@ -244,7 +259,9 @@ pub fn Review.can_be_accepted(self) -> Bool {
       and @too_fast.is_empty()
       and (@least_probed == 100 or @passes.all(pass => pass.shortfall <= 0)))
 
-  @to_probe.is_empty() and @bundle.uninspected > 0 and @concerns().all(concern => concern is :uninspected_open(_))
+  @to_probe.is_empty()
+    and @bundle.uninspected > 0
+    and @concerns().all(concern => concern is :uninspected_open(_))
 }
 
 pub fn Concern.sentence(self) -> Text {

@@ -47,7 +47,11 @@ pub fn tube_of(job: Job, id: TubeId) -> Tube {
     center: job.layout.center_of(id),
     readings: record.readings,
     plug: record.plug,
-    trend: if verdict == :uninspected { none } else { trend_of(record.readings, job.schedule, job.first_readings) },
+    trend: if verdict == :uninspected {
+      none
+    } else {
+      trend_of(record.readings, job.schedule, job.first_readings)
+    },
     verdict,
   }
 }
@@ -67,7 +71,8 @@ pub fn tubes_of(job: Job) -> List<Tube> {
   // Each tube is judged by its own readings, and isn't passed without a latest one.
   claim every tube in result { tube.readings == job.record(tube.id).readings }
   claim every tube in result {
-    tube.verdict == verdict_of(tube.readings, job.schedule, job.first_readings, job.limits.wall_loss)
+    tube.verdict
+      == verdict_of(tube.readings, job.schedule, job.first_readings, job.limits.wall_loss)
   }
 
   claim every tube in result {

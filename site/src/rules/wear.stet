@@ -193,6 +193,7 @@ pub proof fn a_first_reading_lasts_at_the_chosen_rate(
     == stays_within(latest, days, run, limit - latest)
 
   trend = trend_of(Readings { latest }, schedule, first) else return
+  prove trend.loss == latest and trend.gain == latest and (latest == 0 or trend.days == days)
   projection_is_exact(trend, limit, schedule.age_on(schedule.shutdown))
 }
 

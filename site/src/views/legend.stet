@@ -4,7 +4,14 @@ import ../rules/lens { Lens, shades }
 import ../rules/wear { LossLimit, Verdict }
 import ./tubesheet { KeptMark, ProbeMark }
 
-pub view Legend(lens: Lens, limit: LossLimit, has_clusters: Bool = false, has_kept: Bool = false, has_probes: Bool = false, planned_label: Str = Plug.planned.label) {
+pub view Legend(
+  lens: Lens,
+  limit: LossLimit,
+  has_clusters: Bool = false,
+  has_kept: Bool = false,
+  has_probes: Bool = false,
+  planned_label: Str = Plug.planned.label,
+) {
   <ul class="legend" aria-label="Key">
     if lens is :plan {
       for verdict in [Verdict.sound, :watch, :failing, :spent] {
@@ -26,7 +33,8 @@ pub view Legend(lens: Lens, limit: LossLimit, has_clusters: Bool = false, has_ke
     if has_probes {
       <li><Swatch class="verdict-uninspected" symbol="?"><ProbeMark/></Swatch>"To probe"</li>
     }
-    for (plug, label) in [(Plug.planned, planned_label), (Plug.existing, Plug.existing.label)] key plug {
+    for (plug, label) in [(Plug.planned, planned_label), (Plug.existing, Plug.existing.label)]
+        key plug {
       <li><Swatch class="{plug.name}" class.plug={lens is not :measured(_)}/>{label}</li>
     }
     if has_clusters { <li><Swatch class="cluster-key"/>"Cluster"</li> }
