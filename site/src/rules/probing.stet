@@ -72,6 +72,73 @@ pub fn tubes_to_probe(job: Job, tubes: [Tube]) -> List<Probe> {
   in_order
 }
 
+// Every unprobed tube, with the reason that it would be listed for, in the order to take them.
+fn candidates_in(tubes: [Tube]) -> List<Probe> {
+  claim every probe in result {
+    any tube in tubes { is_unread(tube) and probe == entry_for(tube, tubes) }
+  }
+
+  claim every tube in tubes {
+    if is_unread(tube) { result.has(entry_for(tube, tubes)) }
+  }
+
+  damage = Damage(tubes)
+  unprobed = tubes.filter(tube => tube.is_unprobed()).sorted_by(spreading_rank)
+  var candidates = List<Probe>()
+  for done, tube in unprobed {
+    invariant candidates.size == done
+    invariant every i in 0..done { candidates[i] == entry_for(unprobed[i], tubes) }
+
+    candidates.push(Probe { id: tube.id, pass: tube.pass, reason: damage.reason_for(tube) })
+  }
+
+  candidates
+}
+
+// Takes all of a pass's suspects, and then as many others as it's still short of.
+fn chosen_from(candidates: [Probe], pass: Int, shortfall: Int) -> List<Probe> {
+  claim every probe in result { probe.pass == pass and candidates.has(probe) }
+  claim every probe in candidates {
+    if probe.pass == pass and probe.reason != :coverage { result.has(probe) }
+  }
+
+  claim listed_in(result, pass) == max(shortfall, suspects_in(result, pass))
+
+  suspects = candidates.filter(probe => probe.pass == pass and probe.reason != :coverage)
+  others = candidates.filter(probe => probe.pass == pass and probe.reason == :coverage)
+  suspects + others[..max(0, shortfall - suspects.size)]
+}
+
+// The places of the tubes whose neighbors have to be probed.
+type Damage { tubes: [Tube], places: Set<Place> }
+  claim every place: Place {
+    @places.has(place) == any tube in @tubes { shows_damage(tube) and tube.place() == place }
+  }
+
+fn Damage.new(tubes: [Tube]) -> Damage {
+  Damage { tubes, places: Set.of(tubes.filter(marks_damage).map(tube => tube.place())) }
+}
+
+// An old reading alone doesn't count, since that tube is itself listed to probe.
+fn marks_damage(tube: Tube) -> Bool {
+  tube.is_plugged() or (tube.is_probed() and (tube.verdict.needs_plug or tube.verdict == :watch))
+}
+
+fn Damage.reason_for(self, tube: Tube) -> Reason {
+  claim result == entry_for(tube, @tubes).reason
+
+  if tube.verdict.needs_plug { return :old_reading }
+  if neighbor_steps.any(step => @places.has(tube.place_after(step))) { return :beside_damage }
+  :coverage
+}
+
+// However many tubes are taken in this order, they're spread evenly. From one tube to the next in a
+// row, the rank goes 0.618 of the way round, which is the golden ratio. The step for a row is the
+// one that a search found to keep like ranks furthest apart in the lattice.
+//
+// The rank depends on nothing but the tube's place, so a new reading never reshuffles the list.
+fn spreading_rank(tube: Tube) -> Int { (3090 * tube.column + 1351 * tube.id.row).floor_mod(10_000) }
+
 spec fn is_unread(tube: Tube) -> Bool { tube.plug == :open and tube.readings.latest is none }
 
 spec fn entry_for(tube: Tube, tubes: [Tube]) -> Probe {
@@ -117,69 +184,3 @@ proof fn passes_are_counted_apart(before: [Probe], chosen: [Probe], pass: Int, c
   claim listed_in(before + chosen, counted) == listed_in(part, counted)
   claim suspects_in(before + chosen, counted) == suspects_in(part, counted)
 }
-
-// An old reading alone doesn't count, since that tube is itself listed to probe.
-fn marks_damage(tube: Tube) -> Bool {
-  tube.is_plugged() or (tube.is_probed() and (tube.verdict.needs_plug or tube.verdict == :watch))
-}
-
-// Every unprobed tube, with the reason that it would be listed for, in the order to take them.
-fn candidates_in(tubes: [Tube]) -> List<Probe> {
-  claim every probe in result {
-    any tube in tubes { is_unread(tube) and probe == entry_for(tube, tubes) }
-  }
-
-  claim every tube in tubes {
-    if is_unread(tube) { result.has(entry_for(tube, tubes)) }
-  }
-
-  damage = Damage(tubes)
-  unprobed = tubes.filter(tube => tube.is_unprobed()).sorted_by(spreading_rank)
-  var candidates = List<Probe>()
-  for done, tube in unprobed {
-    invariant candidates.size == done
-    invariant every i in 0..done { candidates[i] == entry_for(unprobed[i], tubes) }
-
-    candidates.push(Probe { id: tube.id, pass: tube.pass, reason: damage.reason_for(tube) })
-  }
-
-  candidates
-}
-
-fn chosen_from(candidates: [Probe], pass: Int, shortfall: Int) -> List<Probe> {
-  claim every probe in result { probe.pass == pass and candidates.has(probe) }
-  claim every probe in candidates {
-    if probe.pass == pass and probe.reason != :coverage { result.has(probe) }
-  }
-
-  claim listed_in(result, pass) == max(shortfall, suspects_in(result, pass))
-
-  suspects = candidates.filter(probe => probe.pass == pass and probe.reason != :coverage)
-  others = candidates.filter(probe => probe.pass == pass and probe.reason == :coverage)
-  suspects + others[..max(0, shortfall - suspects.size)]
-}
-
-// The places of the tubes whose neighbors have to be probed.
-type Damage { tubes: [Tube], places: Set<Place> }
-  claim every place: Place {
-    @places.has(place) == any tube in @tubes { shows_damage(tube) and tube.place() == place }
-  }
-
-fn Damage.new(tubes: [Tube]) -> Damage {
-  Damage { tubes, places: Set.of(tubes.filter(marks_damage).map(tube => tube.place())) }
-}
-
-fn Damage.reason_for(self, tube: Tube) -> Reason {
-  claim result == entry_for(tube, @tubes).reason
-
-  if tube.verdict.needs_plug { return :old_reading }
-  if neighbor_steps.any(step => @places.has(tube.place_after(step))) { return :beside_damage }
-  :coverage
-}
-
-// However many tubes are taken in this order, they're spread evenly. From one tube to the next in a
-// row, the rank goes 0.618 of the way round, which is the golden ratio. The step for a row is the
-// one that a search found to keep like ranks furthest apart in the lattice.
-//
-// The rank depends on nothing but the tube's place, so a new reading never reshuffles the list.
-fn spreading_rank(tube: Tube) -> Int { (3090 * tube.column + 1351 * tube.id.row).floor_mod(10_000) }

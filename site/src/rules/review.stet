@@ -90,6 +90,11 @@ pub fn review_of(job: Job, tubes: [Tube]) -> Review {
 
   bundle = tally_of(tubes)
   flow = flow_of(passes.map(pass => pass.tally), job.tube_side)
+  to_probe = tubes_to_probe(job, tubes)
+  prove if to_probe.first() is some(probe) {
+    tubes.any(tube => tube.id == probe.id and tube.is_unprobed())
+  }
+
   Review {
     passes,
     bundle,
@@ -98,7 +103,7 @@ pub fn review_of(job: Job, tubes: [Tube]) -> Review {
     too_fast: flow.map(it => it.passes_faster_than(job.limits.velocity)) else [],
     coverage: coverage_of(tubes),
     least_probed: job.limits.least_probed,
-    to_probe: tubes_to_probe(job, tubes),
+    to_probe,
   }
 }
 
