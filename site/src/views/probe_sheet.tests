@@ -28,6 +28,9 @@ test "the probe sheet marks its tubes where the same end's plugging map has them
     expect tab.attribute(marked, "class") == "tube open verdict-uninspected"
   }
 
+  tab.click("Export as CSV")
+  expect tab.downloads()[0].text().lines()[1..] == ["6,10,", "7,10,"]
+
   // The browser's own Print gives the list and maps again.
   tab.click("Back to the map")
   expect tab.count(css(".probe-sheet")) == 0 and tab.count(css(".sheet-rear")) == 1

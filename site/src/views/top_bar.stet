@@ -21,6 +21,11 @@ pub view TopBar() {
       <button class="ghost" on.click={viewpoint.show_preview(none)}>
         <Icon name={icons.arrow_left}/>"Back to the map"
       </button>
+      if viewpoint.preview == :probe_sheet {
+        <button class="ghost" on.click={job_files.export_tubes_to_probe()}>
+          <Icon name={icons.download}/>"Export as CSV"
+        </button>
+      }
       <button class="primary" autofocus on.click={Window.print()}>
         <Icon name={icons.printer}/>"Print"
       </button>
