@@ -58,3 +58,14 @@ pub fn pick(tab: BrowserTab, item: Str) {
   tab.click("File")
   tab.click(item)
 }
+
+// Both of these leave the tube selected.
+pub fn toggle_obstructed(tab: BrowserTab, number: Str) {
+  tab.click("Show tube {number}")
+  tab.click("Obstructed")
+}
+
+pub fn is_obstructed(tab: BrowserTab, number: Str) -> Bool {
+  tab.click("Show tube {number}")
+  tab.is_checked("Obstructed")
+}

@@ -1,5 +1,7 @@
 import test_tabs { BrowserTab, css }
-import ./driving { face, forecast, open_job, pick, start_next_inspection, to_probe }
+import ./driving {
+  face, forecast, is_obstructed, open_job, pick, start_next_inspection, to_probe, toggle_obstructed,
+}
 import ./rules/fixtures { id, measure, sampled_job, short_sample_job, sound_job, three_tube_job }
 
 with test_tabs
@@ -125,4 +127,21 @@ test "the tubes to probe are exported, and can be imported once they're filled i
   tab.type(css("dialog input[type=file]"), exported.name)
   tab.click("Import")
   expect face(tab, "3-4") == "0" and tab.is_visible("Nothing’s left to probe.")
+}
+
+test "an obstruction survives a reload and a file, but not the next inspection" {
+  tab = open_job(short_sample_job())
+  toggle_obstructed(tab, "3-1")
+  tab.reload()
+  expect is_obstructed(tab, "3-1")
+
+  pick(tab, "Save job to a file")
+  [saved] = tab.downloads() else panic("there should be one download")
+  start_next_inspection(tab, "2035-01-01")
+  expect not is_obstructed(tab, "3-1")
+
+  tab.add_file(saved.name, "application/json", saved.body)
+  tab.type(css("#job-file"), saved.name)
+  tab.click("Replace")
+  expect is_obstructed(tab, "3-1")
 }

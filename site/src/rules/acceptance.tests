@@ -60,6 +60,7 @@ test "a file opens unaccepted once it's edited, even if it would still qualify" 
     ("2031-01-01", "2031-01-02"),
     ("Inspection office", " "),
     ("digest", "other"),
+    (`"records":[`, `"records":[[{"row":1,"tube":2},{"readings":{"is_obstructed":true}}],`),
   )
   expect accepted_by(json.decode<Job>(saved.replace(was, edited))) is none
 }

@@ -89,3 +89,8 @@ pub fn sampled_job() -> Job {
 }
 
 pub fn accepted_job() -> Job { accepted(sampled_job(), sampled_job(), "Inspection office") }
+
+pub fn obstructed(take job: Job, ids: [TubeId]) -> Job {
+  job.mark(ids, :obstructed(true))
+  job
+}

@@ -75,8 +75,8 @@ pub fn Job.setup(self) -> Job { Job { ..self, records: Map(), acceptance: none }
 
 pub fn Job.has_same_setup(self, other: Job) -> Bool { @setup() == other.setup() }
 
-// What a brush does to a tube. A reading of none erases the one that was there.
-pub type Mark = reading(Inspection, Loss?) | plug(Plug)
+// What a brush or a field does to a tube. A reading of none erases the one that was there.
+pub type Mark = reading(Inspection, Loss?) | plug(Plug) | obstructed(Bool)
 
 pub fn Record.marked(self, mark: Mark) -> Record {
   // A reading goes to its own inspection and no other, and never moves a plug.
@@ -97,12 +97,32 @@ pub fn Record.marked(self, mark: Mark) -> Record {
   // An open tube that's marked to plug can't pass for one that's been plugged, and miss the list.
   claim if mark is :plug(plug) and @plug != :existing { result.plug == plug }
 
+  // A latest reading clears an obstruction, and a blank, an earlier reading or a plug doesn't.
+  claim result.readings.is_obstructed == match mark {
+    :obstructed(is_set) => is_set and @readings.latest is none
+    :reading(:latest, some(_)) => false
+    else => @readings.is_obstructed
+  }
+
   match mark {
     :reading(:earlier, loss) => Record {
       ..self,
-      readings: Readings { earlier: loss, latest: @readings.latest, kept_from: none },
+      readings: Readings { ..@readings, earlier: loss, kept_from: none },
     }
-    :reading(:latest, loss) => Record { ..self, readings: Readings { ..@readings, latest: loss } }
+    :reading(:latest, loss) => Record {
+      ..self,
+      readings: Readings {
+        ..@readings,
+        latest: loss,
+        is_obstructed: @readings.is_obstructed and loss is none,
+      },
+    }
+    // The probe did get into a tube that it read, and this mark mustn't erase what it found.
+    :obstructed(_) if @readings.latest is not none => self
+    :obstructed(is_obstructed) => Record {
+      ..self,
+      readings: Readings { ..@readings, is_obstructed },
+    }
     // Brushing over an old plug mustn't put it on the list of plugs to fit.
     :plug(:planned) if @plug == :existing => self
     :plug(plug) => Record { ..self, plug }
@@ -224,6 +244,10 @@ pub fn Job.at_next_inspection(self, described: Job) -> Job {
     }
   }
 
+  claim every id: TubeId {
+    if succeeds { not result.record(id).readings.is_obstructed }
+  }
+
   // What's claimed of the records below holds for the new setup too.
   claim every id: TubeId {
     if succeeds and described.layout.has(id) { result.record(id) == @rolled_over().record(id) }
@@ -239,6 +263,7 @@ spec fn has_only_an_old_reading(readings: Readings) -> Bool {
 // The plugs have been fitted, and each tube's deepest reading so far becomes its earlier one.
 fn Job.rolled_over(self) -> Job {
   claim every id: TubeId { result.record(id).readings.latest is none }
+  claim every id: TubeId { not result.record(id).readings.is_obstructed }
   claim every id: TubeId {
     (result.record(id).plug == :open) == (@record(id).plug == :open)
   }
@@ -265,6 +290,9 @@ fn Job.rolled_over(self) -> Job {
 
   var records = @records
   for _, edit record in records { record = record.rolled_over(@schedule) }
+
+  // A tube that was only obstructed has nothing left to record.
+  records.retain((_, record) => record != (Record {}))
   Job { ..self, records }
 }
 
@@ -300,6 +328,7 @@ fn Record.rolled_over(self, schedule: Schedule) -> Record {
     readings: Readings {
       earlier: if is_latest_deeper { @readings.latest } else { @readings.earlier },
       kept_from: if is_kept { @readings.date_of(:earlier, schedule) } else { none },
+      is_obstructed: false,
     },
     plug: if @plug == :open { :open } else { :existing },
   }

@@ -1,4 +1,6 @@
-import ./fixtures { blank_job, four_years_on, id, measure, new_year, three_tube_job }
+import ./fixtures {
+  blank_job, four_years_on, id, measure, new_year, obstructed, short_sample_job, three_tube_job,
+}
 
 test "a mark changes one thing about a tube, and erasing leaves no trace" {
   var job = blank_job()
@@ -105,4 +107,46 @@ test "a job that was saved before readings had dates opens as it did" {
   trend = trend_of(job.record(id(1, 3)).readings, job.schedule, job.first_readings)
     else panic("it's measured")
   expect trend.loss_at(job.schedule.age_on(job.schedule.shutdown)) == 51
+}
+
+test "an obstruction outlasts a blank, an earlier reading and a plug, but not a latest reading" {
+  record = Record {}.marked(:obstructed(true))
+  for mark in [Mark.reading(:latest, none), :reading(:earlier, 5), :plug(:planned)] {
+    expect record.marked(mark).readings.is_obstructed
+  }
+
+  expect record.marked(:reading(:latest, 0)) == Record { readings: Readings { latest: 0 } }
+}
+
+test "an obstruction leaves no trace once it's cleared, or the next inspection starts" {
+  var job = obstructed(three_tube_job(), [id(1, 3)])
+  expect four_years_on(job) == four_years_on(three_tube_job())
+  job.mark([id(1, 3)], :obstructed(false))
+  expect job == three_tube_job()
+  expect four_years_on(obstructed(blank_job(), [id(1, 1)])).records.is_empty()
+}
+
+test "a tube with a latest reading can't be obstructed, even by a file" {
+  expect obstructed(three_tube_job(), [id(1, 1)]) == three_tube_job()
+  saved = json.encode(obstructed(three_tube_job(), [id(1, 3)]))
+  expect json.decode<Job>(saved).record(id(1, 3)).readings.is_obstructed
+  expect json.try_decode<Job>(saved.replace(`"earlier":25`, `"latest":0`)) is none
+}
+
+test "a job that was saved before obstructions opens with none, and is saved as it was" {
+  saved = """
+    \{"tag":"E-9","service":"",
+    "layout":\{"rows":[5,4,5,4],"partitions":[2],"is_split":false,"first_pass":"top_left"},"schedule":
+    \{"installed":"2015-01-01","earlier":"2023-01-01","latest":"2027-01-01","shutdown":"2031-01-01"},
+    "limits":\{"wall_loss":50,"per_pass":15.0,"bundle":10.0,"velocity":2.40,"least_probed":30},
+    "first_readings":"since_earlier","tube_side":\{"flow":5.00,"bore":19.86},"records":[
+    [\{"row":1,"tube":1},\{"readings":\{"earlier":5,"latest":6},"plug":"open"}],
+    [\{"row":1,"tube":3},\{"readings":\{"earlier":5,"latest":6},"plug":"open"}],
+    [\{"row":1,"tube":5},\{"readings":\{"earlier":5,"latest":6},"plug":"open"}],
+    [\{"row":2,"tube":1},\{"readings":\{"earlier":5,"latest":6},"plug":"open"}],
+    [\{"row":2,"tube":4},\{"readings":\{"earlier":5,"latest":6},"plug":"open"}],
+    [\{"row":4,"tube":1},\{"readings":\{"earlier":5,"latest":6},"plug":"open"}]]}
+    """
+  expect json.decode<Job>(saved) == short_sample_job()
+  expect json.encode(short_sample_job()) == saved.replace("\n", "")
 }

@@ -41,8 +41,16 @@ pub fn Schedule.age_on(self, date: Date) -> Int { date.day_number() - @installed
 
 // A missing reading is none, and never zero. If the tube missed the earlier inspection, its earlier
 // reading is one that was kept from before, and `kept_from` is the day that it was taken.
-pub data Readings { earlier: Loss? = none, latest: Loss? = none, kept_from: Date? = none }
-Readings is Json
+pub data Readings {
+  earlier: Loss? = none,
+  latest: Loss? = none,
+  kept_from: Date? = none,
+  // The probe couldn't get into the tube at the latest inspection, so that has no reading of it.
+  is_obstructed: Bool = false,
+} where not is_obstructed or latest is none
+
+// Writing `is_obstructed` for every tube would change the digests of the plans already accepted.
+Readings is Json { omits_defaults = true }
 
 pub fn Readings.at(self, inspection: Inspection) -> Loss? {
   if inspection == :earlier { @earlier } else { @latest }

@@ -22,7 +22,7 @@ pub view AcceptDialog(on.close) {
     <form on.submit={submit()} on.input={@problem = none}>
       <h2>"Accept this sample?"</h2>
       <p class="muted">
-        "{format.in_doubt(@in_doubt)} The list and both maps will say so, with your name. Any change to a reading, a plug or the setup withdraws the acceptance."
+        "{format.in_doubt(@in_doubt)} The list and both maps will say so, with your name. Any change to a reading, an obstruction, a plug or the setup withdraws the acceptance."
       </p>
       <label>"Accepted by" <input autofocus value={edit @name}/></label>
       if @problem is some(problem) { <p class="danger" role="alert">{problem}</p> }

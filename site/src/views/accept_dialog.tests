@@ -2,7 +2,7 @@ import json
 import test_tabs { BrowserTab, css, open_tab }
 import ../driving {
   change_setup, concerns, forecast, open_job, pick, rows, start_next_inspection, to_probe,
-  type_reading,
+  toggle_obstructed, type_reading,
 }
 import ../rules/fixtures { accepted_job, id, sampled_job, short_sample_job }
 
@@ -114,6 +114,7 @@ test "looking, printing, or saving what's already there leaves a plan accepted" 
 type Change =
   | reading
   | earlier_reading
+  | obstruction
   | plug
   | imported
   | service
@@ -128,6 +129,7 @@ test "any change withdraws an acceptance, from any tab" {
   match each(Change.all) {
     :reading => type_reading(tab, "1-2", "Latest", "0")
     :earlier_reading => type_reading(tab, "1-1", "Earlier", "4")
+    :obstruction => toggle_obstructed(tab, "1-2")
     :plug => {
       tab.click("Show tube 1-1")
       tab.type("State", "Plug now")

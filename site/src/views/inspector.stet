@@ -60,9 +60,27 @@ view Details(tube: Tube) {
       </select>
     </label>
   </div>
+  <ObstructedBox tube={tube}/>
   <WearChart tube={tube} schedule={job.schedule} limit={job.limits.wall_loss}/>
   if outlook_of(tube, job) is some(outlook) { <Figures outlook={outlook} verdict={tube.verdict}/> }
   if caveat_of(tube, job.first_readings) is some(caveat) { <small class="caveat">{caveat}</small> }
+}
+
+view ObstructedBox(tube: Tube) {
+  is_read = tube.readings.latest is not none
+
+  <div class="obstructed-box">
+    <label>
+      <input
+        type="checkbox"
+        checked={tube.readings.is_obstructed}
+        disabled={is_read}
+        on.change={workspace.mark_tubes([tube.id], :obstructed(checked))}
+      />
+      "Obstructed"
+    </label>
+    if is_read { <small>"Clear its latest loss first."</small> }
+  </div>
 }
 
 view Figures(outlook: Outlook, verdict: Verdict) {

@@ -1,8 +1,12 @@
+import json
 import test_tabs { BrowserTab, css, wait }
 import ../driving {
-  change_setup, classes, face, forecast, open_job, start_next_inspection, tube, type_reading,
+  change_setup, classes, face, forecast, is_obstructed, open_job, start_next_inspection,
+  toggle_obstructed, tube, type_reading,
 }
-import ../rules/fixtures { four_years_on, id, measure, sampled_job, sound_job, three_tube_job }
+import ../rules/fixtures {
+  four_years_on, id, measure, sampled_job, short_sample_job, sound_job, three_tube_job,
+}
 
 with test_tabs
 
@@ -159,4 +163,34 @@ test "a first reading's verdict, rate and chart follow the choice, until it has 
   expect forecast(tab) == ["Won’t last", "56%"] and tab.count(css(".caveat")) == 0
   change_setup(tab, "First readings", "Since the earlier inspection")
   expect forecast(tab) == ["Won’t last", "56%"]
+}
+
+test "the tick box marks just its own tube as obstructed, and Undo covers it" {
+  tab = open_job(short_sample_job())
+  toggle_obstructed(tab, "3-1")
+  expect not is_obstructed(tab, "3-2") and is_obstructed(tab, "3-1")
+  expect forecast(tab) == ["Not inspected"]
+  tab.click("Undo")
+  expect not tab.is_checked("Obstructed") and tab.is_disabled("Undo")
+  tab.click("Redo")
+  expect tab.is_checked("Obstructed")
+}
+
+test "a tube's latest reading has to be cleared before it can be ticked as obstructed" {
+  tab = open_job(three_tube_job())
+  tab.click("Show tube 1-1")
+  expect tab.is_disabled("Obstructed") and tab.is_visible("Clear its latest loss first.")
+  type_reading(tab, "1-1", "Latest", "")
+  tab.click("Obstructed")
+  expect tab.is_checked("Obstructed")
+}
+
+test "a tick doesn't erase a reading that another tab has just saved" {
+  tab = open_job(three_tube_job())
+  tab.click("Show tube 1-3")
+  var theirs = three_tube_job()
+  theirs.mark([id(1, 3)], :reading(:latest, 80))
+  tab.store(:unsent, "job", json.encode(theirs), is_heard: false)
+  tab.click("Obstructed")
+  expect tab.value("Latest loss, %") == "80" and not tab.is_checked("Obstructed")
 }
