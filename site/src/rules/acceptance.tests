@@ -1,4 +1,6 @@
-import ./fixtures { accepted_job, four_years_on, id, measure, sampled_job, short_sample_job }
+import ./fixtures {
+  accepted_job, four_years_on, id, measure, obstructed, sampled_job, short_sample_job,
+}
 
 type Flaw =
   | short_pass
@@ -10,6 +12,9 @@ type Flaw =
   | too_fast
   | least_of_100
   | all_inspected
+  | short_and_obstructed
+  | least_of_100_and_obstructed
+  | old_reading_and_obstructed
 
 fn flawed(flaw: Flaw) -> Job {
   var job = sampled_job()
@@ -29,6 +34,9 @@ fn flawed(flaw: Flaw) -> Job {
     :too_fast => job.limits.velocity = 0.4
     :least_of_100 => job.limits.least_probed = 100
     :all_inspected => measure(edit job, job.layout.ids(), 5, 6)
+    :short_and_obstructed => job = obstructed(flawed(:short_pass), job.layout.ids())
+    :least_of_100_and_obstructed => job = obstructed(flawed(:least_of_100), job.layout.ids())
+    :old_reading_and_obstructed => job = obstructed(flawed(:old_reading), [id(3, 2)])
   }
 
   job
@@ -39,6 +47,11 @@ test "a plan that doesn't qualify can't be accepted, even by a file with the rig
   expect accepted(job, job, "Ann") fails Problem { .. }
   expect accepted_by(Job { ..job, acceptance: Acceptance { name: "Ann", digest: digest_of(job) } })
     is none
+}
+
+test "an obstructed tube beside damage doesn't keep a sample from being accepted" {
+  job = obstructed(flawed(:watch_beside_unprobed), [id(1, 2)])
+  expect accepted_by(accepted(job, job, "Ann")) == "Ann"
 }
 
 test "a name is trimmed, and a blank one is refused" {

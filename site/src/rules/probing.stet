@@ -17,22 +17,23 @@ pub data Probe { id: TubeId, pass: Int, reason: Reason }
 pub Probe is fields.Fields
 
 pub fn tubes_to_probe(job: Job, tubes: [Tube]) -> List<Probe> {
-  // Only unprobed tubes are listed, each with its own number and pass, and the first reason that
-  // fits.
+  // Only unprobed tubes that aren't obstructed are listed, each with its own number and pass, and
+  // the first reason that fits.
   claim every probe in result {
-    any tube in tubes { is_unread(tube) and probe == entry_for(tube, tubes) }
+    any tube in tubes { can_be_probed(tube) and probe == entry_for(tube, tubes) }
   }
 
   // None is left out that has a reason other than coverage.
   claim every tube in tubes {
-    if is_unread(tube)
+    if can_be_probed(tube)
         and 1 <= tube.pass <= job.layout.pass_count()
         and entry_for(tube, tubes).reason != :coverage {
       result.has(entry_for(tube, tubes))
     }
   }
 
-  // Each pass gets enough to reach the least, and none for coverage that it doesn't need.
+  // Each pass gets enough to reach the least, or else every tube that can be probed, and none for
+  // coverage that it doesn't need.
   claim every pass in 1..=job.layout.pass_count() {
     is_just_enough(result, tubes, pass, job.limits.least_probed)
   }
@@ -51,8 +52,11 @@ pub fn tubes_to_probe(job: Job, tubes: [Tube]) -> List<Probe> {
 
     invariant every done in 1..pass { is_just_enough(probes, tubes, done, job.limits.least_probed) }
 
-    coverage = coverage_of(tubes.filter(tube => tube.pass == pass))
-    chosen = chosen_from(candidates, pass, coverage.shortfall(job.limits.least_probed))
+    own = tubes.filter(tube => tube.pass == pass)
+    shortfall = coverage_of(own).shortfall(job.limits.least_probed)
+
+    // Obstructions can leave a pass with fewer tubes to probe than it's short of.
+    chosen = chosen_from(candidates, pass, min(shortfall, own.count(tube => tube.awaits_probe())))
     prove every done in 1..=pass {
       is_just_enough(probes + chosen, tubes, done, job.limits.least_probed)
     } by {
@@ -72,18 +76,19 @@ pub fn tubes_to_probe(job: Job, tubes: [Tube]) -> List<Probe> {
   in_order
 }
 
-// Every unprobed tube, with the reason that it would be listed for, in the order to take them.
+// Every tube that awaits the probe, with the reason that it would be listed for, in the order to
+// take them.
 fn candidates_in(tubes: [Tube]) -> List<Probe> {
   claim every probe in result {
-    any tube in tubes { is_unread(tube) and probe == entry_for(tube, tubes) }
+    any tube in tubes { can_be_probed(tube) and probe == entry_for(tube, tubes) }
   }
 
   claim every tube in tubes {
-    if is_unread(tube) { result.has(entry_for(tube, tubes)) }
+    if can_be_probed(tube) { result.has(entry_for(tube, tubes)) }
   }
 
   damage = Damage(tubes)
-  unprobed = tubes.filter(tube => tube.is_unprobed()).sorted_by(spreading_rank)
+  unprobed = tubes.filter(tube => tube.awaits_probe()).sorted_by(spreading_rank)
   var candidates = List<Probe>()
   for done, tube in unprobed {
     invariant candidates.size == done
@@ -95,18 +100,18 @@ fn candidates_in(tubes: [Tube]) -> List<Probe> {
   candidates
 }
 
-// Takes all of a pass's suspects, and then as many others as it's still short of.
-fn chosen_from(candidates: [Probe], pass: Int, shortfall: Int) -> List<Probe> {
+// Takes all of a pass's suspects, and then others until it has as many as are wanted.
+fn chosen_from(candidates: [Probe], pass: Int, wanted: Int) -> List<Probe> {
   claim every probe in result { probe.pass == pass and candidates.has(probe) }
   claim every probe in candidates {
     if probe.pass == pass and probe.reason != :coverage { result.has(probe) }
   }
 
-  claim listed_in(result, pass) == max(shortfall, suspects_in(result, pass))
+  claim listed_in(result, pass) == max(wanted, suspects_in(result, pass))
 
   suspects = candidates.filter(probe => probe.pass == pass and probe.reason != :coverage)
   others = candidates.filter(probe => probe.pass == pass and probe.reason == :coverage)
-  suspects + others[..max(0, shortfall - suspects.size)]
+  suspects + others[..max(0, wanted - suspects.size)]
 }
 
 // The places of the tubes whose neighbors have to be probed.
@@ -139,7 +144,9 @@ fn Damage.reason_for(self, tube: Tube) -> Reason {
 // The rank depends on nothing but the tube's place, so a new reading never reshuffles the list.
 fn spreading_rank(tube: Tube) -> Int { (3090 * tube.column + 1351 * tube.id.row).floor_mod(10_000) }
 
-spec fn is_unread(tube: Tube) -> Bool { tube.plug == :open and tube.readings.latest is none }
+spec fn can_be_probed(tube: Tube) -> Bool {
+  tube.plug == :open and tube.readings.latest is none and not tube.readings.is_obstructed
+}
 
 spec fn entry_for(tube: Tube, tubes: [Tube]) -> Probe {
   is_beside_damage = any other in tubes { touches(tube, other) and shows_damage(other) }
@@ -167,8 +174,9 @@ spec fn shows_damage(tube: Tube) -> Bool {
 }
 
 spec fn is_just_enough(probes: [Probe], tubes: [Tube], pass: Int, least: LeastProbed) -> Bool {
-  shortfall = coverage_of(tubes.filter(tube => tube.pass == pass)).shortfall(least)
-  listed_in(probes, pass) == max(shortfall, suspects_in(probes, pass))
+  own = tubes.filter(tube => tube.pass == pass)
+  wanted = min(coverage_of(own).shortfall(least), own.count(can_be_probed))
+  listed_in(probes, pass) == max(wanted, suspects_in(probes, pass))
 }
 
 spec fn listed_in(probes: [Probe], pass: Int) -> Int { probes.count(probe => probe.pass == pass) }

@@ -1,4 +1,4 @@
-import ./fixtures { blank_job, id, measure, sampled_job, short_sample_job }
+import ./fixtures { blank_job, id, measure, obstructed, sampled_job, short_sample_job }
 import ./job { Plug }
 import ./layout { Layout, RowSize }
 import ./round_layout { Arrangement, round_layout }
@@ -63,6 +63,27 @@ test "the sample lists all its uninspected tubes, or with a least of 25 the two 
     == ["6-10", "7-10", "7-11", "17-19", "20-3", "20-4", "21-3", "21-4"]
   job.limits.least_probed = 25
   expect listed(job) == ["6-10 Beside damage", "7-10 Beside damage"]
+}
+
+test "an obstructed tube is listed for no reason, and lists no neighbor" {
+  var job = sampled_job()
+  job.mark([id(3, 2)], :reading(:earlier, 25))
+  job.mark([id(1, 1)], :plug(:planned))
+  expect listed(job) == ["1-2 Beside damage", "3-2 Old reading"]
+  expect listed(obstructed(job, [id(1, 2), id(3, 2)])) == []
+}
+
+test "the next tube takes an obstructed one's place, until the pass has no others" {
+  var job = short_sample_job()
+  for left in reverse 1..=8 {
+    probes = probes_of(job)
+    expect probes.map(probe => (probe.pass, probe.reason))
+      == List.filled(min(2, left), (2, :coverage))
+    job = obstructed(job, [probes[0].id])
+    expect not probes_of(job).has(probes[0]) and probes[1..].all(it => probes_of(job).has(it))
+  }
+
+  expect listed(job) == []
 }
 
 type Hundred = Int where 0 <= it < 100
@@ -136,6 +157,7 @@ type Index = Int where 0 <= it < 45
 
 data Drawn {
   states: List<(Index, State)>,
+  obstructions: List<Index>,
   least: LeastProbed,
   is_split: Bool,
   first: FirstReadings,
@@ -151,7 +173,7 @@ fn Drawn.job(self) -> Job {
     job.mark([tube], :plug(state.plug))
   }
 
-  job
+  obstructed(job, @obstructions.map(index => layout.ids()[index]))
 }
 
 // This goes by the ticket's words, and by distance. Neighbors are up to 44 units apart across a
@@ -173,8 +195,9 @@ test "the list matches a slow search, and has just enough tubes for coverage" (d
   job = drawn.job()
   (tubes, probes) = (tubes_of(job), probes_of(job))
   unprobed = tubes.filter(tube => tube.plug == :open and tube.readings.latest is none)
+  clear = unprobed.filter(tube => not drawn.obstructions.any(index => tubes[index].id == tube.id))
   expect probes
-    == unprobed
+    == clear
       .map(tube => Probe { id: tube.id, pass: tube.pass, reason: slow_reason(tube, tubes) })
       .filter(probe => probe.reason != :coverage or probes.has(probe))
 
@@ -183,7 +206,7 @@ test "the list matches a slow search, and has just enough tubes for coverage" (d
       tubes.count(it => it.pass == pass and it.plug != :existing and it.readings.latest is not none)
     needed = drawn.least * (probed + unprobed.count(it => it.pass == pass))
     reached = probed + probes.count(it => it.pass == pass)
-    expect reached * 100 >= needed
+    expect reached * 100 >= needed or reached == probed + clear.count(it => it.pass == pass)
     if probes.any(it => it.pass == pass and it.reason == :coverage) {
       expect (reached - 1) * 100 < needed
     }

@@ -262,9 +262,12 @@ pub fn Review.can_be_accepted(self) -> Bool {
       and @passes.all(pass => pass.excess <= 0)
       and @flow is not none
       and @too_fast.is_empty()
-      and (@least_probed == 100 or @passes.all(pass => pass.shortfall <= 0)))
+      and @passes.all(pass => pass.shortfall <= 0))
 
+  // Obstructions can leave a pass short with nothing to probe, and a least of 100 has no concern
+  // for that.
   @to_probe.is_empty()
+    and @passes.all(pass => pass.shortfall <= 0)
     and @bundle.uninspected > 0
     and @concerns().all(concern => concern is :uninspected_open(_))
 }

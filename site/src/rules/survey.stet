@@ -35,6 +35,9 @@ pub fn Tube.is_probed(self) -> Bool { @plug != :existing and @readings.latest is
 
 pub fn Tube.is_unprobed(self) -> Bool { @plug == :open and @readings.latest is none }
 
+// An obstructed tube is still unprobed, and so still counts against its pass's coverage.
+pub fn Tube.awaits_probe(self) -> Bool { @is_unprobed() and not @readings.is_obstructed }
+
 pub fn tube_of(job: Job, id: TubeId) -> Tube {
   require job.layout.has(id)
 

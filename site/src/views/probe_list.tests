@@ -1,6 +1,8 @@
 import test_tabs { BrowserTab, css, open_tab }
-import ../driving { change_setup, classes, concerns, face, open_job, to_probe, type_reading }
-import ../rules/fixtures { sampled_job }
+import ../driving {
+  change_setup, classes, concerns, face, open_job, rows, to_probe, toggle_obstructed, type_reading,
+}
+import ../rules/fixtures { obstructed, sampled_job, short_sample_job }
 
 with test_tabs
 
@@ -37,4 +39,34 @@ test "with a least of 100, tubes are listed to probe but add no concern" {
   change_setup(tab, "Least to probe in a pass, %", "25")
   expect to_probe(tab) == ["6-10 | 1 | Beside damage", "7-10 | 1 | Beside damage"]
   expect concerns(tab)[2..] == ["2 tubes are left to probe."]
+}
+
+test "a tube that's ticked as obstructed gives way on the list, the map, the sheet and its CSV" {
+  tab = open_job(short_sample_job())
+  tab.click("Latest inspection")
+  toggle_obstructed(tab, "3-4")
+  listed: List<Text> = ["3-1 | 2 | Coverage", "4-2 | 2 | Coverage"]
+  expect to_probe(tab) == listed and marked(tab) == ["3-1", "4-2"]
+
+  tab.click("Probe sheet")
+  expect rows(tab, ".probe-table td:not(:has(.reading-box))", 3) == listed
+  expect tab.count(css(".sheet .tubesheet .probe-mark")) == 2
+  tab.click("Export as CSV")
+  expect tab.downloads()[0].text().lines()[1..] == ["3,1,", "4,2,"]
+
+  tab.click("Back to the map")
+  toggle_obstructed(tab, "3-4")
+  expect to_probe(tab) == ["3-1 | 2 | Coverage", "3-4 | 2 | Coverage"]
+}
+
+test "a pass that has only obstructed tubes left has nothing to probe, but is still short" {
+  job = short_sample_job()
+  tab = open_job(obstructed(job, job.layout.ids()))
+  expect concerns(tab)[1..] == ["Pass 2 is 2 tubes short of the least to probe."]
+  for (least, standing) in [("30", "2 short"), ("100", "8 short"), ("11", "Met")] {
+    change_setup(tab, "Least to probe in a pass, %", least)
+    expect tab.is_visible("Nothing’s left to probe.")
+    expect rows(tab, ".workbench .coverage td", 4)[1] == "Pass 2 | 1 of 9 | 11% | {standing}"
+    expect tab.is_visible("Accept the sample") == (standing == "Met")
+  }
 }
