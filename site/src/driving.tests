@@ -69,3 +69,10 @@ pub fn is_obstructed(tab: BrowserTab, number: Str) -> Bool {
   tab.click("Show tube {number}")
   tab.is_checked("Obstructed")
 }
+
+// This goes to the latest inspection, unless the earlier one is showing.
+pub fn import_lines(tab: BrowserTab, lines: Str) {
+  pick(tab, "Import readings…")
+  tab.type("Readings", lines)
+  tab.click("Import")
+}

@@ -8,8 +8,14 @@ import ./loss_cell { read_loss }
 import ./problem { Problem }
 import ./wear { Inspection, Loss }
 
+// Reports write OBS for a tube that wouldn't take the probe. Cells are compared in lower case.
+const obstruction_code = "obs"
+
 // A tube that's listed with no loss wasn't inspected.
-pub type Results = Map<TubeId, Loss?>
+pub type Losses = Map<TubeId, Loss?>
+
+// A line that says OBS is a blank among the losses, and also puts its tube among the obstructed.
+pub data Results { losses: Losses, obstructed: List<TubeId> }
 
 data Line { number: Int, cells: List<Text> }
 
@@ -17,7 +23,7 @@ data Line { number: Int, cells: List<Text> }
 pub fn read_results(text: Str, layout: Layout) -> Results {
   lines = lines_of(text)
   if lines.is_empty() { fail Problem("There are no readings to import.") }
-  results_of(lines, layout)
+  Results { losses: losses_of(lines, layout), obstructed: obstructed_in(lines, layout) }
 }
 
 // Leaves out the headings and the blank lines.
@@ -43,7 +49,7 @@ fn is_heading(cells: [Text]) -> Bool {
   not "{cells[0]}{cells.get(1) else ""}".bytes.any(byte => byte.is_digit())
 }
 
-fn results_of(lines: [Line], layout: Layout) -> Results {
+fn losses_of(lines: [Line], layout: Layout) -> Losses {
   claim succeeds == every line in lines { read_line(line.cells, layout) succeeds }
 
   // No line's loss is taken as less than it is.
@@ -64,7 +70,7 @@ fn results_of(lines: [Line], layout: Layout) -> Results {
     }
   }
 
-  var results: Results = Map()
+  var results: Losses = Map()
   for line in lines {
     (id, loss) = read_line(line.cells, layout) catch problem {
       fail Problem("Line {line.number}: {problem.message}")
@@ -78,6 +84,20 @@ fn results_of(lines: [Line], layout: Layout) -> Results {
   results
 }
 
+fn obstructed_in(lines: [Line], layout: Layout) -> List<TubeId> {
+  claim if succeeds {
+    every id: TubeId {
+      result.has(id) == any line in lines {
+        read_line(line.cells, layout) returns found and found.0 == id and line.cells[2] == "obs"
+      }
+    }
+  }
+
+  lines
+    .filter(line => line.cells.get(2) == obstruction_code)
+    .map(line => read_line(line.cells, layout).0)
+}
+
 fn read_line(cells: [Text], layout: Layout) -> (TubeId, Loss?) {
   claim if succeeds {
     (id, loss) = result
@@ -85,7 +105,7 @@ fn read_line(cells: [Text], layout: Layout) -> (TubeId, Loss?) {
       and layout.has(id)
       and cells[0].to_int() == id.row
       and cells[1].to_int() == id.tube
-      and read_loss(cells[2]) == loss
+      and if cells[2] == "obs" { loss is none } else { read_loss(cells[2]) == loss }
   }
 
   [row_cell, tube_cell, loss_cell] =
@@ -95,7 +115,7 @@ fn read_line(cells: [Text], layout: Layout) -> (TubeId, Loss?) {
 
   id = TubeId { row, tube }
   if not layout.has(id) { fail Problem("this bundle has no tube {id.label()}.") }
-  (id, read_loss(loss_cell))
+  (id, if loss_cell == obstruction_code { none } else { read_loss(loss_cell) })
 }
 
 // A reading that an import would lower, or erase.
@@ -123,7 +143,7 @@ pub fn imported(job: Job, inspection: Inspection, results: Results, answer: Answ
   }
 
   // It asks just when a reading would fall that hasn't been answered for.
-  spec falls = lowerings_of(job, inspection, results)
+  spec falls = lowerings_of(job, inspection, results.losses)
   claim fails == match answer {
     :unasked => not falls.is_empty()
     :keep_deeper => false
@@ -134,18 +154,22 @@ pub fn imported(job: Job, inspection: Inspection, results: Results, answer: Answ
   claim if succeeds {
     every id in job.layout.ids() {
       before = job.record(id)
-      result.record(id) == match results.get(id) {
+      measured = match results.losses.get(id) {
         some(loss) if answer != :keep_deeper or is_at_least(loss, before.readings.at(inspection)) =>
           before.marked(:reading(inspection, loss))
         else => before
       }
+
+      // Only the latest inspection's import marks a tube as obstructed.
+      is_marked = inspection == :latest and results.obstructed.has(id)
+      result.record(id) == if is_marked { measured.marked(:obstructed(true)) } else { measured }
     }
   }
 
   claim if succeeds { identical(result, Job { ..job, records: result.records }) }
 
-  lowerings = lowerings_of(job, inspection, results)
-  var taken = copy results
+  lowerings = lowerings_of(job, inspection, results.losses)
+  var taken = copy results.losses
   match answer {
     :unasked => if not lowerings.is_empty() { fail NeedsAnswer { lowerings } }
     :keep_deeper => taken.retain((id, loss) => lowering_of(job, inspection, id, loss) is none)
@@ -154,10 +178,12 @@ pub fn imported(job: Job, inspection: Inspection, results: Results, answer: Answ
     }
   }
 
-  with_results(job, inspection, taken)
+  var next = with_results(job, inspection, taken)
+  if inspection == :latest { next.mark(results.obstructed, :obstructed(true)) }
+  next
 }
 
-pub fn lowerings_of(job: Job, inspection: Inspection, results: Results) -> List<Lowering> {
+pub fn lowerings_of(job: Job, inspection: Inspection, results: Losses) -> List<Lowering> {
   claim every it: Lowering {
     result.has(it)
       == (job.record(it.id).readings.at(inspection) == it.from
@@ -173,7 +199,7 @@ fn lowering_of(job: Job, inspection: Inspection, id: TubeId, to: Loss?) -> Lower
   if (to else -1) < from { Lowering { id, from, to } } else { none }
 }
 
-fn with_results(take job: Job, inspection: Inspection, results: Results) -> Job {
+fn with_results(take job: Job, inspection: Inspection, results: Losses) -> Job {
   // A tube that isn't listed keeps the reading that it has, or stays without one.
   claim every id: TubeId {
     if not results.has(id) { result.record(id) == job.record(id) }
@@ -206,7 +232,7 @@ fn with_results(take job: Job, inspection: Inspection, results: Results) -> Job 
 }
 
 // Each mark checks all of a job's records, so tubes that have the same loss are marked together.
-fn grouped_by_loss(results: Results) -> Map<Loss?, List<TubeId>> {
+fn grouped_by_loss(results: Losses) -> Map<Loss?, List<TubeId>> {
   claim every loss, ids in result {
     every id: TubeId { ids.has(id) == (results.get(id) == some(loss)) }
   }

@@ -1,7 +1,7 @@
-import ./fixtures { blank_job, id, measure }
+import ./fixtures { blank_job, id, measure, obstructed }
 
 fn listed(text: Str) -> List<Text> {
-  read_results(text, blank_job().layout)
+  read_results(text, blank_job().layout).losses
     .map((id, loss) => "{id.label()} {loss.map(it => "{it}") else "none"}")
 }
 
@@ -35,9 +35,9 @@ test "a bad line is named" {
 
 test "no text that follows a reading can lower it" (loss: Loss, rest: Text) {
   results = read_results("1,1,{loss}\n{rest}", blank_job().layout) catch _ { return }
-  imported = with_results(blank_job(), :latest, results)
-  expect (imported.record(id(1, 1)).readings.latest else -1) >= loss
-  expect results.all((tube, _) => imported.layout.has(tube))
+  job = imported(blank_job(), :latest, results, :unasked)
+  expect (job.record(id(1, 1)).readings.latest else -1) >= loss
+  expect results.losses.all((tube, _) => job.layout.has(tube))
 }
 
 // With only four tubes, random lines often name the same one.
@@ -76,7 +76,7 @@ test "an import gives each listed tube its deepest flaw, and changes nothing els
   measure(edit job, [id(1, 2)], 10, 30)
   job.mark([id(2, 2)], :plug(:planned))
   results = read_results(report_of(flaws, dialect, has_heading), job.layout)
-  imported = with_results(job, :latest, results)
+  imported = with_results(job, :latest, results.losses)
   for tube in job.layout.ids() {
     var expected = copy job.record(tube)
     own = flaws.filter(flaw => id(flaw.row, flaw.tube) == tube)
@@ -87,6 +87,53 @@ test "an import gives each listed tube its deepest flaw, and changes nothing els
 
     expect imported.record(tube) == expected
   }
+}
+
+test "OBS is read in any capitals and with spaces round it, and nothing like it is" {
+  results = read_results(each("3,1,OBS", "3,1, obs ", "3;1;Obs", "3\t1\t oBS"), blank_job().layout)
+  expect imported(blank_job(), :latest, results, :unasked) == obstructed(blank_job(), [id(3, 1)])
+  expect imported(blank_job(), :earlier, results, :unasked) == blank_job()
+  for code in ["ob", "obs%", "o b s", "obstructed"] {
+    expect refusal("3,1,OBS\n3,4,{code}") == "Line 2: “{code}” isn’t a loss from 0 to 100."
+  }
+
+  expect refusal("9,1,OBS") == "Line 1: this bundle has no tube 9-1."
+}
+
+table Cell | text: Str | loss: Loss? {
+  blank    | ""        | none
+  obs      | "OBS"     | none
+  ndd      | "NDD"     | 0
+  shallow  | "4"       | 4
+  deep     | "80"      | 80
+}
+
+test "whatever a tube had and its lines say, it's obstructed just when the README says" (
+  had: Cell,
+  first: Cell,
+  rest: List<Cell>,
+  inspection: Inspection,
+  is_replaced: Bool,
+) {
+  var job = blank_job()
+  measure(edit job, [id(1, 1)], had.loss, had.loss)
+  if had == :obs { job = obstructed(job, [id(1, 1)]) }
+
+  cells = [first] + rest[..min(2, rest.size)]
+  results = read_results(cells.map(cell => "1,1,{cell.text}").join("\n"), job.layout)
+  falls = lowerings_of(job, inspection, results.losses)
+  answer: Answer = if is_replaced { :replace(falls) } else { :keep_deeper }
+  after = imported(job, inspection, results, answer).record(id(1, 1)).readings
+
+  losses = cells.filter_map(cell => cell.loss)
+  kept = (losses + [had].filter_map(cell => cell.loss)).max()
+  expect after.at(inspection) == if is_replaced { losses.max() } else { kept }
+  expect after.is_obstructed
+    == if inspection == :earlier {
+      had == :obs
+    } else {
+      after.latest is none and (had == :obs or cells.has(:obs))
+    }
 }
 
 test "a line that names a tube isn't skipped as a heading" {

@@ -35,8 +35,8 @@ pub view ImportDialog(on.close) {
     results = read_results(@text, @opened_on.layout)
     workspace.change_job(@opened_on, job => imported(job, @inspection, results, answer))
     viewpoint.show_layer(if @inspection == :earlier { :earlier } else { :latest })
-    kept = lowerings_of(workspace.saved_job, @inspection, results).size
-    toasts.show(summary(results.size - kept, kept), kind: :success)
+    kept = lowerings_of(workspace.saved_job, @inspection, results.losses).size
+    toasts.show(summary(results.losses.size - kept, kept), kind: :success)
     on.close()
   }
 
@@ -58,7 +58,7 @@ pub view ImportDialog(on.close) {
     <form on.submit={submit(:unasked)}>
       <h2>"Import readings"</h2>
       <p class="muted">
-        "Paste three columns: row, tube and wall loss in percent. NDD means no loss, and a blank means not inspected. Tubes that aren’t listed stay as they are."
+        "Paste three columns: row, tube and wall loss in percent. NDD means no loss, and a blank means not inspected. OBS marks a tube as obstructed at the latest inspection, and is a blank at the earlier one. Tubes that aren’t listed stay as they are."
       </p>
       <label>
         "Inspection"

@@ -1,7 +1,9 @@
 import json
 import test_tabs { BrowserTab, css }
-import ../driving { face, open_job }
-import ../rules/fixtures { id, sound_job, three_tube_job }
+import ../driving {
+  face, forecast, import_lines, is_obstructed, open_job, to_probe, tube, type_reading,
+}
+import ../rules/fixtures { id, obstructed, short_sample_job, sound_job, three_tube_job }
 
 with test_tabs
 
@@ -94,4 +96,68 @@ test "an answer is refused if another tab has changed the setup since the questi
   tab.click("Replace them")
   expect readings(tab) == "80 6 ?"
   expect tab.has_text(css("dialog"), "Another tab has changed this job’s setup")
+}
+
+const first_list: List<Text> = ["3-1 | 2 | Coverage", "3-4 | 2 | Coverage"]
+
+test "the help mentions OBS" {
+  expect open_import().has_text(css("dialog .muted"), "OBS marks a tube as obstructed")
+}
+
+test "OBS takes a tube off the list, in the same step as the other lines" {
+  tab = open_job(short_sample_job())
+  import_lines(tab, "3,1,OBS\n3,4,NDD")
+  expect tab.is_visible("Imported the results for 2 tubes.")
+  expect is_obstructed(tab, "3-1") and face(tab, "3-4") == "0"
+  expect to_probe(tab) == ["4-2 | 2 | Coverage"]
+  tab.click("Undo")
+  expect to_probe(tab) == first_list and tab.is_disabled("Undo")
+}
+
+test "OBS marks nothing in a table that's refused, or at the earlier inspection" {
+  tab = open_job(short_sample_job())
+  import_lines(tab, "3,1,OBS\n3,4,OB")
+  expect tab.is_visible("Line 2: “ob” isn’t a loss from 0 to 100.")
+  tab.click("Cancel")
+  expect tab.is_disabled("Undo")
+
+  tab.click("Earlier inspection")
+  import_lines(tab, "3,1,OBS")
+  expect face(tab, "3-1") == "?" and not is_obstructed(tab, "3-1")
+  expect to_probe(tab) == first_list and tab.count(css("dialog")) == 0
+}
+
+type Way = typed | painted | imported
+
+test "a blank leaves a tube obstructed, and a latest reading clears it however it comes" {
+  set_time_limit(120s)
+  tab = open_job(obstructed(short_sample_job(), [id(3, 1)]))
+  import_lines(tab, "3,1,")
+  expect is_obstructed(tab, "3-1")
+  match each(Way.all) {
+    :typed => type_reading(tab, "3-1", "Latest", "4")
+    :painted => {
+      tab.click("Paint loss")
+      tab.type("Loss to paint, %", "4")
+      tab.click(tube("3-1"))
+    }
+    :imported => import_lines(tab, "3,1,4")
+  }
+
+  expect not is_obstructed(tab, "3-1") and forecast(tab) == ["Will last", "8%"]
+  expect to_probe(tab) == ["3-4 | 2 | Coverage"]
+}
+
+test "OBS asks before it erases a reading, and doesn't mark a tube whose reading is kept" {
+  tab = import_into_three_tubes("1,1,OBS\n1,3,OBS")
+  expect tab.texts(css("dialog td")) == ["1-1", "80%", "None"]
+  (answer, loss, marks) = each(
+    ("Keep the deeper readings", "80", (false, true)),
+    ("Replace them", "", (true, true)),
+    ("Cancel", "80", (false, false)),
+  )
+  tab.click(answer)
+  expect (is_obstructed(tab, "1-1"), is_obstructed(tab, "1-3")) == marks
+  tab.click("Show tube 1-1")
+  expect tab.value("Latest loss, %") == loss
 }
