@@ -92,6 +92,20 @@ class ProbeSheet(PaperCase):
         self.assertEqual(map_titled(pages, "Front end probe map", 1).squared(), list(tubes))
 
 
+class Obstructed(PaperCase):
+    def test_the_list_names_each_tube_of_the_largest_bundle_if_all_are_obstructed(self):
+        tubes = bundle([60] * 60, lambda *_: "Not inspected")
+        job = sampled(tubes, 100)
+        for _, record in job["records"]:
+            record["readings"] = {"is_obstructed": True}
+        self.tab.open_job(job)
+
+        # The run of numbers goes on over the page, past the page's number and the tag.
+        text = "\n".join(line for page in self.print(A1) for line in page.text_lines()[1:-1])
+        [run] = re.findall(r"Obstructed \(3600\):([-\d,\s]+)", text)
+        self.assertEqual(run.replace(",", " ").split(), numbers_of(tubes, "Not inspected"))
+
+
 class AcceptedSample(PaperCase):
     def test_the_list_and_both_maps_say_who_accepted_the_sample_and_whats_in_doubt(self):
         tubes = SMALL | {(1, 3): "Will last", (5, 10): "Will last", (4, 1): "Not inspected"}

@@ -84,6 +84,7 @@
 .tube-fields > div { min-width: 0; }
 .tube-fields label { gap: 0.15rem; min-width: 0; font-size: 0.8rem; }
 .obstructed-box, .obstructed-box label { display: flex; align-items: center; gap: 0.5rem; font-size: 0.8rem; }
+.obstructed-box small { margin: 0; font-size: inherit; }
 
 .figures { display: flex; justify-content: space-between; gap: 0.5rem; margin: 0; }
 .figures dt { color: var(--muted-foreground); font-size: 0.75rem; font-weight: 400; }

@@ -22,6 +22,7 @@
 .tube text { fill: var(--ink); font-size: 12.5px; font-weight: 600; }
 
 .probe-mark { fill: none; stroke: #ff9de2; stroke-width: 3; }
+.obstructed-mark { fill: white; }
 .kept-mark { fill: white; stroke: #10181e; stroke-width: 1.5; }
 
 .shade-0 { --paint: #21414f; --ink: #9dbcc8; }
@@ -43,8 +44,9 @@
 .verdict-uninspected { --paint: #2b2447; --ink: #d5c6ff; --rim: #b79fff; }
 .tube.verdict-uninspected circle { stroke-dasharray: 4.2 2.6; }
 .tube:is(.verdict-watch, .verdict-failing, .verdict-spent, .verdict-uninspected) text { font-size: 17px; font-weight: 700; }
+.obstructed { --paint: #6a4fc9; }
 
-/* Over a reading, a plug is only a ring, so the reading still shows. */
+/* Over a reading or an obstruction, a plug is only a ring, so that still shows. */
 .tube.planned { --rim: white; }
 .tube.existing { --rim: #8e9ba6; }
 .swatch:is(.planned, .existing) { --paint: transparent; }

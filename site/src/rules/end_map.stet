@@ -105,6 +105,6 @@ spec fn is_truthful(spot: Spot, job: Job) -> Bool {
     :unknown => record.plug == :open and record.readings.latest is none
     :judged(:sound | :watch) => record.plug == :open and record.readings.latest is not none
     :judged(:failing | :spent) => record.plug == :open
-    :judged(:uninspected) | :loss(_) | :kept(_) => false
+    :judged(:uninspected) | :obstructed | :loss(_) | :kept(_) => false
   }
 }

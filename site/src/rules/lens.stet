@@ -9,7 +9,7 @@ pub const shades = 10
 pub type Lens = measured(Inspection) | projected(age: Int) | plan
 
 // A plug is drawn with the number that it holds. A kept loss is from before the inspection shown.
-pub type Face = unknown | loss(Loss) | kept(Loss) | judged(Verdict) | plug(TubeId)
+pub type Face = unknown | obstructed | loss(Loss) | kept(Loss) | judged(Verdict) | plug(TubeId)
 
 pub fn Lens.face(self, tube: Tube, limit: LossLimit) -> Face {
   // Only a plugged tube shows a plug, and the number on it is the tube's own.
@@ -36,6 +36,9 @@ pub fn Lens.face(self, tube: Tube, limit: LossLimit) -> Face {
     }
   }
 
+  // The latest inspection's map marks just the obstructed tubes, and no other map marks any.
+  claim (result == :obstructed) == (self == :measured(:latest) and tube.readings.is_obstructed)
+
   // No forecast paints an uninspected tube as being under its limit.
   claim if self is :projected(_) and tube.readings.latest is none and result is :loss(loss) {
     loss >= limit
@@ -45,6 +48,7 @@ pub fn Lens.face(self, tube: Tube, limit: LossLimit) -> Face {
     :measured(inspection) => match tube.readings.at(inspection) {
       some(loss) if inspection == :earlier and tube.readings.kept_from is not none => :kept(loss)
       some(loss) => :loss(loss)
+      none if inspection == :latest and tube.readings.is_obstructed => :obstructed
       none => if tube.is_plugged() { :plug(tube.id) } else { :unknown }
     }
     _ if tube.is_plugged() => :plug(tube.id)

@@ -30,6 +30,8 @@ pub fn Tube.is_open_but_condemned(self) -> Bool { @plug == :open and @verdict.ne
 
 pub fn Tube.is_open_but_uninspected(self) -> Bool { @plug == :open and @verdict == :uninspected }
 
+pub fn Tube.is_open_but_obstructed(self) -> Bool { @plug == :open and @readings.is_obstructed }
+
 // A tube that's marked to plug without a latest reading is neither probed nor unprobed.
 pub fn Tube.is_probed(self) -> Bool { @plug != :existing and @readings.latest is not none }
 

@@ -2,13 +2,14 @@
 import ../rules/job { Plug }
 import ../rules/lens { Lens, shades }
 import ../rules/wear { LossLimit, Verdict }
-import ./tubesheet { KeptMark, ProbeMark }
+import ./tubesheet { KeptMark, ObstructedMark, ProbeMark }
 
 pub view Legend(
   lens: Lens,
   limit: LossLimit,
   has_clusters: Bool = false,
   has_kept: Bool = false,
+  has_obstructed: Bool = false,
   has_probes: Bool = false,
   planned_label: Str = Plug.planned.label,
 ) {
@@ -30,6 +31,9 @@ pub view Legend(
       <li><Swatch class="shade-2"><KeptMark/></Swatch>"Older reading"</li>
     }
     <li><Swatch class="verdict-uninspected" symbol="?"/>"Not inspected"</li>
+    if has_obstructed {
+      <li><Swatch class="obstructed"><ObstructedMark/></Swatch>"Obstructed"</li>
+    }
     if has_probes {
       <li><Swatch class="verdict-uninspected" symbol="?"><ProbeMark/></Swatch>"To probe"</li>
     }

@@ -137,6 +137,7 @@ view WorkingMap(on.key) {
   <p class="sr-only" role="status">
     if viewpoint.selected is some(tube) {
       "{tube.id.label()}: {tube.verdict.label}. {tube.plug.label}."
+      if tube.readings.is_obstructed { " Obstructed." }
       if viewpoint.to_probe.has(tube.id) { " To probe." }
     }
   </p>

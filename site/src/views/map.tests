@@ -1,6 +1,6 @@
 import test_tabs { BrowserTab, css, open_tab, wait }
-import ../driving { open_job, tube }
-import ../rules/fixtures { sound_job }
+import ../driving { classes, face, import_lines, open_job, tube }
+import ../rules/fixtures { blank_job, id, obstructed, sound_job }
 import ../rules/layout { Layout }
 
 with test_tabs
@@ -104,4 +104,24 @@ test "at any zoom and in any window, each key on the map leaves the selected tub
   tab.scroll_by(css("html"), 0.0, 600.0)
   press_and_expect_in_view(tab, "down")
   expect map_width(tab) == zoomed_width
+}
+
+test "only the latest inspection's map and its key have the mark for an obstruction" {
+  var job = obstructed(blank_job(), [id(1, 1), id(1, 2)])
+  job.mark([id(1, 2)], :plug(:planned))
+  tab = open_job(job)
+  for layer in ["Earlier inspection", "Wear forecast", "Plugging plan"] {
+    tab.click(layer)
+    expect tab.count(css(".obstructed-mark")) == 0 and face(tab, "1-1") == "?"
+  }
+
+  tab.click("Latest inspection")
+  expect classes(tab, "1-1") == "tube open obstructed"
+  expect classes(tab, "1-2") == "tube planned obstructed"
+  expect tab.texts(css(".stage .legend li:has(.obstructed-mark)")) == ["Obstructed"]
+  tab.click("Show tube 1-1")
+  expect tab.is_visible("1-1: Not inspected. Open. Obstructed.")
+
+  import_lines(tab, "1,1,NDD\n1,2,NDD")
+  expect tab.count(css(".obstructed-mark")) == 0
 }

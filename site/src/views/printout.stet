@@ -37,6 +37,7 @@ pub view Printout(job: Job, tubes: List<Tube>, review: Review, accepter: Text?) 
         title="Left open, but not inspected"
         tubes={tubes.filter(tube => tube.is_open_but_uninspected())}
       />
+      <Numbers title="Obstructed" tubes={tubes.filter(tube => tube.is_open_but_obstructed())}/>
       <div class="signatures">
         <span>"Prepared by"</span><span>"Plugged by"</span><span>"Checked by"</span>
       </div>

@@ -1,7 +1,7 @@
-import test_tabs { BrowserTab, css }
-import ../driving { change_setup, open_job, rows, type_reading }
+import test_tabs { BrowserTab, css, open_tab }
+import ../driving { change_setup, import_lines, open_job, rows, to_probe, type_reading }
 import ../rules/fixtures {
-  blank_job, four_years_on, id, measure, sampled_job, sound_job, three_tube_job,
+  blank_job, four_years_on, id, measure, obstructed, sampled_job, sound_job, three_tube_job,
 }
 import ../rules/layout { Layout }
 
@@ -112,4 +112,39 @@ test "the list says how many open tubes rely on Since new" {
   tab.click("List and maps")
   expect tab.has_text(css(".reliance"), "3 open tubes rely on that choice")
   expect tab.has_text(css(".reliance"), "Without it, 1 more would")
+}
+
+test "the sample's last two tubes, once obstructed, are marked from either end and are printed" {
+  set_time_limit(120s)
+  tab = open_tab("/")
+  change_setup(tab, "Least to probe in a pass, %", "25")
+  expect to_probe(tab) == ["6-10 | 1 | Beside damage", "7-10 | 1 | Beside damage"]
+  tab.click("List and maps")
+  before = tab.texts(css(".numbers"))
+  expect not tab.has_text(css(".printout"), "Obstructed")
+  tab.click("Back to the map")
+
+  import_lines(tab, "6,10,OBS\n7,10,OBS")
+  expect tab.is_visible("Nothing’s left to probe.")
+  for end in ["Rear end", "Front end"] {
+    tab.click(end)
+    expect tab.count(css("#map .obstructed-mark")) == 2 and tab.count(css("#map .probe-mark")) == 0
+    for number in ["6-10", "7-10"] {
+      expect tab.count(css("#map [data-tube='{number}'] .obstructed-mark")) == 1
+    }
+  }
+
+  tab.click("List and maps")
+  expect tab.texts(css(".numbers")) == before[..3] + ["Obstructed (2): 6-10, 7-10"] + before[3..]
+  expect tab.texts(css(".sheet [data-tube='6-10'] text")) == ["?", "?"]
+}
+
+test "the list names just the obstructed tubes that are open, condemned or not" {
+  var job = obstructed(blank_job(), [id(3, 1), id(1, 1), id(1, 2), id(1, 3)])
+  job.mark([id(1, 1)], :reading(:earlier, 60))
+  job.mark([id(1, 2)], :plug(:planned))
+  job.mark([id(1, 3)], :plug(:existing))
+  tab = open_job(job)
+  tab.click("List and maps")
+  expect tab.texts(css(".numbers")).has("Obstructed (2): 1-1, 3-1")
 }

@@ -101,6 +101,7 @@ view TubeEnd(spot: Spot, face: Face, limit: LossLimit, is_to_probe: Bool) {
     <circle r={tube_radius}/>
     match face {
       :unknown => <text>"?"</text>
+      :obstructed => <ObstructedMark/>
       :loss(loss) => <text>"{loss}"</text>
       :kept(loss) => {
         <text>"{loss}"</text>
@@ -121,6 +122,11 @@ pub view ProbeMark() {
   <rect class="probe-mark" x="-11.5" y="-11.5" width="23" height="23"/>
 }
 
+// A bar across the bore, as on a "no entry" sign.
+pub view ObstructedMark() {
+  <rect class="obstructed-mark" x="-9" y="-3" width="18" height="6"/>
+}
+
 // A corner on a tube's rim, for a reading that's older than the map.
 pub view KeptMark() {
   <path class="kept-mark" d="M2 -13 h11 v11 z"/>
@@ -129,6 +135,7 @@ pub view KeptMark() {
 fn face_class(face: Face, limit: LossLimit) -> HtmlName {
   match face {
     :unknown => "verdict-uninspected"
+    :obstructed => "obstructed"
     :loss(loss) | :kept(loss) => "shade-{shade_of(loss, limit)}"
     :judged(verdict) => "verdict-{verdict.name}"
     :plug(_) => "plug"
