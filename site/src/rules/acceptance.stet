@@ -66,6 +66,8 @@ pub proof fn an_accepted_plan_qualifies(job: Job) {
   // The number that's shown counts every open tube that isn't known to last.
   claim review.bundle.uninspected
     == tubes.count(tube => tube.plug == :open and not tube.verdict.will_last)
+
+  prove every pass in 1..=job.layout.pass_count() { review.passes[pass - 1].shortfall <= 0 }
 }
 
 // Neither an acceptance nor the least to probe has any say in how a tube is judged or drawn.

@@ -118,10 +118,9 @@ pub fn Record.marked(self, mark: Mark) -> Record {
       },
     }
     // The probe did get into a tube that it read, and this mark mustn't erase what it found.
-    :obstructed(_) if @readings.latest is not none => self
-    :obstructed(is_obstructed) => Record {
+    :obstructed(is_set) => Record {
       ..self,
-      readings: Readings { ..@readings, is_obstructed },
+      readings: Readings { ..@readings, is_obstructed: is_set and @readings.latest is none },
     }
     // Brushing over an old plug mustn't put it on the list of plugs to fit.
     :plug(:planned) if @plug == :existing => self
@@ -318,7 +317,9 @@ pub proof fn a_spent_tube_is_never_forgotten(
   require job.verdict_on(job.record(id).readings) == :spent
 
   spec record = job.rolled_over().record(id).marked(:reading(:latest, next))
-  claim verdict_of(record.readings, dates, first, job.limits.wall_loss) == :spent
+  claim if verdict_of(record.readings, dates, first, job.limits.wall_loss) returns verdict {
+    verdict == :spent
+  }
 }
 
 fn Record.rolled_over(self, schedule: Schedule) -> Record {

@@ -37,7 +37,8 @@ pub fn Lens.face(self, tube: Tube, limit: LossLimit) -> Face {
   }
 
   // The latest inspection's map marks just the obstructed tubes, and no other map marks any.
-  claim (result == :obstructed) == (self == :measured(:latest) and tube.readings.is_obstructed)
+  claim (result == :obstructed)
+    == (self == :measured(:latest) and tube.readings.is_obstructed and tube.readings.latest is none)
 
   // No forecast paints an uninspected tube as being under its limit.
   claim if self is :projected(_) and tube.readings.latest is none and result is :loss(loss) {

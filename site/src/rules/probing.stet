@@ -3,7 +3,7 @@ import fields
 import ./coverage { coverage_of }
 import ./job { Job, LeastProbed }
 import ./layout { TubeId, comes_before }
-import ./survey { Place, Tube, neighbor_steps }
+import ./survey { Place, Tube, neighbor_steps, tubes_of }
 
 pub table Reason | label: Str {
   old_reading    | "Old reading"
@@ -57,6 +57,7 @@ pub fn tubes_to_probe(job: Job, tubes: [Tube]) -> List<Probe> {
 
     // Obstructions can leave a pass with fewer tubes to probe than it's short of.
     chosen = chosen_from(candidates, pass, min(shortfall, own.count(tube => tube.awaits_probe())))
+    prove is_just_enough(chosen, tubes, pass, job.limits.least_probed)
     prove every done in 1..=pass {
       is_just_enough(probes + chosen, tubes, done, job.limits.least_probed)
     } by {
@@ -74,6 +75,27 @@ pub fn tubes_to_probe(job: Job, tubes: [Tube]) -> List<Probe> {
   }
 
   in_order
+}
+
+// This goes all the way from a job's own records to its list.
+pub proof fn an_obstructed_tube_is_never_listed(job: Job, probe: Probe) {
+  require tubes_to_probe(job, tubes_of(job)).has(probe)
+  claim not job.record(probe.id).readings.is_obstructed
+}
+
+// Only an obstruction in a pass can leave its list too short to reach the least.
+pub proof fn a_clear_pass_gets_its_least(job: Job, tubes: [Tube], pass: Int) {
+  require 1 <= pass <= job.layout.pass_count()
+  require tubes.all(tube => tube.pass != pass or not tube.readings.is_obstructed)
+
+  spec coverage = coverage_of(tubes.filter(tube => tube.pass == pass))
+  claim if tubes_to_probe(job, tubes) returns probes {
+    listed_in(probes, pass)
+      == max(coverage.shortfall(job.limits.least_probed), suspects_in(probes, pass))
+  }
+
+  own = tubes.filter(tube => tube.pass == pass)
+  prove own.count(can_be_probed) == coverage.unprobed
 }
 
 // Every tube that awaits the probe, with the reason that it would be listed for, in the order to

@@ -95,3 +95,12 @@ pub fn tubes_of(job: Job) -> List<Tube> {
 
   job.layout.ids().map(id => tube_of(job, id))
 }
+
+// An obstructed tube is judged as it would be without the mark, and has no reading to last by.
+pub proof fn an_obstruction_clears_no_tube(job: Job, id: TubeId) {
+  require job.layout.has(id) and job.record(id).readings.is_obstructed
+
+  spec tube = tube_of(job, id)
+  claim tube.verdict == job.verdict_on(Readings { ..tube.readings, is_obstructed: false })
+  claim not tube.verdict.will_last and tube.readings.latest is none
+}

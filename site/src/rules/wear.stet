@@ -47,7 +47,7 @@ pub data Readings {
   kept_from: Date? = none,
   // The probe couldn't get into the tube at the latest inspection, so that has no reading of it.
   is_obstructed: Bool = false,
-} where not is_obstructed or latest is none
+}
 
 // Writing `is_obstructed` for every tube would change the digests of the plans already accepted.
 Readings is Json { omits_defaults = true }
@@ -62,8 +62,10 @@ pub fn Readings.date_of(self, inspection: Inspection, schedule: Schedule) -> Dat
 
 pub fn Readings.is_first(self) -> Bool { @earlier is none and @latest is not none }
 
-// A kept date needs a reading, taken after the tubes were new and by the earlier inspection's day.
+// An obstructed tube has no latest reading. A kept date needs an earlier one, taken after the tubes
+// were new and by the earlier inspection's day.
 pub fn Readings.fit(self, schedule: Schedule) -> Bool {
+  if @is_obstructed and @latest is not none { return false }
   taken = @kept_from else return true
   @earlier is not none
     and schedule.installed.day_number() < taken.day_number() <= schedule.earlier.day_number()
