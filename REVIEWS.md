@@ -73,3 +73,68 @@ I saw each of these. README.md allows them or doesn't say, but they could hurt. 
    probe, and only "1 short" in the Coverage table hints at why. The ticket wanted to "finish the job".
 10. **The name on an acceptance can be changed in its file,** which still opens as accepted.
 11. **On landscape A4, the sample's maps have 4.4 point type,** with no warning.
+
+## 8 January 2027, a second look, at 030a6d1
+
+I looked where the review above didn't, in Chromium, and didn't retry its two bugs. The code hasn't
+changed since, so they're still open. The dates and job B are as above.
+
+I tried double clicks, the wheel and a second button during a stroke, Undo behind a dialog and after
+Back, half-typed and refused readings, full and damaged storage, loading one CSV twice, sorting and
+paging the tables, every round layout, and a shutdown in 9999. Jobs saved by three earlier versions,
+one of them accepted, gave the same lists here. A probe sheet of 3,600 tubes and a plugging list of
+1,600 printed every row. Long names kept each map on the page that names its end.
+
+### Bugs
+
+**3. A double click on a dialog's button also marks the tube behind it.** It takes a tool other than
+Select, and a button that lies over a tube, which depends on the window. Use a viewport of 1366 by
+768. Open the sample, import `18,21,60`, and choose **Paint loss**, at 20. Import `18,21,5`, and
+double-click **Keep the deeper readings**.
+- Right: 18-21 stays at 60 and At limit, as it does after a single click. README.md says that no import
+  lowers a reading unless you've agreed to it, and nobody pressed on the map.
+- Seen: 18-21 reads 20 and is **Will last**, while the toast says "kept 1 deeper reading". I chose that
+  tube since it's behind the button. It's painted whichever tubes the table names.
+
+It also happens at 1920 by 1080. Each of these starts from the sample:
+- The same steps with 17-17 take that tube from 60 to 20.
+- Import `22,19,60`, choose **Paint loss**, and double-click **Import** for `6,10,5`. Tube 22-19 falls
+  from 60 to 20, and the toast says "Imported the results for 1 tube".
+- In **Plugging plan**, record an old plug at 14-2. Choose **Open the sample**, and double-click
+  **Replace**. The printed list has 14-21, which is in service, under "Plugged before".
+- Press **Plug them**. Set the least to 25, the plugging limits to 40 and 20, and the velocity to 5.
+  Import `OBS` for 6-10 and 7-10, and choose **Plug**. Press **Accept the sample**, give a name, and
+  double-click **Accept**. Tube 17-19 is marked to plug, and the plan isn't accepted.
+
+The wrong mark shows on the map, and its tube is selected, but nothing says that it changed.
+
+**4. Typing a kept reading's value again doesn't give it the new date, and can pass a tube that won't
+last.** In job B's layout, give every tube 5 then 6, but give 4-4 an earlier 10 and no latest reading.
+Start the next inspection, to run until 2035. Import a latest 33 for 4-4, and 7 for the rest. Now its
+2027 result turns up, and is also 10. Select 4-4, delete its earlier loss, type 10, and press Enter.
+- Right: the reading is dated 1 Jan 2027, and the tube is **Won't last**, with 56% at the shutdown.
+  README.md says that an earlier reading "that you paint, type or import takes the earlier inspection's
+  date, even if its value is the same". Painting or importing that 10 does make it Won't last.
+- Seen: it's still dated 1 Jan 2023. The tube is **Watch**, with 44%, and "This plan passes every
+  check". Leaving the field by Tab does the same. The only sign is the old date under the field.
+
+### For the owner to decide
+
+I saw each of these too. The worst is first.
+
+12. **Record old plug takes planned plugs off the list, without a word.** On the sample, click 3-3 with
+    the brush of 7. Tubes 4-4 and 4-5, which are past the limit and have yet to be plugged, print as
+    "Plugged before", and the list says "Plug 0 tubes". The Plug brush spares an old plug. Should this
+    one spare a planned plug?
+13. **A reading that's still in its field isn't printed or kept.** In a sound bundle, type 55 as a latest
+    loss, and print from the browser without pressing Enter. The paper says that the plan "passes every
+    check". A reload loses the 55. The page's own **List and maps** button takes it first.
+14. **A heading's year isn't compared with the inspection.** A table headed `Row,Tube,Wall loss % 2023`
+    goes into the 2027 inspection without a question. Tubes that were last read in 2023 become Will
+    last, and the plan passes.
+15. **A spreadsheet's 100% is read as 1%.** The import refuses 0.35 as a fraction, but takes 1. So a
+    table of fractions that has only sound tubes and a holed one passes every check.
+16. **Turning the wheel during a stroke paints a line.** At 1366 by 768, hold **Plug** on the sample's
+    10-5, scroll 100 pixels and move the mouse by one. Eight tubes are marked, down to 16-6.
+17. **A CSV whose lines end in CR alone is refused when it's loaded from a file,** though the box shows
+    it as good lines. The message speaks of CR and LF.
