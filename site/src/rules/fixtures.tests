@@ -81,6 +81,13 @@ pub fn short_sample_job() -> Job {
   job
 }
 
+// The short sample, with readings for the last tube of its second pass.
+pub fn job_with_4_4(earlier: Loss?, latest: Loss?) -> Job {
+  var job = short_sample_job()
+  measure(edit job, [id(4, 4)], earlier, latest)
+  job
+}
+
 // With two more probed in the second pass, the sample is large enough.
 pub fn sampled_job() -> Job {
   var job = short_sample_job()

@@ -1,6 +1,9 @@
-import test_tabs { css }
-import ../driving { classes, concerns, face, forecast, open_job, start_next_inspection }
-import ../rules/fixtures { four_years_on, id, measure, sound_job, three_tube_job }
+import test_tabs { BrowserTab, css }
+import ../driving {
+  change_setup, classes, concerns, face, forecast, import_lines, open_job, pick,
+  start_next_inspection, to_probe, type_reading,
+}
+import ../rules/fixtures { four_years_on, id, job_with_4_4, measure, sound_job, three_tube_job }
 import ../rules/job { Job, Limits }
 import ../rules/layout { Layout }
 
@@ -165,4 +168,80 @@ test "the next inspection's dates have to leave room for the readings that it ke
   tab.type("Tubes in each row", "2")
   tab.click("Save")
   expect tab.count(css("dialog")) == 0
+}
+
+fn figures(tab: BrowserTab, number: Str) -> List<Text> {
+  tab.click("Show tube {number}")
+  tab.texts(css(".inspector .verdict-badge, .figures dd"))
+}
+
+const worn_fast: List<Text> = ["Won’t last", "6.0% a year", "72%", "May 2031"]
+
+test "a tube that was wearing fast holds up the next sample, until it's read again" {
+  tab = open_job(job_with_4_4(0, 24))
+  expect figures(tab, "4-4") == ["Watch", "6.0% a year", "48%", "May 2031"]
+  start_next_inspection(tab, "2035-01-01")
+  expect figures(tab, "4-4") == worn_fast
+
+  others = to_probe(tab).filter(row => row != "4-4 | 2 | Old reading")
+  expect to_probe(tab).size == 6 and others.map(row => row.ends_with("Coverage")) == [true; 5]
+  import_lines(tab, others.map(row => "{row.cut(' ').0.replace("-", ",")},7").join("\n"))
+  expect not tab.is_visible("Accept the sample")
+
+  import_lines(tab, "4,4,26")
+  expect forecast(tab) == ["Will last", "32%"] and tab.is_visible("Accept the sample")
+  type_reading(tab, "4-4", "Latest", "")
+  expect figures(tab, "4-4") == worn_fast
+}
+
+test "a kept rate survives a reload and a file" {
+  tab = open_job(job_with_4_4(0, 24))
+  start_next_inspection(tab, "2035-01-01")
+  listed = to_probe(tab)
+  tab.reload()
+  expect figures(tab, "4-4") == worn_fast and to_probe(tab) == listed
+
+  pick(tab, "Save job to a file")
+  [saved] = tab.downloads() else panic("there should be one download")
+  type_reading(tab, "4-4", "Earlier", "")
+  tab.add_file(saved.name, "application/json", saved.body)
+  tab.type(css("#job-file"), saved.name)
+  tab.click("Replace")
+  expect figures(tab, "4-4") == worn_fast and to_probe(tab) == listed
+}
+
+test "a kept rate lasts through a missed inspection" {
+  tab = open_job(job_with_4_4(0, 24))
+  for shutdown in ["2035-01-01", "2039-01-01"] { start_next_inspection(tab, shutdown) }
+  expect figures(tab, "4-4") == ["Won’t last", "6.0% a year", "96%", "May 2031"]
+  expect tab.texts(css(".tube-fields small")) == ["1 Jan 2027"]
+  expect figures(tab, "1-1") == ["Not inspected"]
+}
+
+test "a kept rate goes when its reading's loss or date changes, and not when that's repeated" {
+  tab = open_job(four_years_on(job_with_4_4(0, 24)))
+  tab.click("Earlier inspection")
+  import_lines(tab, "4,4,24")
+  expect tab.count(css("dialog")) == 0 and figures(tab, "4-4") == worn_fast
+
+  if each(true, false) {
+    type_reading(tab, "4-4", "Earlier", "23")
+  } else {
+    change_setup(tab, "Earlier inspection on", "2027-01-02")
+  }
+
+  expect figures(tab, "4-4") == ["Not inspected"]
+}
+
+test "a first reading keeps the rate that it had at the rollover, whatever is chosen later" {
+  (before, after, expected) = each(
+    ("Since the earlier inspection", "Since new", worn_fast),
+    ("Since new", "Since the earlier inspection", ["Not inspected"]),
+  )
+  tab = open_job(job_with_4_4(none, 24))
+  change_setup(tab, "First readings", before)
+  start_next_inspection(tab, "2035-01-01")
+  expect figures(tab, "4-4") == expected
+  change_setup(tab, "First readings", after)
+  expect figures(tab, "4-4") == expected
 }
