@@ -224,7 +224,18 @@ pub fn Job.at_next_inspection(self, described: Job) -> Job {
     }
   }
 
-  // So missing an inspection never makes a tube seem to be wearing more slowly.
+  // Every tube wears on from the same loss and at least as fast, whatever else the setup changes.
+  claim every id: TubeId {
+    if succeeds
+        and described.layout.has(id)
+        and trend_of(@record(id).readings, @schedule, @first_readings) is some(before) {
+      trend_of(result.record(id).readings, result.schedule, result.first_readings) is some(after)
+        and after.loss == before.loss
+        and after.gain * before.days >= before.gain * after.days
+    }
+  }
+
+  // A tube that missed the inspection keeps the very same line of wear.
   claim every id: TubeId {
     before = @record(id).readings
     if succeeds
