@@ -4,7 +4,8 @@ import json { Json }
 import time { Date }
 import ./layout { Layout, TubeId }
 import ./wear {
-  FirstReadings, Inspection, Loss, LossLimit, Readings, Schedule, Verdict, trend_of, verdict_of,
+  FirstReadings, Inspection, Loss, LossLimit, Readings, Schedule, Verdict, rate_of, trend_of,
+  verdict_of,
 }
 
 pub type Tenths = Decimal(1)
@@ -78,7 +79,7 @@ pub fn Job.has_same_setup(self, other: Job) -> Bool { @setup() == other.setup() 
 // What a brush or a field does to a tube. A reading of none erases the one that was there.
 pub type Mark = reading(Inspection, Loss?) | plug(Plug) | obstructed(Bool)
 
-pub fn Record.marked(self, mark: Mark) -> Record {
+pub fn Record.marked(self, mark: Mark, schedule: Schedule) -> Record {
   // A reading goes to its own inspection and no other, and never moves a plug.
   claim result.readings.earlier
     == if mark is :reading(:earlier, loss) { loss } else { @readings.earlier }
@@ -88,6 +89,12 @@ pub fn Record.marked(self, mark: Mark) -> Record {
   // A new earlier reading takes its inspection's date, and no other mark changes a date.
   claim result.readings.kept_from
     == if mark is :reading(:earlier, _) { none } else { @readings.kept_from }
+
+  // The kept rate goes just when the earlier reading's loss or date changes.
+  spec is_same_reading = result.readings.earlier == @readings.earlier
+    and result.readings.date_of(:earlier, schedule) == @readings.date_of(:earlier, schedule)
+  claim result.readings.kept_rate == if is_same_reading { @readings.kept_rate } else { none }
+
   claim if mark is :plug(plug) {
     (result.plug == :open) == (plug == :open)
   } else {
@@ -107,7 +114,12 @@ pub fn Record.marked(self, mark: Mark) -> Record {
   match mark {
     :reading(:earlier, loss) => Record {
       ..self,
-      readings: Readings { ..@readings, earlier: loss, kept_from: none },
+      readings: Readings {
+        ..@readings,
+        earlier: loss,
+        kept_from: none,
+        kept_rate: if @readings.has_earlier(loss, schedule) { @readings.kept_rate } else { none },
+      },
     }
     :reading(:latest, loss) => Record {
       ..self,
@@ -132,7 +144,8 @@ pub fn Record.marked(self, mark: Mark) -> Record {
 pub fn Job.mark(edit self, ids: [TubeId], mark: Mark) {
   claim every id: TubeId {
     before = (old self).record(id)
-    @record(id) == if ids.has(id) and @layout.has(id) { before.marked(mark) } else { before }
+    @record(id)
+      == if ids.has(id) and @layout.has(id) { before.marked(mark, @schedule) } else { before }
   }
 
   claim identical(self, Job { ..old self, records: @records })
@@ -142,11 +155,11 @@ pub fn Job.mark(edit self, ids: [TubeId], mark: Mark) {
     invariant every other: TubeId {
       is_marked = ids[..done].has(other) and @layout.has(other)
       (records.get(other) else Record {})
-        == if is_marked { @record(other).marked(mark) } else { @record(other) }
+        == if is_marked { @record(other).marked(mark, @schedule) } else { @record(other) }
     }
 
     if not @layout.has(id) { continue }
-    record = @record(id).marked(mark)
+    record = @record(id).marked(mark, @schedule)
     if record == (Record {}) { _ = records.swap_remove(id) } else { records[id] = record }
   }
 
@@ -170,6 +183,40 @@ pub data StrandedReading { id: TubeId, taken: Date }
 
 // Takes a new description of the exchanger, and keeps the work that's been done on it.
 pub fn Job.revised(self, described: Job) -> Job {
+  // All that a tube can lose is its kept rate, and only if its earlier reading gets another date.
+  claim every id: TubeId {
+    if succeeds and described.layout.has(id) {
+      before = @record(id)
+      is_redated = before.readings.date_of(:earlier, described.schedule)
+        != before.readings.date_of(:earlier, @schedule)
+      kept_rate = if is_redated { none } else { before.readings.kept_rate }
+      result.record(id) == Record { ..before, readings: Readings { ..before.readings, kept_rate } }
+    }
+  }
+
+  claim if succeeds {
+    identical(result, Job { ..described, records: result.records })
+  }
+
+  // It's refused just for a reading that's kept, and that the new dates leave no room for.
+  claim fails == strands_a_reading(self, described)
+
+  var records = @records
+  for _, edit record in records {
+    if record.loses_its_rate(@schedule, described.schedule) { record.readings.kept_rate = none }
+  }
+
+  Job { ..self, records }.with_setup(described)
+}
+
+// A reading that has no date of its own moves with the earlier inspection.
+pub fn Record.loses_its_rate(self, before: Schedule, after: Schedule) -> Bool {
+  @readings.kept_rate is not none
+    and @readings.kept_from is none
+    and before.earlier != after.earlier
+}
+
+fn Job.with_setup(self, described: Job) -> Job {
   claim every id: TubeId {
     if succeeds and described.layout.has(id) { result.record(id) == @record(id) }
   }
@@ -178,12 +225,7 @@ pub fn Job.revised(self, described: Job) -> Job {
     identical(result, Job { ..described, records: result.records })
   }
 
-  // It's refused just for a reading that's kept, and that the new dates leave no room for.
-  claim fails == any id: TubeId {
-    described.layout.has(id)
-      and @record(id).readings.kept_from is some(taken)
-      and leaves_no_room(described.schedule, taken)
-  }
+  claim fails == strands_a_reading(self, described)
 
   records = @with_layout(described.layout).records
   for id, record in records {
@@ -194,6 +236,14 @@ pub fn Job.revised(self, described: Job) -> Job {
   }
 
   Job { ..described, records }
+}
+
+spec fn strands_a_reading(job: Job, described: Job) -> Bool {
+  any id: TubeId {
+    described.layout.has(id)
+      and job.record(id).readings.kept_from is some(taken)
+      and leaves_no_room(described.schedule, taken)
+  }
 }
 
 spec fn leaves_no_room(dates: Schedule, taken: Date) -> Bool {
@@ -263,7 +313,7 @@ pub fn Job.at_next_inspection(self, described: Job) -> Job {
     if succeeds and described.layout.has(id) { result.record(id) == @rolled_over().record(id) }
   }
 
-  @rolled_over().revised(described)
+  @rolled_over().with_setup(described)
 }
 
 spec fn has_only_an_old_reading(readings: Readings) -> Bool {
@@ -296,13 +346,23 @@ fn Job.rolled_over(self) -> Job {
       }
   }
 
+  // Each tube keeps just the rate that it was being judged by.
+  claim every id: TubeId {
+    result.record(id).readings.kept_rate
+      == rate_of(@record(id).readings, @schedule, @first_readings)
+  }
+
   claim identical(result, Job { ..self, records: result.records })
 
   var records = @records
-  for _, edit record in records { record = record.rolled_over(@schedule) }
+  for _, edit record in records { record = record.rolled_over(@schedule, @first_readings) }
 
   // A tube that was only obstructed has nothing left to record.
   records.retain((_, record) => record != (Record {}))
+  prove every id: TubeId {
+    (records.get(id) else Record {}) == @record(id).rolled_over(@schedule, @first_readings)
+  }
+
   Job { ..self, records }
 }
 
@@ -327,19 +387,20 @@ pub proof fn a_spent_tube_is_never_forgotten(
 ) {
   require job.verdict_on(job.record(id).readings) == :spent
 
-  spec record = job.rolled_over().record(id).marked(:reading(:latest, next))
+  spec record = job.rolled_over().record(id).marked(:reading(:latest, next), dates)
   claim if verdict_of(record.readings, dates, first, job.limits.wall_loss) returns verdict {
     verdict == :spent
   }
 }
 
-fn Record.rolled_over(self, schedule: Schedule) -> Record {
+fn Record.rolled_over(self, schedule: Schedule, first: FirstReadings) -> Record {
   is_kept = @readings.latest is none and @readings.earlier is not none
   is_latest_deeper = (@readings.latest else -1) >= (@readings.earlier else -1)
   Record {
     readings: Readings {
       earlier: if is_latest_deeper { @readings.latest } else { @readings.earlier },
       kept_from: if is_kept { @readings.date_of(:earlier, schedule) } else { none },
+      kept_rate: rate_of(@readings, schedule, first),
       is_obstructed: false,
     },
     plug: if @plug == :open { :open } else { :existing },

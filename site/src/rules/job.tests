@@ -1,6 +1,8 @@
 import ./fixtures {
-  blank_job, four_years_on, id, measure, new_year, obstructed, short_sample_job, three_tube_job,
+  blank_job, four_years_on, id, measure, job_with_4_4, new_year, obstructed, round_schedule,
+  short_sample_job, three_tube_job,
 }
+import ./wear { Rate }
 
 test "a mark changes one thing about a tube, and erasing leaves no trace" {
   var job = blank_job()
@@ -15,8 +17,8 @@ test "a mark changes one thing about a tube, and erasing leaves no trace" {
 }
 
 test "an old plug isn't planned again" {
-  expect Record { plug: :existing }.marked(:plug(:planned)).plug == :existing
-  expect Record { plug: :existing }.marked(:plug(:open)).plug == :open
+  expect Record { plug: :existing }.marked(:plug(:planned), round_schedule).plug == :existing
+  expect Record { plug: :existing }.marked(:plug(:open), round_schedule).plug == :open
 }
 
 test "a smaller layout keeps the records of the tubes that it still has" {
@@ -39,10 +41,22 @@ test "a reading outlasts the inspections that miss its tube" {
   measure(edit job, [id(1, 2)], none, 0)
   job.mark([id(1, 3)], :plug(:planned))
   later = four_years_on(four_years_on(job))
-  expect later.record(id(1, 1))
-    == Record { readings: Readings { earlier: 55, kept_from: new_year(2023) } }
-  expect later.record(id(1, 2))
-    == Record { readings: Readings { earlier: 0, kept_from: new_year(2027) } }
+  expect later.record(id(1, 1)) == Record {
+    readings: Readings {
+      earlier: 55,
+      kept_from: new_year(2023),
+      kept_rate: Rate { gain: 55, days: 2922 },
+    },
+  }
+
+  expect later.record(id(1, 2)) == Record {
+    readings: Readings {
+      earlier: 0,
+      kept_from: new_year(2027),
+      kept_rate: Rate { gain: 0, days: 4383 },
+    },
+  }
+
   expect later.record(id(1, 3)) == Record { plug: :existing }
 }
 
@@ -88,6 +102,64 @@ test "through any work, an earlier reading has the year that a diary gives it" (
   }
 }
 
+// With few losses, a reading is often repeated.
+type Chore = roll_over | read(Inspection, Sixes?) | choose(FirstReadings) | move_earlier_inspection
+type Sixes = Int where 0 <= it <= 4
+
+test "through any work, an unread tube wears at the rate that a diary gives it" (
+  chores: List<Chore>,
+) {
+  var job = blank_job()
+  var diary = 0.0
+  for chore in chores {
+    before = copy job
+    match chore {
+      :roll_over => job = four_years_on(job)
+      :read(inspection, sixes) =>
+        job.mark([id(1, 1)], :reading(inspection, sixes.map(it => 6 * it)))
+      :choose(first_readings) => job = job.revised(Job { ..job.setup(), first_readings })
+      :move_earlier_inspection => {
+        var moved = job.setup()
+        moved.schedule.earlier = job.schedule.earlier.plus_days(1) else panic("that's a date")
+        job = job.revised(moved)
+      }
+    }
+
+    if chore == :roll_over {
+      diary = points_a_year(before)
+    } else if dated_earlier(job) != dated_earlier(before) {
+      diary = 0.0
+    }
+
+    if job.record(id(1, 1)).readings.latest is none and dated_earlier(job) is some((loss, taken)) {
+      lifetime = F64(loss) * 365.25 / F64(job.schedule.age_on(taken))
+      expect points_a_year(job) == max(diary, lifetime)
+    }
+  }
+}
+
+fn dated_earlier(job: Job) -> (Loss, Date)? {
+  readings = job.record(id(1, 1)).readings
+  (try readings.earlier, readings.date_of(:earlier, job.schedule))
+}
+
+fn points_a_year(job: Job) -> F64 {
+  trend = trend_of(job.record(id(1, 1)).readings, job.schedule, job.first_readings) else return 0.0
+  trend.points_a_year()
+}
+
+test "a job file is refused if a kept rate makes no sense" {
+  saved = json.encode(four_years_on(job_with_4_4(0, 24)))
+  (good, bad) = each(
+    (`"days":1461`, `"days":0`),
+    (`"days":1461`, `"days":9000000000000000000`),
+    (`"gain":24`, `"gain":-24`),
+    (`"earlier":24,`, ""),
+  )
+  expect json.try_decode<Job>(saved) is not none
+  expect json.try_decode<Job>(saved.replace(good, bad)) is none
+}
+
 test "a job file is refused if a kept reading's date makes no sense" {
   saved = json.encode(four_years_on(three_tube_job()))
   (good, bad) =
@@ -110,12 +182,13 @@ test "a job that was saved before readings had dates opens as it did" {
 }
 
 test "an obstruction outlasts a blank, an earlier reading and a plug, but not a latest reading" {
-  record = Record {}.marked(:obstructed(true))
+  record = Record {}.marked(:obstructed(true), round_schedule)
   for mark in [Mark.reading(:latest, none), :reading(:earlier, 5), :plug(:planned)] {
-    expect record.marked(mark).readings.is_obstructed
+    expect record.marked(mark, round_schedule).readings.is_obstructed
   }
 
-  expect record.marked(:reading(:latest, 0)) == Record { readings: Readings { latest: 0 } }
+  expect record.marked(:reading(:latest, 0), round_schedule)
+    == Record { readings: Readings { latest: 0 } }
 }
 
 test "an obstruction leaves no trace once it's cleared, or the next inspection starts" {

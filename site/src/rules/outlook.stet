@@ -61,6 +61,7 @@ pub fn caveat_of(tube: Tube, first: FirstReadings) -> Str? {
   if tube.plug == :existing { return "This tube is already out of service." }
   match (tube.readings.earlier, tube.readings.latest) {
     (none, none) => "Never measured, so it can’t be counted as sound."
+    (_, none) if tube.readings.kept_rate is not none => "Missed at the latest inspection, so it wears on as fast as it did. That can condemn a tube, but can’t clear it."
     (_, none) =>
       "Missed at the latest inspection. An old reading can condemn a tube, but can’t clear it."
     (none, _) if first == :since_new =>

@@ -156,13 +156,14 @@ pub fn imported(job: Job, inspection: Inspection, results: Results, answer: Answ
       before = job.record(id)
       measured = match results.losses.get(id) {
         some(loss) if answer != :keep_deeper or is_at_least(loss, before.readings.at(inspection)) =>
-          before.marked(:reading(inspection, loss))
+          before.marked(:reading(inspection, loss), job.schedule)
         else => before
       }
 
       // Only the latest inspection's import marks a tube as obstructed.
       is_marked = inspection == :latest and results.obstructed.has(id)
-      result.record(id) == if is_marked { measured.marked(:obstructed(true)) } else { measured }
+      result.record(id)
+        == if is_marked { measured.marked(:obstructed(true), job.schedule) } else { measured }
     }
   }
 
@@ -208,7 +209,7 @@ fn with_results(take job: Job, inspection: Inspection, results: Losses) -> Job {
   // One that's listed gets just its result, at just this inspection, so a blank leaves no reading.
   claim every id, loss in results {
     if job.layout.has(id) {
-      result.record(id) == job.record(id).marked(:reading(inspection, loss))
+      result.record(id) == job.record(id).marked(:reading(inspection, loss), job.schedule)
     }
   }
 
@@ -219,7 +220,7 @@ fn with_results(take job: Job, inspection: Inspection, results: Losses) -> Job {
     invariant every id: TubeId {
       before = (old job).record(id)
       if results.get(id) is some(found) and not _rest.has(found) and job.layout.has(id) {
-        job.record(id) == before.marked(:reading(inspection, found))
+        job.record(id) == before.marked(:reading(inspection, found), job.schedule)
       } else {
         job.record(id) == before
       }

@@ -39,17 +39,27 @@ pub fn Schedule.date_of(self, inspection: Inspection) -> Date {
 // How many days the bundle has been in service on a date.
 pub fn Schedule.age_on(self, date: Date) -> Int { date.day_number() - @installed.day_number() }
 
+// No two dates are further apart than this.
+type Days = Int where 1 <= it <= 3_652_424
+
+// A loss of `gain` points every `days`.
+pub data Rate { gain: Loss, days: Days }
+Rate is Json
+
 // A missing reading is none, and never zero. If the tube missed the earlier inspection, its earlier
 // reading is one that was kept from before, and `kept_from` is the day that it was taken.
 pub data Readings {
   earlier: Loss? = none,
   latest: Loss? = none,
   kept_from: Date? = none,
+  // How fast the tube was wearing when this inspection was started. It goes with the earlier
+  // reading, and counts only while there's no latest one.
+  kept_rate: Rate? = none,
   // The probe couldn't get into the tube at the latest inspection, so that has no reading of it.
   is_obstructed: Bool = false,
 }
 
-// Writing `is_obstructed` for every tube would change the digests of the plans already accepted.
+// Writing a default for every tube would change the digests of the plans already accepted.
 Readings is Json { omits_defaults = true }
 
 pub fn Readings.at(self, inspection: Inspection) -> Loss? {
@@ -60,12 +70,18 @@ pub fn Readings.date_of(self, inspection: Inspection, schedule: Schedule) -> Dat
   if inspection == :earlier { @kept_from else schedule.earlier } else { schedule.latest }
 }
 
+// Whether to enter this loss for the earlier inspection would only repeat what's there.
+pub fn Readings.has_earlier(self, loss: Loss?, schedule: Schedule) -> Bool {
+  @earlier == loss and @date_of(:earlier, schedule) == schedule.earlier
+}
+
 pub fn Readings.is_first(self) -> Bool { @earlier is none and @latest is not none }
 
-// An obstructed tube has no latest reading. A kept date needs an earlier one, taken after the tubes
-// were new and by the earlier inspection's day.
+// An obstructed tube has no latest reading. A kept rate or date needs an earlier one, and the date
+// has to be after the tubes were new and by the earlier inspection's day.
 pub fn Readings.fit(self, schedule: Schedule) -> Bool {
   if @is_obstructed and @latest is not none { return false }
+  if @kept_rate is not none and @earlier is none { return false }
   taken = @kept_from else return true
   @earlier is not none
     and schedule.installed.day_number() < taken.day_number() <= schedule.earlier.day_number()
@@ -80,7 +96,11 @@ pub fn trend_of(readings: Readings, schedule: Schedule, first: FirstReadings) ->
   claim (result is none) == (readings.earlier is none and readings.latest is none)
 
   earlier_age = schedule.age_on(readings.date_of(:earlier, schedule))
-  latest = readings.latest else return since_new(try readings.earlier, earlier_age)
+  latest = readings.latest else {
+    loss = try readings.earlier
+    rate = readings.kept_rate else return since_new(loss, earlier_age)
+    return at_faster_rate(loss, earlier_age, rate)
+  }
 
   age = schedule.age_on(schedule.latest)
   if readings.earlier is none and first == :since_new { return since_new(latest, age) }
@@ -91,8 +111,18 @@ pub fn trend_of(readings: Readings, schedule: Schedule, first: FirstReadings) ->
   // A wall doesn't grow back, so a lower second reading doesn't cancel the first.
   if latest <= earlier { return since_new(earlier, age) }
 
-  recent = Trend { age, loss: latest, gain: latest - earlier, days: age - earlier_age }
-  if recent.gain * age > latest * recent.days { recent } else { since_new(latest, age) }
+  at_faster_rate(latest, age, Rate { gain: latest - earlier, days: age - earlier_age })
+}
+
+pub fn rate_of(readings: Readings, schedule: Schedule, first: FirstReadings) -> Rate? {
+  trend = try trend_of(readings, schedule, first)
+  Rate { gain: trend.gain, days: trend.days }
+}
+
+// Goes on at this rate, or at the rate since new if that's faster.
+fn at_faster_rate(loss: Loss, age: Int, rate: Rate) -> Trend {
+  if rate.gain * age <= loss * rate.days { return since_new(loss, age) }
+  Trend { age, loss, gain: rate.gain, days: rate.days }
 }
 
 fn since_new(loss: Loss, age: Int) -> Trend { Trend { age, loss, gain: loss, days: age } }
@@ -205,6 +235,45 @@ pub proof fn a_first_reading_lasts_at_the_chosen_rate(
   trend = trend_of(Readings { latest }, schedule, first) else return
   prove trend.loss == latest and trend.gain == latest and (latest == 0 or trend.days == days)
   projection_is_exact(trend, limit, schedule.age_on(schedule.shutdown))
+}
+
+// A tube that has been read again is judged by its two readings, whatever rate it had.
+pub proof fn a_kept_rate_is_for_unread_tubes_alone(
+  readings: Readings,
+  schedule: Schedule,
+  first: FirstReadings,
+) {
+  require readings.fit(schedule) and readings.latest is not none
+  claim trend_of(readings, schedule, first)
+    == trend_of(Readings { ..readings, kept_rate: none }, schedule, first)
+}
+
+// Until then, it's condemned just when its kept rate or its lifetime rate takes it to the limit.
+pub proof fn an_old_reading_condemns_at_either_rate(
+  readings: Readings,
+  earlier: Loss,
+  schedule: Schedule,
+  first: FirstReadings,
+  limit: LossLimit,
+) {
+  require readings.fit(schedule) and readings.earlier == earlier and readings.latest is none
+
+  spec taken = (readings.kept_from else schedule.earlier).day_number()
+  spec life = taken - schedule.installed.day_number()
+  spec run = schedule.shutdown.day_number() - taken
+  spec room = limit - earlier
+  claim verdict_of(readings, schedule, first, limit).needs_plug
+    == (not stays_within(earlier, life, run, room)
+      or (readings.kept_rate is some(rate) and not stays_within(rate.gain, rate.days, run, room)))
+
+  trend = trend_of(readings, schedule, first) else return
+  projection_is_exact(trend, limit, schedule.age_on(schedule.shutdown))
+  kept = readings.kept_rate else return
+  if kept.gain * life > earlier * kept.days {
+    slower_wear_lasts(earlier, life, kept.gain, kept.days, run, room)
+  } else {
+    slower_wear_lasts(kept.gain, kept.days, earlier, life, run, room)
+  }
 }
 
 // The choice can't clear a tube that has an earlier reading, or one that has no latest.

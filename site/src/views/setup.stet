@@ -82,12 +82,19 @@ fn adopt(described: Job, purpose: Purpose, opened_on: Job) {
 // Says what saving would do to the work that's already there.
 fn consequence(draft: Draft, purpose: Purpose, job: Job) -> Text {
   match purpose {
-    :revise => layout_warning(draft, job)
+    :revise => rate_warning(draft, job) + layout_warning(draft, job)
     :new_job => "This replaces {job.tag}. To keep that, save it to a file first."
     :next_inspection =>
       "The readings so far become the earlier ones, and planned plugs count as fitted. "
         + layout_warning(draft, job)
   }
+}
+
+fn rate_warning(draft: Draft, job: Job) -> Text {
+  revised = draft.job() catch _ { return "" }
+  count = job.records.count((_, record) => record.loses_its_rate(job.schedule, revised.schedule))
+  if count == 0 { return "" }
+  "Moving the earlier inspection drops the kept rate of wear of {count.with_noun("tube", "tubes")}. "
 }
 
 fn layout_warning(draft: Draft, job: Job) -> Text {

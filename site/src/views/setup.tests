@@ -181,7 +181,7 @@ test "a tube that was wearing fast holds up the next sample, until it's read aga
   tab = open_job(job_with_4_4(0, 24))
   expect figures(tab, "4-4") == ["Watch", "6.0% a year", "48%", "May 2031"]
   start_next_inspection(tab, "2035-01-01")
-  expect figures(tab, "4-4") == worn_fast
+  expect figures(tab, "4-4") == worn_fast and tab.has_text(css(".caveat"), "as fast as it did")
 
   others = to_probe(tab).filter(row => row != "4-4 | 2 | Old reading")
   expect to_probe(tab).size == 6 and others.map(row => row.ends_with("Coverage")) == [true; 5]
@@ -227,7 +227,11 @@ test "a kept rate goes when its reading's loss or date changes, and not when tha
   if each(true, false) {
     type_reading(tab, "4-4", "Earlier", "23")
   } else {
-    change_setup(tab, "Earlier inspection on", "2027-01-02")
+    tab.click("Setup")
+    expect not tab.has_text(css("dialog"), "kept rate")
+    tab.type("Earlier inspection on", "2027-01-02")
+    expect tab.has_text(css("dialog"), "drops the kept rate of wear of 7 tubes.")
+    tab.click("Save")
   }
 
   expect figures(tab, "4-4") == ["Not inspected"]
