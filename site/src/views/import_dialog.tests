@@ -3,7 +3,9 @@ import test_tabs { BrowserTab, css }
 import ../driving {
   face, forecast, import_lines, is_obstructed, open_job, to_probe, tube, type_reading,
 }
-import ../rules/fixtures { id, obstructed, short_sample_job, sound_job, three_tube_job }
+import ../rules/fixtures {
+  four_years_on, id, job_with_4_4, obstructed, short_sample_job, sound_job, three_tube_job,
+}
 
 with test_tabs
 
@@ -160,4 +162,42 @@ test "OBS asks before it erases a reading, and doesn't mark a tube whose reading
   expect (is_obstructed(tab, "1-1"), is_obstructed(tab, "1-3")) == marks
   tab.click("Show tube 1-1")
   expect tab.value("Latest loss, %") == loss
+}
+
+test "an import that would raise an earlier reading asks first, and by default keeps it" {
+  tab = open_job(job_with_4_4(10, 30))
+  tab.click("Show tube 4-4")
+  tab.click("Earlier inspection")
+  import_lines(tab, "4,4,30\n1,1,5\n3,1,4")
+  expect tab.texts(css("dialog td")) == ["4-4", "10%", "30%"]
+  expect tab.texts(css("dialog h2")) == ["This import would change 1 earlier reading"]
+  expect tab.is_focused("Keep the existing readings")
+
+  (answer, outlook, filled_in) = each(
+    ("Keep the existing readings", "Won’t last 50%", "4"),
+    ("Replace them", "Watch 40%", "4"),
+    ("Cancel", "Won’t last 50%", "?"),
+  )
+  tab.click(answer)
+  expect forecast(tab).join(" ") == outlook and face(tab, "3-1") == filled_in
+  expect tab.is_visible("Imported the results for 2 tubes, and kept 1 existing reading.")
+    == answer.starts_with("Keep")
+}
+
+test "an import that would redate an earlier reading asks first, and gives both dates" {
+  tab = open_job(four_years_on(job_with_4_4(10, none)))
+  import_lines(tab, "4,4,33")
+  tab.click("Show tube 4-4")
+  tab.click("Earlier inspection")
+  import_lines(tab, "4,4,10\n1,1,")
+  expect tab.texts(css("dialog td"))
+    == ["1-1", "6%", "None", "4-4", "10% (1 Jan 2023)", "10% (1 Jan 2027)"]
+
+  (answer, date, outlook) = each(
+    ("Keep the existing readings", "1 Jan 2023", "Watch 44%"),
+    ("Replace them", "1 Jan 2027", "Won’t last 56%"),
+    ("Cancel", "1 Jan 2023", "Watch 44%"),
+  )
+  tab.click(answer)
+  expect tab.texts(css(".tube-fields small"))[0] == date and forecast(tab).join(" ") == outlook
 }
