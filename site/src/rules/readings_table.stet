@@ -142,6 +142,19 @@ pub fn imported(job: Job, inspection: Inspection, results: Results, answer: Answ
     }
   }
 
+  // Unless someone agreed to replace it, an earlier reading keeps its loss, its date and its rate.
+  claim if succeeds {
+    every id: TubeId {
+      (before, after) = (job.record(id).readings, result.record(id).readings)
+      is_agreed = inspection == :earlier and answer is :replace(agreed) and agreed.any(it => it.id == id)
+      if before.earlier is not none and not is_agreed {
+        after.earlier == before.earlier
+          and after.date_of(:earlier, job.schedule) == before.date_of(:earlier, job.schedule)
+          and after.kept_rate == before.kept_rate
+      }
+    }
+  }
+
   // It asks just when a reading would fall that hasn't been answered for.
   spec falls = lowerings_of(job, inspection, results.losses)
   claim fails == match answer {
