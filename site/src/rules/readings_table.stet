@@ -1,6 +1,7 @@
 // Reads an inspection's results from a table of row, tube and wall loss.
 import csv
 import fields
+import time { Date }
 import ./heading { names_row_tube_and_loss }
 import ./job { Job, is_at_least }
 import ./layout { Layout, TubeId }
@@ -118,14 +119,14 @@ fn read_line(cells: [Text], layout: Layout) -> (TubeId, Loss?) {
   (id, if loss_cell == obstruction_code { none } else { read_loss(loss_cell) })
 }
 
-// A reading that an import would lower, or erase.
-pub data Lowering { id: TubeId, from: Loss, to: Loss? }
-pub Lowering is fields.Fields
+// A reading that an import may only replace with consent. `taken` is the date that it has now.
+pub data Overwrite { id: TubeId, from: Loss, taken: Date, to: Loss? }
+pub Overwrite is fields.Fields
 
 // What the person has said about those. To replace some is no consent to replace any other.
-pub type Answer = unasked | keep_deeper | replace(List<Lowering>)
+pub type Answer = unasked | keep | replace(List<Overwrite>)
 
-pub data NeedsAnswer { lowerings: List<Lowering> }
+pub data NeedsAnswer { overwrites: List<Overwrite> }
 
 pub fn imported(job: Job, inspection: Inspection, results: Results, answer: Answer) -> Job {
   // No reading of either inspection is lowered or erased, unless that very change was agreed to.
@@ -133,34 +134,39 @@ pub fn imported(job: Job, inspection: Inspection, results: Results, answer: Answ
     every id: TubeId {
       every which: Inspection {
         to = result.record(id).readings.at(which)
+        taken = job.record(id).readings.date_of(which, job.schedule)
         if job.record(id).readings.at(which) is some(from) and not is_at_least(to, from) {
           which == inspection
             and answer is :replace(agreed)
-            and agreed.has(Lowering { id, from, to })
+            and agreed.has(Overwrite { id, from, taken, to })
         }
       }
     }
   }
 
-  // Unless someone agreed to replace it, an earlier reading keeps its loss, its date and its rate.
+  // Nor does an earlier reading lose its value, its date or its rate in any other way.
   claim if succeeds {
     every id: TubeId {
       (before, after) = (job.record(id).readings, result.record(id).readings)
-      is_agreed = inspection == :earlier and answer is :replace(agreed) and agreed.any(it => it.id == id)
+      taken = before.date_of(:earlier, job.schedule)
+      is_agreed = inspection == :earlier
+        and answer is :replace(agreed)
+        and before.earlier is some(from)
+        and agreed.has(Overwrite { id, from, taken, to: after.earlier })
       if before.earlier is not none and not is_agreed {
         after.earlier == before.earlier
-          and after.date_of(:earlier, job.schedule) == before.date_of(:earlier, job.schedule)
+          and after.date_of(:earlier, job.schedule) == taken
           and after.kept_rate == before.kept_rate
       }
     }
   }
 
-  // It asks just when a reading would fall that hasn't been answered for.
-  spec falls = lowerings_of(job, inspection, results.losses)
+  // It asks just when there's an overwrite that hasn't been answered for.
+  spec asked = overwrites_of(job, inspection, results.losses)
   claim fails == match answer {
-    :unasked => not falls.is_empty()
-    :keep_deeper => false
-    :replace(agreed) => not falls.all(fall => agreed.has(fall))
+    :unasked => not asked.is_empty()
+    :keep => false
+    :replace(agreed) => not asked.all(it => agreed.has(it))
   }
 
   // A reading that's kept is left just as it was, and every other result is imported.
@@ -168,7 +174,7 @@ pub fn imported(job: Job, inspection: Inspection, results: Results, answer: Answ
     every id in job.layout.ids() {
       before = job.record(id)
       measured = match results.losses.get(id) {
-        some(loss) if answer != :keep_deeper or is_at_least(loss, before.readings.at(inspection)) =>
+        some(loss) if answer != :keep or not needs_consent(job, inspection, id, loss) =>
           before.marked(:reading(inspection, loss), job.schedule)
         else => before
       }
@@ -182,13 +188,13 @@ pub fn imported(job: Job, inspection: Inspection, results: Results, answer: Answ
 
   claim if succeeds { identical(result, Job { ..job, records: result.records }) }
 
-  lowerings = lowerings_of(job, inspection, results.losses)
+  overwrites = overwrites_of(job, inspection, results.losses)
   var taken = copy results.losses
   match answer {
-    :unasked => if not lowerings.is_empty() { fail NeedsAnswer { lowerings } }
-    :keep_deeper => taken.retain((id, loss) => lowering_of(job, inspection, id, loss) is none)
-    :replace(agreed) => if not lowerings.all(it => agreed.has(it)) {
-      fail NeedsAnswer { lowerings }
+    :unasked => if not overwrites.is_empty() { fail NeedsAnswer { overwrites } }
+    :keep => taken.retain((id, loss) => overwrite_of(job, inspection, id, loss) is none)
+    :replace(agreed) => if not overwrites.all(it => agreed.has(it)) {
+      fail NeedsAnswer { overwrites }
     }
   }
 
@@ -197,20 +203,37 @@ pub fn imported(job: Job, inspection: Inspection, results: Results, answer: Answ
   next
 }
 
-pub fn lowerings_of(job: Job, inspection: Inspection, results: Losses) -> List<Lowering> {
-  claim every it: Lowering {
+pub fn overwrites_of(job: Job, inspection: Inspection, results: Losses) -> List<Overwrite> {
+  claim every it: Overwrite {
     result.has(it)
       == (job.record(it.id).readings.at(inspection) == it.from
+        and job.record(it.id).readings.date_of(inspection, job.schedule) == it.taken
         and results.get(it.id) == some(it.to)
-        and not is_at_least(it.to, it.from))
+        and needs_consent(job, inspection, it.id, it.to))
   }
 
-  job.layout.ids().filter_map(id => lowering_of(job, inspection, id, try results.get(id)))
+  job.layout.ids().filter_map(id => overwrite_of(job, inspection, id, try results.get(id)))
 }
 
-fn lowering_of(job: Job, inspection: Inspection, id: TubeId, to: Loss?) -> Lowering? {
-  from = try job.record(id).readings.at(inspection)
-  if (to else -1) < from { Lowering { id, from, to } } else { none }
+// A deeper latest reading can only count against a tube. A deeper or a later earlier one makes its
+// wear look slower, so any change to that is asked about.
+fn overwrite_of(job: Job, inspection: Inspection, id: TubeId, to: Loss?) -> Overwrite? {
+  readings = job.record(id).readings
+  from = try readings.at(inspection)
+  is_harmless = match inspection {
+    :earlier => readings.has_earlier(to, job.schedule)
+    :latest => (to else -1) >= from
+  }
+
+  if is_harmless { return none }
+  Overwrite { id, from, taken: readings.date_of(inspection, job.schedule), to }
+}
+
+spec fn needs_consent(job: Job, inspection: Inspection, id: TubeId, to: Loss?) -> Bool {
+  readings = job.record(id).readings
+  from = readings.at(inspection) else return false
+  is_redated = readings.kept_from is some(taken) and taken != job.schedule.earlier
+  not is_at_least(to, from) or (inspection == :earlier and (to != from or is_redated))
 }
 
 fn with_results(take job: Job, inspection: Inspection, results: Losses) -> Job {

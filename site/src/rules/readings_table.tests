@@ -1,4 +1,4 @@
-import ./fixtures { blank_job, id, measure, obstructed }
+import ./fixtures { blank_job, four_years_on, id, job_with_4_4, measure, new_year, obstructed }
 
 fn listed(text: Str) -> List<Text> {
   read_results(text, blank_job().layout).losses
@@ -121,12 +121,17 @@ test "whatever a tube had and its lines say, it's obstructed just when the READM
 
   cells = [first] + rest[..min(2, rest.size)]
   results = read_results(cells.map(cell => "1,1,{cell.text}").join("\n"), job.layout)
-  falls = lowerings_of(job, inspection, results.losses)
-  answer: Answer = if is_replaced { :replace(falls) } else { :keep_deeper }
+  overwrites = overwrites_of(job, inspection, results.losses)
+  answer: Answer = if is_replaced { :replace(overwrites) } else { :keep }
   after = imported(job, inspection, results, answer).record(id(1, 1)).readings
 
   losses = cells.filter_map(cell => cell.loss)
-  kept = (losses + [had].filter_map(cell => cell.loss)).max()
+  kept = if inspection == :earlier and had.loss is not none {
+    had.loss
+  } else {
+    (losses + [had].filter_map(cell => cell.loss)).max()
+  }
+
   expect after.at(inspection) == if is_replaced { losses.max() } else { kept }
   expect after.is_obstructed
     == if inspection == :earlier {
@@ -134,6 +139,17 @@ test "whatever a tube had and its lines say, it's obstructed just when the READM
     } else {
       after.latest is none and (had == :obs or cells.has(:obs))
     }
+}
+
+test "a kept reading that has the earlier inspection's date is repeated without a question" {
+  missed = four_years_on(four_years_on(job_with_4_4(0, 24)))
+  results = read_results("4,4,24", missed.layout)
+  expect imported(missed, :earlier, results, :unasked) fails NeedsAnswer { .. }
+
+  var described = missed.setup()
+  described.schedule.earlier = new_year(2027)
+  job = imported(missed.revised(described), :earlier, results, :unasked)
+  expect job.record(id(4, 4)).readings.kept_rate?.gain == 24
 }
 
 test "a line that names a tube isn't skipped as a heading" {

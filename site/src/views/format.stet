@@ -20,6 +20,10 @@ pub fn due(date: Date?, verdict: Verdict) -> Text {
 
 pub fn loss(percent: Loss?) -> Text { "{percent else return "—"}%" }
 
+pub fn dated_loss(percent: Loss?, taken: Date?) -> Text {
+  "{loss(percent)} ({day(taken else return loss(percent))})"
+}
+
 pub fn velocity(flow: Flow?, pass: Int) -> Text {
   speed = (flow else return "No flow").passes[pass - 1]
   "{speed.velocity.to_fixed(2)} m/s ({rise(speed.speedup)})"

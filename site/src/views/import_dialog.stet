@@ -1,11 +1,12 @@
 // The form that takes an inspection's results from a file or the clipboard.
+import time { Date }
 import uploads
 import extra/data_table { column }
 import widgets/dialog
 import widgets/toasts
 import ../rules/problem { Problem }
 import ../rules/readings_table {
-  Answer, Lowering, NeedsAnswer, imported, lowerings_of, read_results,
+  Answer, Overwrite, NeedsAnswer, imported, overwrites_of, read_results,
 }
 import ../rules/wear { Inspection }
 import ../viewpoint
@@ -18,7 +19,7 @@ pub view ImportDialog(on.close) {
   var inspection: Inspection = if viewpoint.layer == :earlier { :earlier } else { :latest }
   var text = ""
   var problem: Text? = none
-  var question: List<Lowering>? = none
+  var question: List<Overwrite>? = none
 
   fn load(file: File) {
     loaded = await Files.read_text(file)
@@ -35,22 +36,28 @@ pub view ImportDialog(on.close) {
     results = read_results(@text, @opened_on.layout)
     workspace.change_job(@opened_on, job => imported(job, @inspection, results, answer))
     viewpoint.show_layer(if @inspection == :earlier { :earlier } else { :latest })
-    kept = lowerings_of(workspace.saved_job, @inspection, results.losses).size
-    toasts.show(summary(results.losses.size - kept, kept), kind: :success)
+    kept = overwrites_of(workspace.saved_job, @inspection, results.losses).size
+    toasts.show(summary(results.losses.size - kept, kept, @inspection), kind: :success)
     on.close()
   }
 
   fn submit(answer: Answer) {
     take_results(answer) catch error {
       match error {
-        NeedsAnswer(needed) => @question = needed.lowerings
+        NeedsAnswer(needed) => @question = needed.overwrites
         Problem(refusal) => (@question, @problem) = (none, refusal.message)
       }
     }
   }
 
-  if @question is some(lowerings) {
-    <Question lowerings={lowerings} on.answer={submit(value)} on.close={on.close()}/>
+  if @question is some(overwrites) {
+    <Question
+      overwrites={overwrites}
+      inspection={@inspection}
+      date={@opened_on.schedule.date_of(@inspection)}
+      on.answer={submit(value)}
+      on.close={on.close()}
+    />
     return
   }
 
@@ -93,10 +100,17 @@ pub view ImportDialog(on.close) {
   </dialog.AlertDialog>
 }
 
-fn summary(taken: Int, kept: Int) -> Text {
+// Which readings an import keeps by default.
+table kept_kind(inspection: Inspection) -> Str {
+  :earlier => "existing"
+  :latest  => "deeper"
+}
+
+fn summary(taken: Int, kept: Int, inspection: Inspection) -> Text {
   start = "Imported the results for {taken.with_noun("tube", "tubes")}"
   if kept == 0 { return "{start}." }
-  "{start}, and kept {kept.with_noun("deeper reading", "deeper readings")}."
+  kind = kept_kind(inspection)
+  "{start}, and kept {kept.with_noun("{kind} reading", "{kind} readings")}."
 }
 
 live columns = [
@@ -105,33 +119,60 @@ live columns = [
   column("to", "New", sortable: false),
 ]
 
-view Question(lowerings: List<Lowering>, on.answer: Answer, on.close) {
-  live table = data_table.table(lowerings, it => it.id.label(), @columns, whole_list)
+fn heading(count: Int, inspection: Inspection) -> Text {
+  match inspection {
+    :earlier => "This import would change {count.with_noun("earlier reading", "earlier readings")}"
+    :latest => "This import would lower or erase {count.with_noun("reading", "readings")}"
+  }
+}
 
-  <dialog.AlertDialog aria-label="Lower these readings?" on.close={on.close()}>
-    <form on.submit={on.answer(:keep_deeper)}>
-      <h2>"This import would lower or erase {lowerings.size.with_noun("reading", "readings")}"</h2>
+// `date` is the one that the new readings would have.
+view Question(
+  overwrites: List<Overwrite>,
+  inspection: Inspection,
+  date: Date,
+  on.answer: Answer,
+  on.close,
+) {
+  live table = data_table.table(overwrites, it => it.id.label(), @columns, whole_list)
+
+  <dialog.AlertDialog
+    aria-label={
+      if inspection == :earlier { "Change these readings?" } else { "Lower these readings?" }
+    }
+    on.close={on.close()}
+  >
+    <form on.submit={on.answer(:keep)}>
+      <h2>{heading(overwrites.size, inspection)}</h2>
       <p class="muted">
         "Keep them or replace them. Either way, the rest of the table is imported."
       </p>
       <data_table.Table
         table={@table}
-        label="Readings that would fall"
+        label={
+          if inspection == :earlier {
+            "Readings that would change"
+          } else {
+            "Readings that would fall"
+          }
+        }
         cards={false}
         style.max-height="40vh"
       >
-        view cell(lowering, field) {
+        view cell(overwrite, field) {
+          is_redated = overwrite.taken != date
           match field {
-            "tube" => "{lowering.id.label()}"
-            "from" => "{format.loss(lowering.from)}"
-            else => if lowering.to is none { "None" } else { "{format.loss(lowering.to)}" }
+            "tube" => "{overwrite.id.label()}"
+            "from" => "{format.dated_loss(overwrite.from, if is_redated { overwrite.taken } else { none })}"
+            _ if overwrite.to is none => "None"
+            else => "{format.dated_loss(overwrite.to, if is_redated { date } else { none })}"
           }
         }
       </data_table.Table>
       <footer>
         <button type="button" on.click={on.close()}>"Cancel"</button>
-        <button type="button" on.click={on.answer(:replace(lowerings))}>"Replace them"</button>
-        <button class="primary" autofocus>"Keep the deeper readings"</button>
+        <button type="button" on.click={on.answer(:replace(overwrites))}>"Replace them"</button>
+        <button class="primary" autofocus>"Keep the {kept_kind(inspection)} readings"</button>
       </footer>
     </form>
   </dialog.AlertDialog>

@@ -142,6 +142,7 @@ test "the earlier map marks a kept reading, until it's painted or imported afres
     tab.click("Import readings…")
     tab.type("Readings", "1,3,25")
     tab.click("Import")
+    tab.click("Replace them")
   }
 
   expect dates(tab) == ["1 Jan 2027"] and tab.count(css(".kept-mark")) == 0

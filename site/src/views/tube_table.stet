@@ -62,10 +62,7 @@ pub fn cell_text(entry: Entry, field: Str) -> Text {
   match field {
     "number" => entry.number
     "pass" => "{entry.pass}"
-    "earlier" => match entry.kept_from {
-      some(taken) => "{format.loss(entry.earlier)} ({format.day(taken)})"
-      none => format.loss(entry.earlier)
-    }
+    "earlier" => format.dated_loss(entry.earlier, entry.kept_from)
     "latest" => format.loss(entry.latest)
     "at_shutdown" => format.loss(entry.at_shutdown)
     "due" => if entry.at_shutdown is none { "—" } else { format.due(entry.due, entry.verdict) }
