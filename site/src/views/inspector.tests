@@ -5,7 +5,8 @@ import ../driving {
   toggle_obstructed, tube, type_reading,
 }
 import ../rules/fixtures {
-  four_years_on, id, measure, sampled_job, short_sample_job, sound_job, three_tube_job,
+  four_years_on, id, job_with_4_4, measure, sampled_job, short_sample_job, sound_job,
+  three_tube_job,
 }
 
 with test_tabs
@@ -194,4 +195,22 @@ test "a tick doesn't erase a reading that another tab has just saved" {
   tab.store(:unsent, "job", json.encode(theirs), is_heard: false)
   tab.click("Obstructed")
   expect tab.value("Latest loss, %") == "80" and not tab.is_checked("Obstructed")
+}
+
+// Tube 4-4 has a 10% that was kept from 2023, and a latest 33%.
+fn open_kept_reading() -> BrowserTab {
+  var job = four_years_on(job_with_4_4(10, none))
+  job.mark([id(4, 4)], :reading(:latest, 33))
+  tab = open_job(job)
+  tab.click("Show tube 4-4")
+  expect dates(tab)[0] == "1 Jan 2023" and forecast(tab) == ["Watch", "44%"]
+  tab
+}
+
+test "a kept reading that's typed again takes the earlier inspection's date" {
+  tab = open_kept_reading()
+  tab.type("Earlier loss, %", "")
+  tab.type("Earlier loss, %", "10")
+  tab.press(each("enter", "tab"))
+  expect dates(tab)[0] == "1 Jan 2027" and forecast(tab) == ["Won’t last", "56%"]
 }
