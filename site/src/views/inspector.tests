@@ -8,6 +8,8 @@ import ../rules/fixtures {
   four_years_on, id, job_with_4_4, measure, sampled_job, short_sample_job, sound_job,
   three_tube_job,
 }
+import ../rules/job { Job }
+import ../rules/wear { Loss }
 
 with test_tabs
 
@@ -198,10 +200,14 @@ test "a tick doesn't erase a reading that another tab has just saved" {
 }
 
 // Tube 4-4 has a 10% that was kept from 2023, and a latest 33%.
-fn open_kept_reading() -> BrowserTab {
+fn kept_reading_job() -> Job {
   var job = four_years_on(job_with_4_4(10, none))
   job.mark([id(4, 4)], :reading(:latest, 33))
-  tab = open_job(job)
+  job
+}
+
+fn open_kept_reading() -> BrowserTab {
+  tab = open_job(kept_reading_job())
   tab.click("Show tube 4-4")
   expect dates(tab)[0] == "1 Jan 2023" and forecast(tab) == ["Watch", "44%"]
   tab
@@ -213,4 +219,43 @@ test "a kept reading that's typed again takes the earlier inspection's date" {
   tab.type("Earlier loss, %", "10")
   tab.press(each("enter", "tab"))
   expect dates(tab)[0] == "1 Jan 2027" and forecast(tab) == ["Won’t last", "56%"]
+}
+
+table Typing | text: Str? | loss: Loss? | is_entered: Bool {
+  nothing    | none       | none        | false
+  refused    | "10.5"     | none        | false
+  same       | "10"       | 10          | true
+  other      | "11"       | 11          | true
+  blank      | ""         | none        | true
+}
+
+type Leaving = enter | tab | click_map | tap_map | click_button
+
+test "however a field is left, what was typed counts as painting it would, and nothing else does" {
+  set_time_limit(240s)
+  tab = open_kept_reading()
+  leaving = each(Leaving.all)
+  for typing in Typing.all {
+    tab.click("Show tube 4-4")
+    tab.focus("Earlier loss, %")
+    if typing.text is some(text) { tab.type("Earlier loss, %", text) }
+    match leaving {
+      :enter => tab.press("enter")
+      :tab => tab.press("tab")
+      :click_map => tab.click(tube("1-1"))
+      :tap_map => tab.tap(tube("1-1"))
+      :click_button => tab.click("Show tube 1-1")
+    }
+
+    var expected = kept_reading_job()
+    if typing.is_entered { expected.mark([id(4, 4)], :reading(:earlier, typing.loss)) }
+    expect tab.stored(:unsent, "job") == json.encode(expected)
+
+    // It's one step to undo, and isn't entered again by the next pass through the field.
+    if typing.is_entered { tab.click("Undo") }
+    tab.click("Show tube 4-4")
+    tab.press_in("Earlier loss, %", "tab")
+    expect dates(tab)[0] == "1 Jan 2023" and tab.is_disabled("Undo")
+    wait(1s)
+  }
 }
