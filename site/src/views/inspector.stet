@@ -1,8 +1,9 @@
 // The selected tube, with fields for its exact readings.
+import browser
 import ../rules/job { Plug }
 import ../rules/outlook { Outlook, caveat_of, outlook_of }
 import ../rules/survey { Tube }
-import ../rules/wear { Inspection, Verdict }
+import ../rules/wear { Inspection, Loss, Verdict }
 import ../viewpoint
 import ../workspace
 import ./format
@@ -37,22 +38,7 @@ view Details(tube: Tube) {
     <VerdictBadge verdict={tube.verdict}/>
   </header>
   <div class="tube-fields">
-    for inspection in Inspection.all {
-      <div>
-        <label>
-          "{inspection.label} loss, %"
-          <input
-            inputmode="numeric"
-            placeholder="None"
-            value={tube.readings.at(inspection)}
-            on.change={workspace.mark_tubes([tube.id], :reading(inspection, value))}
-          />
-        </label>
-        if tube.readings.at(inspection) is not none {
-          <small>{format.day(tube.readings.date_of(inspection, job.schedule))}</small>
-        }
-      </div>
-    }
+    for inspection in Inspection.all { <ReadingField tube={tube} inspection={inspection}/> }
     <label>
       "State"
       <select value={tube.plug} on.change={workspace.set_plug(tube.id, value)}>
@@ -64,6 +50,51 @@ view Details(tube: Tube) {
   <WearChart tube={tube} schedule={job.schedule} limit={job.limits.wall_loss}/>
   if outlook_of(tube, job) is some(outlook) { <Figures outlook={outlook} verdict={tube.verdict}/> }
   if caveat_of(tube, job.first_readings) is some(caveat) { <small class="caveat">{caveat}</small> }
+}
+
+view ReadingField(tube: Tube, inspection: Inspection) {
+  var is_typed = false
+  live reading = tube.readings.at(inspection)
+
+  fn enter(loss: Loss?) {
+    @is_typed = false
+    workspace.mark_tubes([tube.id], :reading(inspection, loss))
+  }
+
+  // A browser reports no change if the same text is typed again, yet that can redate a reading.
+  fn finish_typing(text: Str) {
+    if @is_typed and @reading is some(loss) and text == "{loss}" { enter(loss) }
+    @is_typed = false
+  }
+
+  fn listen(field: HTMLInputElement) {
+    // An `on.input` would stop the field from waiting for its `on.change`.
+    field.on_input(_ => @is_typed = true)
+
+    // A press on the map can take the field away before it has lost the focus.
+    window.on_pointerdown(
+      press => if press.target?.as<HTMLInputElement>() is none { finish_typing(field.value) },
+      capture: true,
+    )
+  }
+
+  <div>
+    <label>
+      "{inspection.label} loss, %"
+      <input
+        inputmode="numeric"
+        placeholder="None"
+        value={@reading}
+        on.mount={listen(element)}
+        on.change={enter(value)}
+        on.keydown.enter={finish_typing(value)}
+        on.blur={finish_typing(value)}
+      />
+    </label>
+    if @reading is not none {
+      <small>{format.day(tube.readings.date_of(inspection, workspace.job.schedule))}</small>
+    }
+  </div>
 }
 
 view ObstructedBox(tube: Tube) {

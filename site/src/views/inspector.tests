@@ -244,7 +244,7 @@ test "however a field is left, what was typed counts as painting it would, and n
       :tab => tab.press("tab")
       :click_map => tab.click(tube("1-1"))
       :tap_map => tab.tap(tube("1-1"))
-      :click_button => tab.click("Show tube 1-1")
+      :click_button => tab.click("Latest inspection")
     }
 
     var expected = kept_reading_job()
