@@ -2,6 +2,7 @@
 import json
 import test_tabs { BrowserTab, css, open_tab }
 import ./rules/job { Job }
+import ./views/format { loss }
 
 pub fn open_job(job: Job) -> BrowserTab {
   tab = open_tab("/")
@@ -75,4 +76,17 @@ pub fn import_lines(tab: BrowserTab, lines: Str) {
   pick(tab, "Import readings…")
   tab.type("Readings", lines)
   tab.click("Import")
+}
+
+pub fn saved_job(tab: BrowserTab) -> Job {
+  json.decode<Job>(tab.stored(:unsent, "job") else panic("a job has been saved"))
+}
+
+// Each tube whose saved record isn't as it was in this job, with its latest loss and its plug.
+pub fn changes_since(tab: BrowserTab, before: Job) -> List<Text> {
+  after = saved_job(tab)
+  after.layout.ids().filter(id => after.record(id) != before.record(id)).map(id => {
+    record = after.record(id)
+    "{id.label()} {loss(record.readings.latest)} {record.plug.name}"
+  })
 }

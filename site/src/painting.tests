@@ -1,6 +1,7 @@
 import test_tabs { BrowserTab, css, open_tab, wait }
-import ./driving { classes, face, open_job, tube }
+import ./driving { changes_since, classes, face, import_lines, open_job, saved_job, tube }
 import ./rules/fixtures { blank_job, sound_job }
+import ./rules/round_layout { round_layout }
 
 with test_tabs
 
@@ -121,4 +122,44 @@ test "a tap selects its tube on a zoomed map" {
   wait(1s)
   tab.tap(tube("3-7"))
   expect tab.texts(css(".inspector h2")) == ["Tube 3-7 in pass 2"]
+}
+
+test "a click just after typing a reading goes to the tube that was under the pointer" {
+  set_time_limit(120s)
+  tab = open_tab("/")
+  tab.resize(1366, 768)
+  import_lines(tab, "6,10,OBS")
+  before = saved_job(tab)
+  tab.click(tube("6-10"))
+  (in_hand, clicked, changes) =
+    each(("Paint loss", "22-2", "6-10 4% open, 22-2 20% open"), ("Select", "27-3", "6-10 4% open"))
+  tab.click(in_hand)
+  tab.type("Latest loss, %", "4")
+  tab.hover(tube(clicked))
+  tab.pointer_down()
+  tab.pointer_up()
+  expect changes_since(tab, before).join(", ") == changes
+  expect tab.has_text(css(".inspector h2"), "Tube {clicked} in")
+}
+
+test "a level stroke stays in its row, though it makes the first cluster" {
+  set_time_limit(120s)
+  job = blank_job().with_layout(round_layout(20, :two_stacked))
+  tab = open_job(job)
+  tab.resize(1366, 768)
+  tab.click("Plugging plan")
+  tab.click("Record old plug")
+
+  // These are measured from the stage, which stays still whatever the map does.
+  stage = tab.bounding_box(css(".stage"))
+  (from, to) = (tab.bounding_box(tube("22-1")), tab.bounding_box(tube("22-6")))
+  tab.hover(tube("22-1"))
+  tab.pointer_down()
+  for step in 1..=10 {
+    x = from.x + from.width / 2.0 + (to.x - from.x) * F64(step) / 10.0
+    tab.point_at(css(".stage"), x - stage.x, from.y + from.height / 2.0 - stage.y)
+  }
+
+  tab.pointer_up()
+  expect changes_since(tab, job) == [1, 2, 3, 4, 5, 6].map(number => "22-{number} — existing")
 }
