@@ -1,7 +1,9 @@
-import test_tabs { BrowserTab, css, open_tab, wait }
+import json
+import test_tabs { BoundingBox, BrowserTab, css, open_tab, wait }
 import ../driving { classes, face, import_lines, open_job, tube }
-import ../rules/fixtures { blank_job, id, obstructed, sound_job }
+import ../rules/fixtures { blank_job, four_years_on, id, measure, obstructed, sound_job }
 import ../rules/layout { Layout }
+import ../viewpoint { Layer }
 
 with test_tabs
 
@@ -124,4 +126,54 @@ test "only the latest inspection's map and its key have the mark for an obstruct
 
   import_lines(tab, "1,1,NDD\n1,2,NDD")
   expect tab.count(css(".obstructed-mark")) == 0
+}
+
+test "the map's place depends on the window, and not on what's recorded or which layer shows" {
+  set_time_limit(240s)
+  bare = blank_job().with_layout(Layout { rows: [4, 4] })
+
+  // This has every entry that a key can have: an older reading, an obstruction and a cluster.
+  var marked = copy bare
+  measure(edit marked, [id(1, 1)], 10, none)
+  marked.mark([id(2, 1), id(2, 2), id(2, 3)], :plug(:existing))
+  marked = obstructed(four_years_on(marked), [id(1, 2)])
+
+  tab = open_job(bare)
+  var places = Map<Int, BoundingBox>()
+  for job in [bare, marked] {
+    tab.store(:unsent, "job", json.encode(job))
+    for layer in Layer.all {
+      tab.click(layer.label)
+      for width in [320, 700, 701, 800, 900, 1050, 1051, 1180, 1280, 1366, 1440, 1600, 1920] {
+        tab.resize(width, 768)
+        place = tab.bounding_box(css("#map"))
+        expect (width, places.get_or_insert(width, place)) == (width, place)
+
+        // Keeping the map still mustn't cost the key its last line.
+        last = tab.bounding_box(css(".stage .legend li:last-child"))
+        key = tab.bounding_box(css(".stage .legend"))
+        expect last.y + last.height <= key.y + key.height
+      }
+    }
+  }
+}
+
+test "a page that's scrolled stays still as a reading changes what's below the map" {
+  set_time_limit(240s)
+  (width, height, scroll) =
+    each((390, 1100, 400.0), (900, 1200, 900.0), (1400, 1500, 5000.0), (600, 2500, 5000.0))
+  var job = sound_job().with_layout(Layout { rows: [3] })
+  measure(edit job, [id(1, 1), id(1, 2)], 10, 30)
+  tab = open_job(job)
+  tab.resize(width, height)
+  tab.click(tube("1-3"))
+  tab.scroll_by(css(".top-bar"), 0.0, scroll)
+  for typed in ["", "60", "6"] {
+    tab.type("Latest loss, %", typed)
+    wait(1s)
+    before = tab.bounding_box(css("#map"))
+    tab.press("enter")
+    wait(1s)
+    expect tab.bounding_box(css("#map")) == before
+  }
 }
