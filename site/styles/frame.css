@@ -23,7 +23,15 @@
   font-weight: 600;
 }
 
-.workbench { display: grid; grid-template-columns: minmax(0, 1fr) 25rem; }
+/* The panels below the map change size with each mark, and that mustn't scroll the page. So the
+   browser isn't to follow them, and there's always a whole window's height under the map. */
+.workbench {
+  display: grid;
+  grid-template-columns: minmax(0, 1fr) 25rem;
+  align-content: start;
+  min-height: calc(100dvh + max(100dvh, 50rem));
+  overflow-anchor: none;
+}
 
 @media (max-width: 850px) {
   .top-bar { flex-wrap: wrap; justify-content: space-between; gap: 0.4rem 0; padding-inline: 0.5rem; }

@@ -11,6 +11,7 @@
 .stage [role="tablist"] { margin: 0; padding: 0.25rem 1rem 0; }
 
 .stage-body {
+  container-type: inline-size;
   display: grid;
   grid-template: minmax(0, 1fr) auto / 13rem minmax(0, 1fr);
   margin: 0;
@@ -72,14 +73,30 @@
 #map { width: min(100cqw, 100cqh); height: min(100cqw, 100cqh); margin: auto; outline: none; }
 #map:focus-visible .flange { stroke: #4de3ff; }
 
-.stage .legend { padding: 0.25rem 1rem 0.75rem; }
+/* The key's entries come and go with the marks. Its height goes only by the window's width, and
+   has room for them all, so that the map never moves under the pointer. */
+.stage .legend {
+  --lines: 3;
+  align-content: start;
+  height: calc(var(--lines) * 1.45rem + 0.8rem);
+  padding: 0.25rem 1rem 0.75rem;
+  overflow-y: auto;
+}
+
+@container (min-width: 48rem) {
+  .stage .legend { --lines: 2; }
+}
+
+@container (min-width: 73rem) {
+  .stage .legend { --lines: 1; }
+}
 
 @media (max-width: 700px) {
   .stage { height: auto; min-height: 0; }
   .stage [role="tab"] { flex: 1; height: auto; padding: 0.4rem 0; white-space: normal; }
   .stage-body { display: flex; flex-direction: column; }
   .map-frame { order: -2; aspect-ratio: 1; }
-  .stage .legend { order: -1; }
+  .stage .legend { order: -1; height: auto; }
   .tools { grid-template-columns: 1fr 1fr; }
   .tools h2 { grid-column: span 2; }
 }

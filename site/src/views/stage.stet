@@ -8,9 +8,6 @@ import ./legend { Legend }
 import ./map { FramedMap }
 import ./toolbox { Toolbox }
 
-// This waits for a stroke to end, since a key that lost a line would move the map under the brush.
-live has_obstructed = workspace.saved_tubes.any(tube => tube.readings.is_obstructed)
-
 pub view Stage() {
   <section class="stage dark" aria-label="Map">
     <tabs.Tabs
@@ -34,7 +31,7 @@ pub view Stage() {
         limit={workspace.job.limits.wall_loss}
         has_clusters={not viewpoint.clusters.is_empty()}
         has_probes={viewpoint.layer == :latest}
-        has_obstructed={viewpoint.layer == :latest and @has_obstructed}
+        has_obstructed={viewpoint.layer == :latest and workspace.tubes.any(tube => tube.readings.is_obstructed)}
         has_kept={
           viewpoint.layer == :earlier
             and workspace.tubes.any(tube => tube.readings.kept_from is not none)
