@@ -1,0 +1,1 @@
+// Keeps the rest of a double click or tap from acting on whatever the first half uncovered.

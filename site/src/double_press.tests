@@ -1,0 +1,98 @@
+import json
+import test_tabs { BoundingBox, BrowserTab, css, wait }
+import ./driving { import_lines, open_job, pick }
+import ./rules/fixtures { blank_job, measure }
+import ./rules/job { Job }
+import ./rules/layout { Layout }
+
+with test_tabs
+
+// One tube is uninspected, so the sample can be accepted.
+fn acceptable_job() -> Job {
+  var job = blank_job().with_layout(Layout { rows: List.filled(9, 9) })
+  job.limits.least_probed = 30
+  measure(edit job, job.layout.ids()[1..], 4, 6)
+  job
+}
+
+table Button    | label: Str {
+  import_lines  | "Import"
+  import_to_ask | "Import"
+  keep          | "Keep the deeper readings"
+  overwrite     | "Replace them"
+  cancel        | "Cancel"
+  save_setup    | "Save"
+  accept        | "Accept"
+  replace_job   | "Replace"
+  close_help    | "Close"
+  menu_item     | "Save job to a file"
+}
+
+fn bring_up(tab: BrowserTab, button: Button) {
+  match button {
+    :import_lines | :import_to_ask => {
+      pick(tab, "Import readings…")
+      tab.type("Readings", if button == :import_lines { "1,2,7" } else { "1,2,5" })
+    }
+    :keep | :overwrite | :cancel => import_lines(tab, "1,2,5")
+    :save_setup => tab.click("Setup")
+    :accept => {
+      tab.click("Accept the sample")
+      tab.type("Accepted by", "Ann")
+    }
+    :replace_job => pick(tab, "Open the sample")
+    :close_help => tab.click("Keys")
+    :menu_item => tab.click("File")
+  }
+}
+
+type Press = click | double_click | double_tap
+
+// The focus shows up a press on the map that fell between two tubes.
+data Outcome { saved: Text?, screen: Text, map: BoundingBox, is_map_focused: Bool }
+
+// The map is zoomed in, so that it's behind the button.
+fn outcome(tab: BrowserTab, tool: Str, button: Button, press: Press) -> Outcome {
+  tab.store(:unsent, "job", json.encode(acceptable_job()))
+  tab.reload()
+  for label in ["Zoom in", "Zoom in", "Latest inspection", tool] { tab.click(label) }
+  bring_up(tab, button)
+  wait(1s)
+  match press {
+    :click => tab.click(button.label)
+    :double_click => tab.double_click(button.label)
+    :double_tap => {
+      (at, page) = (tab.bounding_box(button.label), tab.bounding_box(css("html")))
+      tab.tap(button.label)
+      wait(100ms)
+      tab.finger_down(css("html"), at.x + at.width / 2.0 + 5.0, at.y + at.height / 2.0 - page.y)
+      tab.finger_up()
+    }
+  }
+
+  wait(1s)
+  Outcome {
+    saved: tab.stored(:unsent, "job"),
+    screen: tab.screen(),
+    map: tab.bounding_box(css("#map")),
+    is_map_focused: tab.is_focused(css("#map")),
+  }
+}
+
+fn expect_as_one_click(tool: Str, button: Button, press: Press) {
+  tab = open_job(acceptable_job())
+  tab.resize(1050, 900)
+  expect outcome(tab, tool, button, press) == outcome(tab, tool, button, :click)
+}
+
+test "a double click on any dialog's button, or a menu's, does just what one click does" {
+  set_time_limit(240s)
+  expect_as_one_click("Paint loss", each(Button.all), :double_click)
+}
+
+test "nor does it select a tube or zoom the map, and a double tap is the same" {
+  set_time_limit(240s)
+  (tool, press) =
+    each(("Select", Press.double_click), ("Select", :double_tap), ("Paint loss", :double_tap))
+  expect_as_one_click(tool, :import_lines, press)
+}
