@@ -5,6 +5,7 @@ import ./views/cluster_list { ClusterList }
 import ./views/probe_list { ProbeList }
 import ./views/tube_table { TubeTable }
 import ./commands
+import ./double_press
 import ./views/help { HelpDialog }
 import ./viewpoint
 import ./workspace
@@ -18,6 +19,7 @@ view Page() {
   <div
     class="app"
     id="top"
+    on.mount={double_press.listen()}
     on.keydown={commands.press(event)}
     class.previewing={viewpoint.is_previewing}
   >

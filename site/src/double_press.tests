@@ -1,6 +1,6 @@
 import json
 import test_tabs { BoundingBox, BrowserTab, css, wait }
-import ./driving { import_lines, open_job, pick }
+import ./driving { face, import_lines, open_job, pick, tube }
 import ./rules/fixtures { blank_job, measure }
 import ./rules/job { Job }
 import ./rules/layout { Layout }
@@ -46,6 +46,12 @@ fn bring_up(tab: BrowserTab, button: Button) {
   }
 }
 
+// A finger seldom comes down on the very same point twice.
+fn tap_beside(tab: BrowserTab, box: BoundingBox) {
+  tab.finger_down(css("html"), box.x + box.width / 2.0 + 5.0, box.y + box.height / 2.0)
+  tab.finger_up()
+}
+
 type Press = click | double_click | double_tap
 
 // The focus shows up a press on the map that fell between two tubes.
@@ -62,11 +68,10 @@ fn outcome(tab: BrowserTab, tool: Str, button: Button, press: Press) -> Outcome 
     :click => tab.click(button.label)
     :double_click => tab.double_click(button.label)
     :double_tap => {
-      (at, page) = (tab.bounding_box(button.label), tab.bounding_box(css("html")))
+      at = tab.bounding_box(button.label)
       tab.tap(button.label)
       wait(100ms)
-      tab.finger_down(css("html"), at.x + at.width / 2.0 + 5.0, at.y + at.height / 2.0 - page.y)
-      tab.finger_up()
+      tap_beside(tab, at)
     }
   }
 
@@ -95,4 +100,32 @@ test "nor does it select a tube or zoom the map, and a double tap is the same" {
   (tool, press) =
     each(("Select", Press.double_click), ("Select", :double_tap), ("Paint loss", :double_tap))
   expect_as_one_click(tool, :import_lines, press)
+}
+
+test "a separate click or tap in the same place marks, and so does a double click on the map" {
+  set_time_limit(120s)
+  tab = open_job(acceptable_job())
+  tab.resize(1050, 900)
+  for label in ["Zoom in", "Zoom in", "Latest inspection", "Paint loss"] { tab.click(label) }
+  bring_up(tab, :import_lines)
+  at = tab.bounding_box("Import")
+  match each(Press.all) {
+    :click => {
+      tab.double_click("Import")
+      tab.point_at(css("html"), at.x + at.width / 2.0, at.y + at.height / 2.0)
+      tab.pointer_down()
+      tab.pointer_up()
+    }
+    :double_tap => {
+      tab.tap("Import")
+      wait(1s)
+      tap_beside(tab, at)
+    }
+    :double_click => {
+      tab.click("Import")
+      tab.double_click(tube("5-5"))
+    }
+  }
+
+  expect tab.count(css("#map .tube text", text: "20")) == 1 and face(tab, "1-2") == "7"
 }

@@ -24,19 +24,27 @@ fn point_under(event: PointerEvent) -> Point {
 // would take that field away, with a reading that isn't yet saved.
 var touched_at: Point? = none
 
+// A mouse's press waits for `mousedown`, since only that says if it's the rest of a double click.
+var pressed_mouse: Int? = none
+
 fn select_at(point: Point) {
   if tube_at(workspace.tubes, point) is some(tube) { viewpoint.select(tube.id) }
 }
 
 fn hear_press(event: PointerEvent) {
+  @pressed_mouse = none
   if event.button != 0 { return }
 
   // The frame round the map would take a stroke for a pan.
   if painting.tool != :select { event.stop_propagation() }
-  point = point_under(event)
-  @touched_at = if event.touch or event.pen { point } else { none }
-  if @touched_at is none { select_at(point) }
-  painting.press(event.id, point)
+  @touched_at = if event.touch or event.pen { point_under(event) } else { none }
+  if @touched_at is some(point) { painting.press(event.id, point) } else { @pressed_mouse = event.id }
+}
+
+fn hear_mouse_down(event: PointerEvent) {
+  pointer = @pressed_mouse.take() else return
+  select_at(point_under(event))
+  painting.press(pointer, point_under(event))
 }
 
 // Returns false for a key that the map has no use for.
@@ -118,6 +126,7 @@ view WorkingMap(on.key) {
     class.has-brush={painting.tool != :select}
     on.keydown={if hear_key(event) { on.key() }}
     on.pointerdown={hear_press(event)}
+    on.mousedown={hear_mouse_down(event)}
     on.pointermove={
       @pointer_at = point_under(event)
       painting.move(event.id, point_under(event))
