@@ -1,5 +1,7 @@
 # Reviews
 
+Bugs 1 to 4 have since been fixed, and so have questions 1, 3 and 4. README.md says what holds today.
+
 ## 8 January 2027, at 4548433
 
 I drove the built page in Chromium, by mouse, keyboard and touch. I tried odd imports, odd numbers

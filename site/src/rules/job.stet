@@ -285,12 +285,12 @@ pub fn Job.at_next_inspection(self, described: Job) -> Job {
     }
   }
 
-  // A tube that missed the inspection keeps the very same line of wear.
+  // It keeps the very same line of wear, unless a date that it was measured by is changed.
   claim every id: TubeId {
     before = @record(id).readings
     if succeeds
         and described.layout.has(id)
-        and before.latest is none
+        and (before.latest is none or described.schedule.earlier == @schedule.latest)
         and described.schedule.installed == @schedule.installed {
       trend_of(result.record(id).readings, result.schedule, result.first_readings)
         == trend_of(before, @schedule, @first_readings)
