@@ -38,7 +38,11 @@ fn hear_press(event: PointerEvent) {
   // The frame round the map would take a stroke for a pan.
   if painting.tool != :select { event.stop_propagation() }
   @touched_at = if event.touch or event.pen { point_under(event) } else { none }
-  if @touched_at is some(point) { painting.press(event.id, point) } else { @pressed_mouse = event.id }
+  if @touched_at is some(point) {
+    painting.press(event.id, point)
+  } else {
+    @pressed_mouse = event.id
+  }
 }
 
 fn hear_mouse_down(event: PointerEvent) {

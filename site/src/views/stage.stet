@@ -31,7 +31,9 @@ pub view Stage() {
         limit={workspace.job.limits.wall_loss}
         has_clusters={not viewpoint.clusters.is_empty()}
         has_probes={viewpoint.layer == :latest}
-        has_obstructed={viewpoint.layer == :latest and workspace.tubes.any(tube => tube.readings.is_obstructed)}
+        has_obstructed={
+          viewpoint.layer == :latest and workspace.tubes.any(tube => tube.readings.is_obstructed)
+        }
         has_kept={
           viewpoint.layer == :earlier
             and workspace.tubes.any(tube => tube.readings.kept_from is not none)
