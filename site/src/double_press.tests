@@ -1,6 +1,7 @@
-import json
 import test_tabs { BoundingBox, BrowserTab, css, wait }
-import ./driving { face, import_lines, open_job, pick, tube }
+import ./driving {
+  begin_import, face, import_lines, open_job, pick, save_from_another_tab, saved_text, tube,
+}
 import ./rules/fixtures { blank_job, measure }
 import ./rules/job { Job }
 import ./rules/layout { Layout }
@@ -30,10 +31,8 @@ table Button    | label: Str {
 
 fn bring_up(tab: BrowserTab, button: Button) {
   match button {
-    :import_lines | :import_to_ask => {
-      pick(tab, "Import readings…")
-      tab.type("Readings", if button == :import_lines { "1,2,7" } else { "1,2,5" })
-    }
+    :import_lines => begin_import(tab, "1,2,7")
+    :import_to_ask => begin_import(tab, "1,2,5")
     :keep | :overwrite | :cancel => import_lines(tab, "1,2,5")
     :save_setup => tab.click("Setup")
     :accept => {
@@ -55,11 +54,11 @@ fn tap_beside(tab: BrowserTab, box: BoundingBox) {
 type Press = click | double_click | double_tap
 
 // The focus shows up a press on the map that fell between two tubes.
-data Outcome { saved: Text?, screen: Text, map: BoundingBox, is_map_focused: Bool }
+data Outcome { saved: Text, screen: Text, map: BoundingBox, is_map_focused: Bool }
 
 // The map is zoomed in, so that it's behind the button.
 fn outcome(tab: BrowserTab, tool: Str, button: Button, press: Press) -> Outcome {
-  tab.store(:unsent, "job", json.encode(acceptable_job()))
+  save_from_another_tab(tab, acceptable_job())
   tab.reload()
   for label in ["Zoom in", "Zoom in", "Latest inspection", tool] { tab.click(label) }
   bring_up(tab, button)
@@ -77,7 +76,7 @@ fn outcome(tab: BrowserTab, tool: Str, button: Button, press: Press) -> Outcome 
 
   wait(1s)
   Outcome {
-    saved: tab.stored(:unsent, "job"),
+    saved: saved_text(tab),
     screen: tab.screen(),
     map: tab.bounding_box(css("#map")),
     is_map_focused: tab.is_focused(css("#map")),

@@ -1,6 +1,8 @@
 import test_tabs { BrowserTab, css }
 import ./driving {
-  face, forecast, is_obstructed, open_job, pick, start_next_inspection, to_probe, toggle_obstructed,
+  face, forecast, is_obstructed, load_csv, open_import, open_job, open_job_file, pick,
+  reading_dates, reopen_from_file, replace_with_sample, roll_over, save_job_file, to_probe,
+  toggle_obstructed, type_reading,
 }
 import ./rules/fixtures { id, measure, sampled_job, short_sample_job, sound_job, three_tube_job }
 
@@ -17,15 +19,12 @@ fn open_planned_job() -> BrowserTab {
 
 test "a job that's saved to a file can be opened again" {
   tab = open_planned_job()
-  pick(tab, "Save job to a file")
-  [saved] = tab.downloads() else panic("there should be one download")
+  saved = save_job_file(tab)
   expect saved.name == "E-1 job.json"
 
-  pick(tab, "Open the sample")
-  tab.click("Replace")
+  replace_with_sample(tab)
   expect tab.texts(css("h1")) == ["E-2104 (sample)"]
-  tab.add_file(saved.name, "application/json", saved.body)
-  tab.type(css("#job-file"), saved.name)
+  open_job_file(tab, saved.body)
   expect tab.texts(css("h1")) == ["E-1"] and face(tab, "3-14") == "3-14"
 }
 
@@ -33,8 +32,7 @@ test "work isn't replaced without consent, or by a file that isn't a job" {
   tab = open_planned_job()
   pick(tab, "Open the sample")
   tab.click("Cancel")
-  tab.add_file("notes.json", "application/json", "[]".bytes)
-  tab.type(css("#job-file"), "notes.json")
+  open_job_file(tab, "[]", name: "notes.json")
   expect tab.is_visible("notes.json isn’t a job that this page can read.")
   expect tab.texts(css("h1")) == ["E-1"]
 }
@@ -47,29 +45,20 @@ test "the plugging list is exported for a spreadsheet" {
 
 test "a kept reading's date is in the saved file" {
   tab = open_job(three_tube_job())
-  start_next_inspection(tab, "2035-01-01")
-  pick(tab, "Save job to a file")
-  [saved] = tab.downloads() else panic("there should be one download")
-  pick(tab, "Open the sample")
-  tab.click("Replace")
-  tab.add_file(saved.name, "application/json", saved.body)
-  tab.type(css("#job-file"), saved.name)
+  roll_over(tab, "2035-01-01")
+  reopen_from_file(tab)
 
   tab.click("Show tube 1-2")
-  expect tab.texts(css(".tube-fields small")) == ["1 Jan 2027"]
+  expect reading_dates(tab) == ["1 Jan 2027"]
   tab.click("Show tube 1-3")
-  expect tab.texts(css(".tube-fields small")) == ["1 Jan 2023"]
+  expect reading_dates(tab) == ["1 Jan 2023"]
   expect forecast(tab) == ["Won’t last", "62%"]
 }
 
 test "the exported list's name says when the plan isn't ready" {
   tab = open_job(three_tube_job())
   pick(tab, "Export plugging list as CSV")
-  for (number, loss) in [("1-1", "6"), ("1-3", "26")] {
-    tab.click("Show tube {number}")
-    tab.type("Latest loss, %", loss)
-    tab.press("enter")
-  }
+  for (number, loss) in [("1-1", "6"), ("1-3", "26")] { type_reading(tab, number, "Latest", loss) }
 
   pick(tab, "Export plugging list as CSV")
   expect tab.downloads().map(file => file.name)
@@ -101,13 +90,8 @@ test "the least to probe and the choice for first readings survive a rollover an
   var job = sampled_job()
   job.first_readings = :since_new
   tab = open_job(job)
-  start_next_inspection(tab, "2035-01-01")
-  pick(tab, "Save job to a file")
-  [saved] = tab.downloads() else panic("there should be one download")
-  pick(tab, "Open the sample")
-  tab.click("Replace")
-  tab.add_file(saved.name, "application/json", saved.body)
-  tab.type(css("#job-file"), saved.name)
+  roll_over(tab, "2035-01-01")
+  reopen_from_file(tab)
 
   tab.click("Setup")
   expect tab.value("Least to probe in a pass, %") == "30"
@@ -122,9 +106,8 @@ test "the tubes to probe are exported, and can be imported once they're filled i
   expect exported.name == "E-9 tubes to probe.csv"
   expect exported.text().lines() == ["Row,Tube,Wall loss %", "3,1,", "3,4,"]
 
-  pick(tab, "Import readings…")
-  tab.add_file(exported.name, "text/csv", exported.text().replace(",\r\n", ",NDD\r\n").bytes)
-  tab.type(css("dialog input[type=file]"), exported.name)
+  open_import(tab)
+  load_csv(tab, exported.text().replace(",\r\n", ",NDD\r\n"))
   tab.click("Import")
   expect face(tab, "3-4") == "0" and tab.is_visible("Nothing’s left to probe.")
 }
@@ -135,13 +118,11 @@ test "an obstruction survives a reload and a file, but not the next inspection" 
   tab.reload()
   expect is_obstructed(tab, "3-1")
 
-  pick(tab, "Save job to a file")
-  [saved] = tab.downloads() else panic("there should be one download")
-  start_next_inspection(tab, "2035-01-01")
+  saved = save_job_file(tab)
+  roll_over(tab, "2035-01-01")
   expect not is_obstructed(tab, "3-1")
 
-  tab.add_file(saved.name, "application/json", saved.body)
-  tab.type(css("#job-file"), saved.name)
+  open_job_file(tab, saved.body)
   tab.click("Replace")
   expect is_obstructed(tab, "3-1")
 }

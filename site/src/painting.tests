@@ -1,5 +1,7 @@
 import test_tabs { BrowserTab, css, open_tab, wait }
-import ./driving { changes_since, classes, face, import_lines, open_job, pick, saved_job, tube }
+import ./driving {
+  begin_import, changes_since, classes, face, import_lines, open_job, saved_job, tube,
+}
 import ./rules/fixtures { blank_job, sound_job }
 import ./rules/round_layout { round_layout }
 
@@ -175,8 +177,7 @@ test "a double click on a dialog's button doesn't paint the tube behind it" {
   import_lines(tab, worn)
   before = saved_job(tab)
   tab.click("Paint loss")
-  pick(tab, "Import readings…")
-  tab.type("Readings", line)
+  begin_import(tab, line)
   if button != "Import" { tab.click("Import") }
   tab.double_click(button)
   expect changes_since(tab, before).join(", ") == changes

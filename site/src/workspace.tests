@@ -1,6 +1,9 @@
 import json
 import test_tabs { BrowserTab, css, open_tab }
-import ./driving { classes, concerns, open_job }
+import ./driving {
+  begin_import, begin_rollover, change_setup, classes, concerns, import_lines, open_job, pick,
+  save_from_another_tab, saved_text,
+}
 import ./rules/fixtures { four_years_on, id, measure, sound_job }
 import ./rules/job { Job }
 
@@ -13,7 +16,7 @@ fn open_stale_tab() -> BrowserTab {
   tab.click("Show tube 1-1")
   tab.type("State", "Plug now")
   shared_job.mark([id(1, 1), id(4, 4)], :plug(:planned))
-  tab.store(:unsent, "job", json.encode(shared_job), is_heard: false)
+  save_from_another_tab(tab, shared_job, is_heard: false)
   tab
 }
 
@@ -29,17 +32,8 @@ test "a tab that missed another's plug doesn't erase it" {
       tab.type("Latest loss, %", "55")
       tab.press("enter")
     }
-    :import_reading => {
-      tab.click("File")
-      tab.click("Import readings…")
-      tab.type("Readings", "1,1,55")
-      tab.click("Import")
-    }
-    :revise => {
-      tab.click("Setup")
-      tab.type("Tag", "E-2")
-      tab.click("Save")
-    }
+    :import_reading => import_lines(tab, "1,1,55")
+    :revise => change_setup(tab, "Tag", "E-2")
     :undo => tab.click("Undo")
   }
 
@@ -56,9 +50,7 @@ test "a setup form that was left open doesn't put back the limit that another ta
   first.type("Service", "Reboiler")
 
   second = open_tab("/")
-  second.click("Setup")
-  second.type("Wall loss, %", "35")
-  second.click("Save")
+  change_setup(second, "Wall loss, %", "35")
   first.click("Save")
   expect concerns(second) == ["1 open tube won’t last to the next shutdown."]
 }
@@ -75,24 +67,13 @@ fn begin(tab: BrowserTab, work: Work) {
       tab.type("Latest loss, %", "55")
     }
     :plug_worn => {}
-    :import_reading => {
-      tab.click("File")
-      tab.click("Import readings…")
-      tab.type("Readings", "1,1,55")
-    }
+    :import_reading => begin_import(tab, "1,1,55")
     :revise => {
       tab.click("Setup")
       tab.type("Service", "Reboiler")
     }
-    :roll_over => {
-      tab.click("File")
-      tab.click("Start the next inspection…")
-      tab.type("Next shutdown on", "2039-01-01")
-    }
-    :open_sample => {
-      tab.click("File")
-      tab.click("Open the sample")
-    }
+    :roll_over => begin_rollover(tab, "2039-01-01")
+    :open_sample => pick(tab, "Open the sample")
   }
 }
 
@@ -126,9 +107,9 @@ test "work that was begun on one setup is never saved to another, and the person
   begin(tab, work)
 
   // A dialog stays as it is when its tab hears of the change. The rest is stale only if it doesn't.
-  theirs = json.encode(set_up_again(first_job, each(NewSetup.all)))
-  tab.store(:unsent, "job", theirs, is_heard: tab.count(css("dialog[open]")) > 0)
+  theirs = set_up_again(first_job, each(NewSetup.all))
+  save_from_another_tab(tab, theirs, is_heard: tab.count(css("dialog[open]")) > 0)
   finish(tab, work)
-  expect tab.stored(:unsent, "job") == theirs
+  expect saved_text(tab) == json.encode(theirs)
   expect tab.has_text(css("body"), "Another tab has changed this job’s setup")
 }

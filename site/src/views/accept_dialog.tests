@@ -1,8 +1,8 @@
 import json
 import test_tabs { BrowserTab, css, open_tab }
 import ../driving {
-  change_setup, concerns, forecast, open_job, pick, rows, start_next_inspection, to_probe,
-  toggle_obstructed, type_reading,
+  change_setup, concerns, forecast, import_lines, open_job, open_job_file, pick, roll_over, rows,
+  save_from_another_tab, save_job_file, saved_text, to_probe, toggle_obstructed, type_reading,
 }
 import ../rules/fixtures { accepted_job, id, sampled_job, short_sample_job }
 
@@ -19,17 +19,10 @@ fn accept(tab: BrowserTab, name: Str) {
   tab.click("Accept")
 }
 
-fn open_file(tab: BrowserTab, body: [u8]) {
-  tab.add_file("job.json", "application/json", body)
-  tab.type(css("#job-file"), "job.json")
-}
-
 test "acceptance isn't offered until each pass has its coverage" {
   tab = open_job(short_sample_job())
   expect not tab.is_visible("Accept the sample")
-  pick(tab, "Import readings…")
-  tab.type("Readings", "3,1,NDD\n3,4,NDD")
-  tab.click("Import")
+  import_lines(tab, "3,1,NDD\n3,4,NDD")
   expect tab.is_visible("Accept the sample") and standing(tab) == not_ready
 }
 
@@ -67,13 +60,12 @@ test "an acceptance survives a reload and a file, unless the file is edited" {
   accept(tab, "Inspection office")
   tab.reload()
   expect standing(tab) == accepted_title
-  pick(tab, "Save job to a file")
-  saved = tab.downloads()[0].text()
+  saved = save_job_file(tab).text()
 
   other = open_tab("/", browser: "other")
   latest = each("6", "7", "80")
   first_tube = `{"row":1,"tube":1},{"readings":{"earlier":5,"latest":`
-  open_file(other, saved.replace("{first_tube}6", "{first_tube}{latest}"))
+  open_job_file(other, saved.replace("{first_tube}6", "{first_tube}{latest}"))
   expect other.texts(css("h1")) == ["E-9"]
   expect standing(other) == if latest == "6" { accepted_title } else { not_ready }
 
@@ -105,9 +97,7 @@ test "looking, printing, or saving what's already there leaves a plan accepted" 
   }
 
   change_setup(tab, "Least to probe in a pass, %", "30")
-  pick(tab, "Import readings…")
-  tab.type("Readings", "1,1,6\n1,2,")
-  tab.click("Import")
+  import_lines(tab, "1,1,6\n1,2,")
   expect standing(tab) == accepted_title and tab.is_disabled("Undo")
 }
 
@@ -134,11 +124,7 @@ test "any change withdraws an acceptance, from any tab" {
       tab.click("Show tube 1-1")
       tab.type("State", "Plug now")
     }
-    :imported => {
-      pick(tab, "Import readings…")
-      tab.type("Readings", "1,1,7")
-      tab.click("Import")
-    }
+    :imported => import_lines(tab, "1,1,7")
     :service => change_setup(tab, "Service", "Cooler")
     :first_readings => change_setup(tab, "First readings", "Since new")
     :least => {
@@ -146,7 +132,7 @@ test "any change withdraws an acceptance, from any tab" {
       expect tab.texts(css(".probe-list td:not(:first-child)")) == ["2", "Coverage"]
     }
     :roll_over => {
-      start_next_inspection(tab, "2035-01-01")
+      roll_over(tab, "2035-01-01")
       expect tab.is_visible("Least of 30%")
     }
   }
@@ -158,7 +144,7 @@ test "any change withdraws an acceptance, from any tab" {
 
 test "a tab that missed the acceptance can still make a change, which withdraws it" {
   tab = open_job(sampled_job())
-  tab.store(:unsent, "job", json.encode(accepted_job()), is_heard: false)
+  save_from_another_tab(tab, accepted_job(), is_heard: false)
   type_reading(tab, "1-1", "Latest", "7")
   tab.reload()
   tab.click("Show tube 1-1")
@@ -171,9 +157,9 @@ test "a plan that another tab changes during the question isn't accepted unseen"
   tab.type("Accepted by", "Inspection office")
   var theirs = sampled_job()
   theirs.mark([id(1, 1)], :reading(:latest, each(7, 80)))
-  tab.store(:unsent, "job", json.encode(theirs), is_heard: each(true, false))
+  save_from_another_tab(tab, theirs, is_heard: each(true, false))
   tab.click("Accept")
-  expect tab.stored(:unsent, "job") == json.encode(theirs)
+  expect saved_text(tab) == json.encode(theirs)
   expect tab.has_text(css("dialog"), "This job has changed")
 }
 

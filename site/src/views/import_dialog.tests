@@ -1,7 +1,8 @@
 import json
 import test_tabs { BrowserTab, css }
 import ../driving {
-  face, forecast, import_lines, is_obstructed, open_job, to_probe, tube, type_reading,
+  face, forecast, import_lines, is_obstructed, load_csv, open_import, open_job, reading_dates,
+  save_from_another_tab, saved_text, to_probe, tube, type_reading,
 }
 import ../rules/fixtures {
   four_years_on, id, job_with_4_4, obstructed, short_sample_job, sound_job, three_tube_job,
@@ -9,17 +10,10 @@ import ../rules/fixtures {
 
 with test_tabs
 
-fn open_import() -> BrowserTab {
-  tab = open_job(sound_job())
-  tab.click("File")
-  tab.click("Import readings…")
-  tab
-}
-
 test "a file's readings go to the chosen inspection, and leave the rest alone" {
-  tab = open_import()
-  tab.add_file("probe.csv", "text/csv", "row,tube,loss\n2,3,41\n2,4,\n".bytes)
-  tab.type(css("dialog input[type=file]"), "probe.csv")
+  tab = open_job(sound_job())
+  open_import(tab)
+  load_csv(tab, "row,tube,loss\n2,3,41\n2,4,\n")
   tab.type("Inspection", "Earlier, 1 Jan 2023")
   tab.click("Import")
   tab.click("Replace them")
@@ -29,9 +23,8 @@ test "a file's readings go to the chosen inspection, and leave the rest alone" {
 }
 
 test "one bad line imports nothing" {
-  tab = open_import()
-  tab.type("Readings", "1,1,70\n9,1,20")
-  tab.click("Import")
+  tab = open_job(sound_job())
+  import_lines(tab, "1,1,70\n9,1,20")
   expect tab.is_visible("Line 2: this bundle has no tube 9-1.")
   tab.click("Cancel")
   expect face(tab, "1-1") == "8"
@@ -40,10 +33,7 @@ test "one bad line imports nothing" {
 fn import_into_three_tubes(lines: Str) -> BrowserTab {
   tab = open_job(three_tube_job())
   tab.click("Latest inspection")
-  tab.click("File")
-  tab.click("Import readings…")
-  tab.type("Readings", lines)
-  tab.click("Import")
+  import_lines(tab, lines)
   tab
 }
 
@@ -81,9 +71,9 @@ test "a reading that another tab saves during the question isn't lowered by the 
   (tube, listed, kept) =
     each((1, "1-1 90% 0%", "90 6 26"), (3, "1-1 80% 0% 1-3 90% 26%", "80 6 90"))
   theirs.mark([id(1, tube)], :reading(:latest, 90))
-  tab.store(:unsent, "job", json.encode(theirs), is_heard: each(true, false))
+  save_from_another_tab(tab, theirs, is_heard: each(true, false))
   tab.click("Replace them")
-  expect tab.stored(:unsent, "job") == json.encode(theirs)
+  expect saved_text(tab) == json.encode(theirs)
   expect tab.texts(css("dialog td")).join(" ") == listed
 
   tab.click("Keep the deeper readings")
@@ -94,7 +84,7 @@ test "an answer is refused if another tab has changed the setup since the questi
   tab = import_into_three_tubes("1,1,NDD")
   var theirs = three_tube_job()
   theirs.tag = "E-10"
-  tab.store(:unsent, "job", json.encode(theirs))
+  save_from_another_tab(tab, theirs)
   tab.click("Replace them")
   expect readings(tab) == "80 6 ?"
   expect tab.has_text(css("dialog"), "Another tab has changed this job’s setup")
@@ -103,7 +93,9 @@ test "an answer is refused if another tab has changed the setup since the questi
 const first_list: List<Text> = ["3-1 | 2 | Coverage", "3-4 | 2 | Coverage"]
 
 test "the help mentions OBS" {
-  expect open_import().has_text(css("dialog .muted"), "OBS marks a tube as obstructed")
+  tab = open_job(sound_job())
+  open_import(tab)
+  expect tab.has_text(css("dialog .muted"), "OBS marks a tube as obstructed")
 }
 
 test "OBS takes a tube off the list, in the same step as the other lines" {
@@ -199,5 +191,5 @@ test "an import that would redate an earlier reading asks first, and gives both 
     ("Cancel", "1 Jan 2023", "Watch 44%"),
   )
   tab.click(answer)
-  expect tab.texts(css(".tube-fields small"))[0] == date and forecast(tab).join(" ") == outlook
+  expect reading_dates(tab)[0] == date and forecast(tab).join(" ") == outlook
 }

@@ -1,8 +1,8 @@
 import json
 import test_tabs { BrowserTab, css, wait }
 import ../driving {
-  change_setup, classes, face, forecast, is_obstructed, open_job, start_next_inspection,
-  toggle_obstructed, tube, type_reading,
+  change_setup, classes, face, forecast, import_lines, is_obstructed, open_job, reading_dates,
+  roll_over, save_from_another_tab, saved_text, toggle_obstructed, tube, type_reading,
 }
 import ../rules/fixtures {
   four_years_on, id, job_with_4_4, measure, sampled_job, short_sample_job, sound_job,
@@ -109,15 +109,13 @@ test "the chart carries an old reading on to the shutdown only if that condemns 
   }
 }
 
-fn dates(tab: BrowserTab) -> List<Text> { tab.texts(css(".tube-fields small")) }
-
 test "a reading keeps its date through two missed inspections, until it's typed afresh" {
   tab = open_job(three_tube_job())
-  for shutdown in ["2035-01-01", "2039-01-01"] { start_next_inspection(tab, shutdown) }
+  for shutdown in ["2035-01-01", "2039-01-01"] { roll_over(tab, shutdown) }
   tab.click("Show tube 1-2")
-  expect dates(tab) == ["1 Jan 2027"] and forecast(tab) == ["Not inspected"]
+  expect reading_dates(tab) == ["1 Jan 2027"] and forecast(tab) == ["Not inspected"]
   tab.click("Show tube 1-3")
-  expect dates(tab) == ["1 Jan 2023"] and forecast(tab) == ["Won’t last", "75%"]
+  expect reading_dates(tab) == ["1 Jan 2023"] and forecast(tab) == ["Won’t last", "75%"]
 
   // 2023 is a third of the way from 2015 to 2039.
   expect tab.attribute(css("[data-inspection=earlier]"), "cx") == "122"
@@ -126,7 +124,7 @@ test "a reading keeps its date through two missed inspections, until it's typed 
 
   tab.type("Earlier loss, %", "26")
   tab.press("enter")
-  expect dates(tab) == ["1 Jan 2031"] and forecast(tab) == ["Not inspected"]
+  expect reading_dates(tab) == ["1 Jan 2031"] and forecast(tab) == ["Not inspected"]
 }
 
 test "the earlier map marks a kept reading, until it's painted or imported afresh" {
@@ -141,14 +139,11 @@ test "the earlier map marks a kept reading, until it's painted or imported afres
     tab.click("Paint loss")
     tab.press_in(css("#map"), "space")
   } else {
-    tab.click("File")
-    tab.click("Import readings…")
-    tab.type("Readings", "1,3,25")
-    tab.click("Import")
+    import_lines(tab, "1,3,25")
     tab.click("Replace them")
   }
 
-  expect dates(tab) == ["1 Jan 2027"] and tab.count(css(".kept-mark")) == 0
+  expect reading_dates(tab) == ["1 Jan 2027"] and tab.count(css(".kept-mark")) == 0
 }
 
 test "a first reading's verdict, rate and chart follow the choice, until it has an earlier one" {
@@ -194,7 +189,7 @@ test "a tick doesn't erase a reading that another tab has just saved" {
   tab.click("Show tube 1-3")
   var theirs = three_tube_job()
   theirs.mark([id(1, 3)], :reading(:latest, 80))
-  tab.store(:unsent, "job", json.encode(theirs), is_heard: false)
+  save_from_another_tab(tab, theirs, is_heard: false)
   tab.click("Obstructed")
   expect tab.value("Latest loss, %") == "80" and not tab.is_checked("Obstructed")
 }
@@ -209,7 +204,7 @@ fn kept_reading_job() -> Job {
 fn open_kept_reading() -> BrowserTab {
   tab = open_job(kept_reading_job())
   tab.click("Show tube 4-4")
-  expect dates(tab)[0] == "1 Jan 2023" and forecast(tab) == ["Watch", "44%"]
+  expect reading_dates(tab)[0] == "1 Jan 2023" and forecast(tab) == ["Watch", "44%"]
   tab
 }
 
@@ -218,7 +213,7 @@ test "a kept reading that's typed again takes the earlier inspection's date" {
   tab.type("Earlier loss, %", "")
   tab.type("Earlier loss, %", "10")
   tab.press(each("enter", "tab"))
-  expect dates(tab)[0] == "1 Jan 2027" and forecast(tab) == ["Won’t last", "56%"]
+  expect reading_dates(tab)[0] == "1 Jan 2027" and forecast(tab) == ["Won’t last", "56%"]
 }
 
 table Typing | text: Str? | loss: Loss? | is_entered: Bool {
@@ -249,13 +244,13 @@ test "however a field is left, what was typed counts as painting it would, and n
 
     var expected = kept_reading_job()
     if typing.is_entered { expected.mark([id(4, 4)], :reading(:earlier, typing.loss)) }
-    expect tab.stored(:unsent, "job") == json.encode(expected)
+    expect saved_text(tab) == json.encode(expected)
 
     // It's one step to undo, and isn't entered again by the next pass through the field.
     if typing.is_entered { tab.click("Undo") }
     tab.click("Show tube 4-4")
     tab.press_in("Earlier loss, %", "tab")
-    expect dates(tab)[0] == "1 Jan 2023" and tab.is_disabled("Undo")
+    expect reading_dates(tab)[0] == "1 Jan 2023" and tab.is_disabled("Undo")
     wait(1s)
   }
 }

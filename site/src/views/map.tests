@@ -1,6 +1,5 @@
-import json
 import test_tabs { BoundingBox, BrowserTab, css, open_tab, wait }
-import ../driving { classes, face, import_lines, open_job, tube }
+import ../driving { classes, face, import_lines, open_job, save_from_another_tab, tube }
 import ../rules/fixtures { blank_job, four_years_on, id, measure, obstructed, sound_job }
 import ../rules/layout { Layout }
 import ../viewpoint { Layer }
@@ -141,7 +140,7 @@ test "the map's place depends on the window, and not on what's recorded or which
   tab = open_job(bare)
   var places = Map<Int, BoundingBox>()
   for job in [bare, marked] {
-    tab.store(:unsent, "job", json.encode(job))
+    save_from_another_tab(tab, job)
     for layer in Layer.all {
       tab.click(layer.label)
       for width in [320, 700, 701, 800, 900, 1050, 1051, 1180, 1280, 1366, 1440, 1600, 1920] {

@@ -1,7 +1,7 @@
 import test_tabs { BrowserTab, css }
 import ../driving {
-  change_setup, classes, concerns, face, forecast, import_lines, open_job, pick,
-  start_next_inspection, to_probe, type_reading,
+  begin_rollover, change_setup, classes, concerns, face, forecast, import_lines, open_job,
+  open_job_file, pick, reading_dates, roll_over, save_job_file, to_probe, type_reading,
 }
 import ../rules/fixtures { four_years_on, id, job_with_4_4, measure, sound_job, three_tube_job }
 import ../rules/job { Job, Limits }
@@ -57,9 +57,7 @@ test "mistakes are explained, and nothing is saved" {
     ("Tube bore, mm", "", "Enter the tube bore."),
   )
   tab = open_job(sound_job())
-  tab.click("Setup")
-  tab.type(field, typed)
-  tab.click("Save")
+  change_setup(tab, field, typed)
   expect tab.texts(css("dialog [role=alert]")) == [message]
   tab.click("Cancel")
   expect tab.is_disabled("Undo")
@@ -79,8 +77,7 @@ test "a smaller layout warns of the readings that it drops, and Undo brings them
 
 test "a new exchanger starts with every tube uninspected" {
   tab = open_job(sound_job())
-  tab.click("File")
-  tab.click("New exchanger…")
+  pick(tab, "New exchanger…")
   for (field, typed) in [
     ("Tag", "E-7"), ("Tube-side flow, m³/h", "10"), ("Tube bore, mm", "20"),
     ("Arrangement", "6 passes"), ("Bundle size", "10"),
@@ -102,10 +99,7 @@ test "the next inspection keeps the plugs and the deepest readings, and trusts n
   measure(edit job, [id(1, 1)], 30, 12)
   job.mark([id(2, 1)], :plug(:planned))
   tab = open_job(job)
-  tab.click("File")
-  tab.click("Start the next inspection…")
-  tab.type("Next shutdown on", "2033-01-01")
-  tab.click("Save")
+  roll_over(tab, "2033-01-01")
   expect tab.is_visible("1 Jan 2031") and classes(tab, "2-1") == "tube existing plug"
   expect concerns(tab)
     == ["49 open tubes missed the latest inspection, and can’t be counted as sound."]
@@ -118,8 +112,7 @@ test "the next inspection warns of the plugs that a smaller layout would drop" {
   var job = sound_job()
   job.mark([id(4, 15)], :plug(:planned))
   tab = open_job(job)
-  tab.click("File")
-  tab.click("Start the next inspection…")
+  pick(tab, "Start the next inspection…")
   expect not tab.has_text(css("dialog"), "will be dropped")
   tab.type("Tubes in each row", "10 10 / 15 14")
   expect tab.has_text(css("dialog"), "Those of 1 tube will be dropped.")
@@ -128,7 +121,7 @@ test "the next inspection warns of the plugs that a smaller layout would drop" {
 
 test "a tube that missed an inspection wears on from its reading's own date" {
   tab = open_job(three_tube_job())
-  start_next_inspection(tab, "2035-01-01")
+  roll_over(tab, "2035-01-01")
   tab.click("Show tube 1-3")
   expect forecast(tab) == ["Won’t last", "62%"]
 
@@ -146,19 +139,15 @@ test "dates are refused just when they leave no room for a kept reading" {
     ("Earlier inspection on", "2027-01-01", false),
   )
   tab = open_job(four_years_on(four_years_on(three_tube_job())))
-  tab.click("Setup")
-  tab.type(field, typed)
-  tab.click("Save")
+  change_setup(tab, field, typed)
   expect tab.has_text(css("body"), "has a reading from") == is_refused
   expect tab.is_disabled("Undo") == is_refused
 }
 
 test "the next inspection's dates have to leave room for the readings that it keeps" {
   tab = open_job(three_tube_job())
-  tab.click("File")
-  tab.click("Start the next inspection…")
+  begin_rollover(tab, "2035-01-01")
   tab.type("Tubes new on", "2024-01-01")
-  tab.type("Next shutdown on", "2035-01-01")
   tab.click("Save")
   expect tab.texts(css("dialog [role=alert]")) == [
     "Tube 1-3 has a reading from 1 Jan 2023. That has to be after the tubes were new, and no later than the earlier inspection.",
@@ -180,7 +169,7 @@ const worn_fast: List<Text> = ["Won’t last", "6.0% a year", "72%", "May 2031"]
 test "a tube that was wearing fast holds up the next sample, until it's read again" {
   tab = open_job(job_with_4_4(0, 24))
   expect figures(tab, "4-4") == ["Watch", "6.0% a year", "48%", "May 2031"]
-  start_next_inspection(tab, "2035-01-01")
+  roll_over(tab, "2035-01-01")
   expect figures(tab, "4-4") == worn_fast and tab.has_text(css(".caveat"), "as fast as it did")
 
   others = to_probe(tab).filter(row => row != "4-4 | 2 | Old reading")
@@ -196,25 +185,23 @@ test "a tube that was wearing fast holds up the next sample, until it's read aga
 
 test "a kept rate survives a reload and a file" {
   tab = open_job(job_with_4_4(0, 24))
-  start_next_inspection(tab, "2035-01-01")
+  roll_over(tab, "2035-01-01")
   listed = to_probe(tab)
   tab.reload()
   expect figures(tab, "4-4") == worn_fast and to_probe(tab) == listed
 
-  pick(tab, "Save job to a file")
-  [saved] = tab.downloads() else panic("there should be one download")
+  saved = save_job_file(tab)
   type_reading(tab, "4-4", "Earlier", "")
-  tab.add_file(saved.name, "application/json", saved.body)
-  tab.type(css("#job-file"), saved.name)
+  open_job_file(tab, saved.body)
   tab.click("Replace")
   expect figures(tab, "4-4") == worn_fast and to_probe(tab) == listed
 }
 
 test "a kept rate lasts through a missed inspection" {
   tab = open_job(job_with_4_4(0, 24))
-  for shutdown in ["2035-01-01", "2039-01-01"] { start_next_inspection(tab, shutdown) }
+  for shutdown in ["2035-01-01", "2039-01-01"] { roll_over(tab, shutdown) }
   expect figures(tab, "4-4") == ["Won’t last", "6.0% a year", "96%", "May 2031"]
-  expect tab.texts(css(".tube-fields small")) == ["1 Jan 2027"]
+  expect reading_dates(tab) == ["1 Jan 2027"]
   expect figures(tab, "1-1") == ["Not inspected"]
 }
 
@@ -244,7 +231,7 @@ test "a first reading keeps the rate that it had at the rollover, whatever is ch
   )
   tab = open_job(job_with_4_4(none, 24))
   change_setup(tab, "First readings", before)
-  start_next_inspection(tab, "2035-01-01")
+  roll_over(tab, "2035-01-01")
   expect figures(tab, "4-4") == expected
   change_setup(tab, "First readings", after)
   expect figures(tab, "4-4") == expected

@@ -1,5 +1,5 @@
 import test_tabs { css }
-import ../driving { open_job }
+import ../driving { open_job, rows }
 import ../rules/fixtures { id, measure, sound_job }
 
 with test_tabs
@@ -11,8 +11,7 @@ test "the table puts the worst first, and gives no forecast for an uninspected t
   measure(edit job, [id(2, 2)], 3, none)
   job.mark([id(4, 12)], :plug(:planned))
   tab = open_job(job)
-  rows = tab.texts(css(".tube-table tbody td")).chunks(8).list().map(row => row.join(" | "))
-  expect rows[..4] == [
+  expect rows(tab, ".tube-table tbody td", 8)[..4] == [
     "4-12 | 2 | 50% | 60% | 80% | Already | At limit | Plug now",
     "3-4 | 2 | 20% | 40% | 60% | Jan 2029 | Won’t last | Open",
     "2-2 | 1 | 3% | — | — | — | Not inspected | Open",
