@@ -114,9 +114,14 @@ pub fn classes(tab: BrowserTab, number: Str) -> Text {
 
 // The selected tube. A step that takes a tube's number leaves that tube selected.
 
-// The verdict, and any loss that it's given at the shutdown.
-pub fn forecast(tab: BrowserTab) -> List<Text> {
-  tab.texts(css(".inspector .verdict-badge, .figures div:nth-child(2) dd"))
+// Its verdict, and then any rate, loss at the shutdown and month that it reaches its limit.
+pub fn forecast(tab: BrowserTab) -> Text {
+  tab.texts(css(".inspector .verdict-badge, .figures dd")).join(" | ")
+}
+
+pub fn forecast_for(tab: BrowserTab, number: Str) -> Text {
+  tab.click("Show tube {number}")
+  forecast(tab)
 }
 
 pub fn reading_dates(tab: BrowserTab) -> List<Text> { tab.texts(css(".tube-fields small")) }

@@ -52,7 +52,7 @@ test "a kept reading's date is in the saved file" {
   expect reading_dates(tab) == ["1 Jan 2027"]
   tab.click("Show tube 1-3")
   expect reading_dates(tab) == ["1 Jan 2023"]
-  expect forecast(tab) == ["Won’t last", "62%"]
+  expect forecast(tab) == "Won’t last | 3.1% a year | 62% | Jan 2031"
 }
 
 test "the exported list's name says when the plan isn't ready" {

@@ -40,6 +40,11 @@ pub fn measure(edit job: Job, ids: [TubeId], earlier: Loss?, latest: Loss?) {
   job.mark(ids, :reading(:latest, latest))
 }
 
+pub fn measured(take job: Job, ids: [TubeId], earlier: Loss?, latest: Loss?) -> Job {
+  measure(edit job, ids, earlier, latest)
+  job
+}
+
 // One row, whose first tube is worn through its limit, and whose last missed the latest inspection.
 pub fn three_tube_job() -> Job {
   var job = Job {
@@ -81,12 +86,8 @@ pub fn short_sample_job() -> Job {
   job
 }
 
-// The short sample, with readings for the last tube of its second pass.
-pub fn job_with_4_4(earlier: Loss?, latest: Loss?) -> Job {
-  var job = short_sample_job()
-  measure(edit job, [id(4, 4)], earlier, latest)
-  job
-}
+// The short sample, with a tube that's wearing at 6% a year. Tube 4-4 just lasts until 2031.
+pub fn fast_wear_job() -> Job { measured(short_sample_job(), [id(4, 4)], 0, 24) }
 
 // With two more probed in the second pass, the sample is large enough.
 pub fn sampled_job() -> Job {

@@ -1,5 +1,5 @@
 import ./fixtures {
-  blank_job, four_years_on, id, measure, job_with_4_4, new_year, obstructed, round_schedule,
+  blank_job, four_years_on, id, fast_wear_job, measure, new_year, obstructed, round_schedule,
   short_sample_job, three_tube_job,
 }
 import ./wear { Rate }
@@ -149,7 +149,7 @@ fn points_a_year(job: Job) -> F64 {
 }
 
 test "a job file is refused if a kept rate makes no sense" {
-  saved = json.encode(four_years_on(job_with_4_4(0, 24)))
+  saved = json.encode(four_years_on(fast_wear_job()))
   (good, bad) = each(
     (`"days":1461`, `"days":0`),
     (`"days":1461`, `"days":9000000000000000000`),

@@ -176,8 +176,8 @@ fn Drawn.job(self) -> Job {
   obstructed(job, @obstructions.map(index => layout.ids()[index]))
 }
 
-// This goes by the ticket's words, and by distance. Neighbors are up to 44 units apart across a
-// lane.
+// The first reason that fits, in README.md's order. This finds neighbors by their distance, where
+// the code steps through the lattice. They're up to 44 units apart across a partition's lane.
 fn slow_reason(tube: Tube, tubes: [Tube]) -> Reason {
   if tube.verdict is :spent | :failing { return :old_reading }
   for other in tubes {

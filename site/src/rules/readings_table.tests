@@ -1,4 +1,4 @@
-import ./fixtures { blank_job, four_years_on, id, job_with_4_4, measure, new_year, obstructed }
+import ./fixtures { blank_job, fast_wear_job, four_years_on, id, measure, new_year, obstructed }
 
 fn listed(text: Str) -> List<Text> {
   read_results(text, blank_job().layout).losses
@@ -142,7 +142,7 @@ test "whatever a tube had and its lines say, it's obstructed just when the READM
 }
 
 test "a kept reading that has the earlier inspection's date is repeated without a question" {
-  missed = four_years_on(four_years_on(job_with_4_4(0, 24)))
+  missed = four_years_on(four_years_on(fast_wear_job()))
   results = read_results("4,4,24", missed.layout)
   expect imported(missed, :earlier, results, :unasked) fails NeedsAnswer { .. }
 

@@ -1,8 +1,9 @@
 import json
 import test_tabs { BrowserTab, css, open_tab }
 import ../driving {
-  change_setup, concerns, forecast, import_lines, open_job, open_job_file, pick, roll_over, rows,
-  save_from_another_tab, save_job_file, saved_text, to_probe, toggle_obstructed, type_reading,
+  change_setup, concerns, forecast, forecast_for, import_lines, open_job, open_job_file, pick,
+  roll_over, rows, save_from_another_tab, save_job_file, saved_text, to_probe, toggle_obstructed,
+  type_reading,
 }
 import ../rules/fixtures { accepted_job, id, sampled_job, short_sample_job }
 
@@ -36,8 +37,7 @@ test "an accepted plan says so everywhere, and its uninspected tubes stay uninsp
   accept(tab, "Inspection office")
   expect standing(tab) == accepted_title and not tab.is_visible("Accept the sample")
   expect tab.texts(css(".sidebar .findings p")) == ["10 open tubes aren’t known to be sound."]
-  tab.click("Show tube 1-2")
-  expect forecast(tab) == ["Not inspected"]
+  expect forecast_for(tab, "1-2") == "Not inspected"
   pick(tab, "Export plugging list as CSV")
   expect tab.downloads()[0].name == "E-9 plugging list (sampled).csv"
 
@@ -166,7 +166,7 @@ test "a plan that another tab changes during the question isn't accepted unseen"
 test "damage has to be followed and plugged, within the limits, before a sample is accepted" {
   tab = open_job(sampled_job())
   type_reading(tab, "2-4", "Latest", "30")
-  expect forecast(tab) == ["Won’t last", "55%"]
+  expect forecast(tab) == "Won’t last | 6.3% a year | 55% | Mar 2030"
   before = (to_probe(tab), rows(tab, ".workbench .coverage td", 4))
   tab.click("Plug it")
   expect (to_probe(tab), rows(tab, ".workbench .coverage td", 4)) == before

@@ -5,7 +5,7 @@ import ../driving {
   save_from_another_tab, saved_text, to_probe, tube, type_reading,
 }
 import ../rules/fixtures {
-  four_years_on, id, job_with_4_4, obstructed, short_sample_job, sound_job, three_tube_job,
+  four_years_on, id, measured, obstructed, short_sample_job, sound_job, three_tube_job,
 }
 
 with test_tabs
@@ -138,7 +138,8 @@ test "a blank leaves a tube obstructed, and a latest reading clears it however i
     :imported => import_lines(tab, "3,1,4")
   }
 
-  expect not is_obstructed(tab, "3-1") and forecast(tab) == ["Will last", "8%"]
+  expect not is_obstructed(tab, "3-1")
+    and forecast(tab) == "Will last | 1.0% a year | 8% | Jan 2073"
   expect to_probe(tab) == ["3-4 | 2 | Coverage"]
 }
 
@@ -157,7 +158,7 @@ test "OBS asks before it erases a reading, and doesn't mark a tube whose reading
 }
 
 test "an import that would raise an earlier reading asks first, and by default keeps it" {
-  tab = open_job(job_with_4_4(10, 30))
+  tab = open_job(measured(short_sample_job(), [id(4, 4)], 10, 30))
   tab.click("Show tube 4-4")
   tab.click("Earlier inspection")
   import_lines(tab, "4,4,30\n1,1,5\n3,1,4")
@@ -166,18 +167,18 @@ test "an import that would raise an earlier reading asks first, and by default k
   expect tab.is_focused("Keep the existing readings")
 
   (answer, outlook, filled_in) = each(
-    ("Keep the existing readings", "Won’t last 50%", "4"),
-    ("Replace them", "Watch 40%", "4"),
-    ("Cancel", "Won’t last 50%", "?"),
+    ("Keep the existing readings", "Won’t last | 5.0% a year | 50% | Jan 2031", "4"),
+    ("Replace them", "Watch | 2.5% a year | 40% | Jan 2035", "4"),
+    ("Cancel", "Won’t last | 5.0% a year | 50% | Jan 2031", "?"),
   )
   tab.click(answer)
-  expect forecast(tab).join(" ") == outlook and face(tab, "3-1") == filled_in
+  expect forecast(tab) == outlook and face(tab, "3-1") == filled_in
   expect tab.is_visible("Imported the results for 2 tubes, and kept 1 existing reading.")
     == answer.starts_with("Keep")
 }
 
 test "an import that would redate an earlier reading asks first, and gives both dates" {
-  tab = open_job(four_years_on(job_with_4_4(10, none)))
+  tab = open_job(four_years_on(measured(short_sample_job(), [id(4, 4)], 10, none)))
   import_lines(tab, "4,4,33")
   tab.click("Show tube 4-4")
   tab.click("Earlier inspection")
@@ -186,10 +187,10 @@ test "an import that would redate an earlier reading asks first, and gives both 
     == ["1-1", "6%", "None", "4-4", "10% (1 Jan 2023)", "10% (1 Jan 2027)"]
 
   (answer, date, outlook) = each(
-    ("Keep the existing readings", "1 Jan 2023", "Watch 44%"),
-    ("Replace them", "1 Jan 2027", "Won’t last 56%"),
-    ("Cancel", "1 Jan 2023", "Watch 44%"),
+    ("Keep the existing readings", "1 Jan 2023", "Watch | 2.9% a year | 44% | Nov 2036"),
+    ("Replace them", "1 Jan 2027", "Won’t last | 5.8% a year | 56% | Dec 2033"),
+    ("Cancel", "1 Jan 2023", "Watch | 2.9% a year | 44% | Nov 2036"),
   )
   tab.click(answer)
-  expect reading_dates(tab)[0] == date and forecast(tab).join(" ") == outlook
+  expect reading_dates(tab)[0] == date and forecast(tab) == outlook
 }

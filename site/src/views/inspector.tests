@@ -5,8 +5,7 @@ import ../driving {
   roll_over, save_from_another_tab, saved_text, toggle_obstructed, tube, type_reading,
 }
 import ../rules/fixtures {
-  four_years_on, id, job_with_4_4, measure, sampled_job, short_sample_job, sound_job,
-  three_tube_job,
+  four_years_on, id, measure, measured, sampled_job, short_sample_job, sound_job, three_tube_job,
 }
 import ../rules/job { Job }
 import ../rules/wear { Loss }
@@ -113,9 +112,10 @@ test "a reading keeps its date through two missed inspections, until it's typed 
   tab = open_job(three_tube_job())
   for shutdown in ["2035-01-01", "2039-01-01"] { roll_over(tab, shutdown) }
   tab.click("Show tube 1-2")
-  expect reading_dates(tab) == ["1 Jan 2027"] and forecast(tab) == ["Not inspected"]
+  expect reading_dates(tab) == ["1 Jan 2027"] and forecast(tab) == "Not inspected"
   tab.click("Show tube 1-3")
-  expect reading_dates(tab) == ["1 Jan 2023"] and forecast(tab) == ["Won’t last", "75%"]
+  expect reading_dates(tab) == ["1 Jan 2023"]
+    and forecast(tab) == "Won’t last | 3.1% a year | 75% | Jan 2031"
 
   // 2023 is a third of the way from 2015 to 2039.
   expect tab.attribute(css("[data-inspection=earlier]"), "cx") == "122"
@@ -124,7 +124,7 @@ test "a reading keeps its date through two missed inspections, until it's typed 
 
   tab.type("Earlier loss, %", "26")
   tab.press("enter")
-  expect reading_dates(tab) == ["1 Jan 2031"] and forecast(tab) == ["Not inspected"]
+  expect reading_dates(tab) == ["1 Jan 2031"] and forecast(tab) == "Not inspected"
 }
 
 test "the earlier map marks a kept reading, until it's painted or imported afresh" {
@@ -149,26 +149,27 @@ test "the earlier map marks a kept reading, until it's painted or imported afres
 test "a first reading's verdict, rate and chart follow the choice, until it has an earlier one" {
   tab = open_job(sampled_job())
   type_reading(tab, "3-1", "Latest", "28")
-  expect forecast(tab) == ["Won’t last", "56%"] and tab.is_visible("7.0% a year")
+  expect forecast(tab) == "Won’t last | 7.0% a year | 56% | Feb 2030"
   expect tab.attribute(css(".projection"), "y2") == "52"
   expect tab.has_text(css(".caveat"), "taken to be recent")
 
   change_setup(tab, "First readings", "Since new")
-  expect forecast(tab) == ["Will last", "37%"] and tab.is_visible("2.3% a year")
+  expect forecast(tab) == "Will last | 2.3% a year | 37% | Jun 2036"
   expect tab.attribute(css(".projection"), "y2") == "71" and face(tab, "3-1") == "37"
   expect tab.has_text(css(".caveat"), "Since new")
 
   type_reading(tab, "3-1", "Earlier", "0")
-  expect forecast(tab) == ["Won’t last", "56%"] and tab.count(css(".caveat")) == 0
+  expect forecast(tab) == "Won’t last | 7.0% a year | 56% | Feb 2030"
+    and tab.count(css(".caveat")) == 0
   change_setup(tab, "First readings", "Since the earlier inspection")
-  expect forecast(tab) == ["Won’t last", "56%"]
+  expect forecast(tab) == "Won’t last | 7.0% a year | 56% | Feb 2030"
 }
 
 test "the tick box marks just its own tube as obstructed, and Undo covers it" {
   tab = open_job(short_sample_job())
   toggle_obstructed(tab, "3-1")
   expect not is_obstructed(tab, "3-2") and is_obstructed(tab, "3-1")
-  expect forecast(tab) == ["Not inspected"]
+  expect forecast(tab) == "Not inspected"
   tab.click("Undo")
   expect not tab.is_checked("Obstructed") and tab.is_disabled("Undo")
   tab.click("Redo")
@@ -196,7 +197,7 @@ test "a tick doesn't erase a reading that another tab has just saved" {
 
 // Tube 4-4 has a 10% that was kept from 2023, and a latest 33%.
 fn kept_reading_job() -> Job {
-  var job = four_years_on(job_with_4_4(10, none))
+  var job = four_years_on(measured(short_sample_job(), [id(4, 4)], 10, none))
   job.mark([id(4, 4)], :reading(:latest, 33))
   job
 }
@@ -204,7 +205,8 @@ fn kept_reading_job() -> Job {
 fn open_kept_reading() -> BrowserTab {
   tab = open_job(kept_reading_job())
   tab.click("Show tube 4-4")
-  expect reading_dates(tab)[0] == "1 Jan 2023" and forecast(tab) == ["Watch", "44%"]
+  expect reading_dates(tab)[0] == "1 Jan 2023"
+    and forecast(tab) == "Watch | 2.9% a year | 44% | Nov 2036"
   tab
 }
 
@@ -213,7 +215,8 @@ test "a kept reading that's typed again takes the earlier inspection's date" {
   tab.type("Earlier loss, %", "")
   tab.type("Earlier loss, %", "10")
   tab.press(each("enter", "tab"))
-  expect reading_dates(tab)[0] == "1 Jan 2027" and forecast(tab) == ["Won’t last", "56%"]
+  expect reading_dates(tab)[0] == "1 Jan 2027"
+    and forecast(tab) == "Won’t last | 5.8% a year | 56% | Dec 2033"
 }
 
 table Typing | text: Str? | loss: Loss? | is_entered: Bool {

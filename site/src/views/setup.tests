@@ -1,9 +1,11 @@
 import test_tabs { BrowserTab, css }
 import ../driving {
-  begin_rollover, change_setup, classes, concerns, face, forecast, import_lines, open_job,
-  open_job_file, pick, reading_dates, roll_over, save_job_file, to_probe, type_reading,
+  begin_rollover, change_setup, classes, concerns, face, forecast, forecast_for, import_lines,
+  open_job, open_job_file, pick, reading_dates, roll_over, save_job_file, to_probe, type_reading,
 }
-import ../rules/fixtures { four_years_on, id, job_with_4_4, measure, sound_job, three_tube_job }
+import ../rules/fixtures {
+  fast_wear_job, four_years_on, id, measure, measured, short_sample_job, sound_job, three_tube_job,
+}
 import ../rules/job { Job, Limits }
 import ../rules/layout { Layout }
 
@@ -122,12 +124,11 @@ test "the next inspection warns of the plugs that a smaller layout would drop" {
 test "a tube that missed an inspection wears on from its reading's own date" {
   tab = open_job(three_tube_job())
   roll_over(tab, "2035-01-01")
-  tab.click("Show tube 1-3")
-  expect forecast(tab) == ["Won’t last", "62%"]
+  expect forecast_for(tab, "1-3") == "Won’t last | 3.1% a year | 62% | Jan 2031"
 
   tab.type("Latest loss, %", "38")
   tab.press("enter")
-  expect forecast(tab) == ["Watch", "47%"]
+  expect forecast(tab) == "Watch | 2.4% a year | 47% | Jan 2036"
 }
 
 test "dates are refused just when they leave no room for a kept reading" {
@@ -159,18 +160,13 @@ test "the next inspection's dates have to leave room for the readings that it ke
   expect tab.count(css("dialog")) == 0
 }
 
-fn figures(tab: BrowserTab, number: Str) -> List<Text> {
-  tab.click("Show tube {number}")
-  tab.texts(css(".inspector .verdict-badge, .figures dd"))
-}
-
-const worn_fast: List<Text> = ["Won’t last", "6.0% a year", "72%", "May 2031"]
+const worn_fast = "Won’t last | 6.0% a year | 72% | May 2031"
 
 test "a tube that was wearing fast holds up the next sample, until it's read again" {
-  tab = open_job(job_with_4_4(0, 24))
-  expect figures(tab, "4-4") == ["Watch", "6.0% a year", "48%", "May 2031"]
+  tab = open_job(fast_wear_job())
+  expect forecast_for(tab, "4-4") == "Watch | 6.0% a year | 48% | May 2031"
   roll_over(tab, "2035-01-01")
-  expect figures(tab, "4-4") == worn_fast and tab.has_text(css(".caveat"), "as fast as it did")
+  expect forecast_for(tab, "4-4") == worn_fast and tab.has_text(css(".caveat"), "as fast as it did")
 
   others = to_probe(tab).filter(row => row != "4-4 | 2 | Old reading")
   expect to_probe(tab).size == 6 and others.map(row => row.ends_with("Coverage")) == [true; 5]
@@ -178,38 +174,39 @@ test "a tube that was wearing fast holds up the next sample, until it's read aga
   expect not tab.is_visible("Accept the sample")
 
   import_lines(tab, "4,4,26")
-  expect forecast(tab) == ["Will last", "32%"] and tab.is_visible("Accept the sample")
+  expect forecast(tab) == "Will last | 1.6% a year | 32% | Oct 2045"
+    and tab.is_visible("Accept the sample")
   type_reading(tab, "4-4", "Latest", "")
-  expect figures(tab, "4-4") == worn_fast
+  expect forecast_for(tab, "4-4") == worn_fast
 }
 
 test "a kept rate survives a reload and a file" {
-  tab = open_job(job_with_4_4(0, 24))
+  tab = open_job(fast_wear_job())
   roll_over(tab, "2035-01-01")
   listed = to_probe(tab)
   tab.reload()
-  expect figures(tab, "4-4") == worn_fast and to_probe(tab) == listed
+  expect forecast_for(tab, "4-4") == worn_fast and to_probe(tab) == listed
 
   saved = save_job_file(tab)
   type_reading(tab, "4-4", "Earlier", "")
   open_job_file(tab, saved.body)
   tab.click("Replace")
-  expect figures(tab, "4-4") == worn_fast and to_probe(tab) == listed
+  expect forecast_for(tab, "4-4") == worn_fast and to_probe(tab) == listed
 }
 
 test "a kept rate lasts through a missed inspection" {
-  tab = open_job(job_with_4_4(0, 24))
+  tab = open_job(fast_wear_job())
   for shutdown in ["2035-01-01", "2039-01-01"] { roll_over(tab, shutdown) }
-  expect figures(tab, "4-4") == ["Won’t last", "6.0% a year", "96%", "May 2031"]
+  expect forecast_for(tab, "4-4") == "Won’t last | 6.0% a year | 96% | May 2031"
   expect reading_dates(tab) == ["1 Jan 2027"]
-  expect figures(tab, "1-1") == ["Not inspected"]
+  expect forecast_for(tab, "1-1") == "Not inspected"
 }
 
 test "a kept rate goes when its reading's loss or date changes, and not when that's repeated" {
-  tab = open_job(four_years_on(job_with_4_4(0, 24)))
+  tab = open_job(four_years_on(fast_wear_job()))
   tab.click("Earlier inspection")
   import_lines(tab, "4,4,24")
-  expect tab.count(css("dialog")) == 0 and figures(tab, "4-4") == worn_fast
+  expect tab.count(css("dialog")) == 0 and forecast_for(tab, "4-4") == worn_fast
 
   if each(true, false) {
     type_reading(tab, "4-4", "Earlier", "23")
@@ -221,18 +218,18 @@ test "a kept rate goes when its reading's loss or date changes, and not when tha
     tab.click("Save")
   }
 
-  expect figures(tab, "4-4") == ["Not inspected"]
+  expect forecast_for(tab, "4-4") == "Not inspected"
 }
 
 test "a first reading keeps the rate that it had at the rollover, whatever is chosen later" {
   (before, after, expected) = each(
     ("Since the earlier inspection", "Since new", worn_fast),
-    ("Since new", "Since the earlier inspection", ["Not inspected"]),
+    ("Since new", "Since the earlier inspection", "Not inspected"),
   )
-  tab = open_job(job_with_4_4(none, 24))
+  tab = open_job(measured(short_sample_job(), [id(4, 4)], none, 24))
   change_setup(tab, "First readings", before)
   roll_over(tab, "2035-01-01")
-  expect figures(tab, "4-4") == expected
+  expect forecast_for(tab, "4-4") == expected
   change_setup(tab, "First readings", after)
-  expect figures(tab, "4-4") == expected
+  expect forecast_for(tab, "4-4") == expected
 }
