@@ -1,6 +1,7 @@
-import test_tabs { BoundingBox, BrowserTab, css, wait }
+import test_tabs { BoundingBox, BrowserTab, css, open_tab, wait }
 import ./driving {
-  begin_import, face, import_lines, open_job, pick, save_from_another_tab, saved_text, tube,
+  begin_import, changes_since, face, import_lines, open_job, pick, save_from_another_tab, saved_job,
+  saved_text, tube,
 }
 import ./rules/fixtures { blank_job, measure }
 import ./rules/job { Job }
@@ -127,4 +128,24 @@ test "a separate click or tap in the same place marks, and so does a double clic
   }
 
   expect tab.count(css("#map .tube text", text: "20")) == 1 and face(tab, "1-2") == "7"
+}
+
+test "a double click on a dialog's button doesn't paint the tube behind it" {
+  set_time_limit(120s)
+  (width, height, worn, line, button, changes) = each(
+    (1366, 768, "18,21,60", "18,21,5", "Keep the deeper readings", ""),
+    (1920, 1080, "22,19,60", "6,10,5", "Import", "6-10 5% open"),
+  )
+  tab = open_tab("/")
+  tab.resize(width, height)
+  import_lines(tab, worn)
+  before = saved_job(tab)
+  tab.click("Paint loss")
+  begin_import(tab, line)
+  if button != "Import" { tab.click("Import") }
+  tab.double_click(button)
+  expect changes_since(tab, before).join(", ") == changes
+
+  tab.click(tube("18-21"))
+  expect face(tab, "18-21") == "20"
 }

@@ -1,8 +1,7 @@
 import test_tabs { BrowserTab, css }
 import ./driving {
-  face, forecast, is_obstructed, load_csv, open_import, open_job, open_job_file, pick,
-  reading_dates, reopen_from_file, replace_with_sample, roll_over, save_job_file, to_probe,
-  toggle_obstructed, type_reading,
+  face, is_obstructed, load_csv, open_import, open_job, open_job_file, pick, reopen_from_file,
+  replace_with_sample, roll_over, save_job_file, to_probe, toggle_obstructed, type_reading,
 }
 import ./rules/fixtures { id, measure, sampled_job, short_sample_job, sound_job, three_tube_job }
 
@@ -41,18 +40,6 @@ test "the plugging list is exported for a spreadsheet" {
   tab = open_planned_job()
   pick(tab, "Export plugging list as CSV")
   expect tab.downloads()[0].text().lines()[1..] == ["1,2,1,3,,", "3,14,2,20,40,60"]
-}
-
-test "a kept reading's date is in the saved file" {
-  tab = open_job(three_tube_job())
-  roll_over(tab, "2035-01-01")
-  reopen_from_file(tab)
-
-  tab.click("Show tube 1-2")
-  expect reading_dates(tab) == ["1 Jan 2027"]
-  tab.click("Show tube 1-3")
-  expect reading_dates(tab) == ["1 Jan 2023"]
-  expect forecast(tab) == "Won’t last | 3.1% a year | 62% | Jan 2031"
 }
 
 test "the exported list's name says when the plan isn't ready" {

@@ -1,7 +1,5 @@
 import test_tabs { BrowserTab, css, open_tab, wait }
-import ./driving {
-  begin_import, changes_since, classes, face, import_lines, open_job, saved_job, tube,
-}
+import ./driving { changes_since, classes, face, import_lines, open_job, saved_job, tube }
 import ./rules/fixtures { blank_job, sound_job }
 import ./rules/round_layout { round_layout }
 
@@ -164,24 +162,4 @@ test "a level stroke stays in its row, though it makes the first cluster" {
 
   tab.pointer_up()
   expect changes_since(tab, job) == [1, 2, 3, 4, 5, 6].map(number => "22-{number} — existing")
-}
-
-test "a double click on a dialog's button doesn't paint the tube behind it" {
-  set_time_limit(120s)
-  (width, height, worn, line, button, changes) = each(
-    (1366, 768, "18,21,60", "18,21,5", "Keep the deeper readings", ""),
-    (1920, 1080, "22,19,60", "6,10,5", "Import", "6-10 5% open"),
-  )
-  tab = open_tab("/")
-  tab.resize(width, height)
-  import_lines(tab, worn)
-  before = saved_job(tab)
-  tab.click("Paint loss")
-  begin_import(tab, line)
-  if button != "Import" { tab.click("Import") }
-  tab.double_click(button)
-  expect changes_since(tab, before).join(", ") == changes
-
-  tab.click(tube("18-21"))
-  expect face(tab, "18-21") == "20"
 }

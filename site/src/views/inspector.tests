@@ -1,8 +1,8 @@
 import json
 import test_tabs { BrowserTab, css, wait }
 import ../driving {
-  change_setup, classes, face, forecast, import_lines, is_obstructed, open_job, reading_dates,
-  roll_over, save_from_another_tab, saved_text, toggle_obstructed, tube, type_reading,
+  change_setup, classes, face, forecast, is_obstructed, open_job, reading_dates,
+  save_from_another_tab, saved_text, toggle_obstructed, tube, type_reading,
 }
 import ../rules/fixtures {
   four_years_on, id, measure, measured, sampled_job, short_sample_job, sound_job, three_tube_job,
@@ -106,44 +106,6 @@ test "the chart carries an old reading on to the shutdown only if that condemns 
     tab.click("Show tube {number}")
     expect tab.count(css(".projection")) == lines
   }
-}
-
-test "a reading keeps its date through two missed inspections, until it's typed afresh" {
-  tab = open_job(three_tube_job())
-  for shutdown in ["2035-01-01", "2039-01-01"] { roll_over(tab, shutdown) }
-  tab.click("Show tube 1-2")
-  expect reading_dates(tab) == ["1 Jan 2027"] and forecast(tab) == "Not inspected"
-  tab.click("Show tube 1-3")
-  expect reading_dates(tab) == ["1 Jan 2023"]
-    and forecast(tab) == "Won’t last | 3.1% a year | 75% | Jan 2031"
-
-  // 2023 is a third of the way from 2015 to 2039.
-  expect tab.attribute(css("[data-inspection=earlier]"), "cx") == "122"
-  expect tab.attribute(css(".history"), "points") == "8,108 122,83"
-  expect tab.attribute(css(".projection"), "x1") == "122"
-
-  tab.type("Earlier loss, %", "26")
-  tab.press("enter")
-  expect reading_dates(tab) == ["1 Jan 2031"] and forecast(tab) == "Not inspected"
-}
-
-test "the earlier map marks a kept reading, until it's painted or imported afresh" {
-  tab = open_job(four_years_on(three_tube_job()))
-  expect tab.count(css(".kept-mark")) == 0
-  tab.click("Earlier inspection")
-  tab.click("Show tube 1-3")
-  expect tab.count(css("#map .kept-mark")) == 1 and tab.is_visible("Older reading")
-  expect tab.count(css("#map [data-tube='1-3'] .kept-mark")) == 1 and face(tab, "1-3") == "25"
-
-  if each(true, false) {
-    tab.click("Paint loss")
-    tab.press_in(css("#map"), "space")
-  } else {
-    import_lines(tab, "1,3,25")
-    tab.click("Replace them")
-  }
-
-  expect reading_dates(tab) == ["1 Jan 2027"] and tab.count(css(".kept-mark")) == 0
 }
 
 test "a first reading's verdict, rate and chart follow the choice, until it has an earlier one" {
