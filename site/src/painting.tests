@@ -1,6 +1,6 @@
 import test_tabs { BrowserTab, css, open_tab, wait }
 import ./driving { changes_since, classes, face, import_lines, open_job, saved_job, tube }
-import ./rules/fixtures { blank_job, sound_job }
+import ./rules/fixtures { blank_job, short_sample_job, sound_job }
 import ./rules/round_layout { round_layout }
 
 with test_tabs
@@ -162,4 +162,38 @@ test "a level stroke stays in its row, though it makes the first cluster" {
 
   tab.pointer_up()
   expect changes_since(tab, job) == [1, 2, 3, 4, 5, 6].map(number => "22-{number} — existing")
+}
+
+test "the right button does nothing, and a stroke ends when it's let go off the map" {
+  set_time_limit(120s)
+  job = short_sample_job()
+  tab = open_job(job)
+  tab.click("Plugging plan")
+  tab.click("Plug")
+  tab.right_click(tube("2-2"))
+  expect changes_since(tab, job) == [] and tab.count(css("#map .selection")) == 0
+
+  (from, sidebar) = (tab.bounding_box(tube("1-4")), tab.bounding_box(css(".sidebar")))
+  tab.hover(tube("1-4"))
+  tab.pointer_down()
+  tab.hover(tube("1-5"))
+  tab.point_at(css(".sidebar"), sidebar.width / 2.0, from.y + from.height / 2.0 - sidebar.y)
+  tab.pointer_up()
+  tab.hover(tube("3-3"))
+  expect changes_since(tab, job) == ["1-4 — planned", "1-5 6% planned"]
+  expect tab.count(css("#map .plug")) == 2
+
+  tab.click("Undo")
+  expect changes_since(tab, job) == [] and tab.is_disabled("Undo")
+}
+
+test "recording old plugs over planned ones takes those off the plugging list" {
+  set_time_limit(120s)
+  tab = open_tab("/")
+  for label in ["Plugging plan", "Record old plug", "Brush of 7"] { tab.click(label) }
+  tab.click(tube("3-3"))
+  tab.click("List and maps")
+  expect tab.is_visible("Plug 0 tubes at both ends: 0 plugs")
+  expect tab.texts(css(".numbers"))[0]
+    == "Plugged before (10): 2-1, 2-2, 3-2, 3-3, 3-4, 4-4, 4-5, 12-4, 19-17, 27-6"
 }

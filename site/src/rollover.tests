@@ -2,8 +2,8 @@
 import test_tabs { css }
 import ./driving {
   begin_rollover, change_setup, classes, concerns, face, forecast, forecast_for, import_lines,
-  open_job, open_job_file, pick, reading_dates, reopen_from_file, roll_over, save_job_file,
-  to_probe, type_reading,
+  is_obstructed, open_job, open_job_file, pick, reading_dates, reopen_from_file, roll_over,
+  save_job_file, to_probe, type_reading,
 }
 import ./rules/fixtures {
   fast_wear_job, four_years_on, id, measure, measured, short_sample_job, sound_job, three_tube_job,
@@ -197,4 +197,51 @@ test "a first reading keeps the rate that it had at the rollover, whatever is ch
   expect forecast_for(tab, "4-4") == expected
   change_setup(tab, "First readings", after)
   expect forecast_for(tab, "4-4") == expected
+}
+
+test "a later date in the rollover's form keeps the rate, and starts the wear from then" {
+  tab = open_job(fast_wear_job())
+  begin_rollover(tab, "2035-01-01")
+  tab.type("Earlier inspection on", "2028-01-01")
+  tab.click("Save")
+  expect forecast_for(tab, "4-4") == "Won’t last | 6.0% a year | 66% | May 2032"
+  expect reading_dates(tab) == ["1 Jan 2028"]
+}
+
+test "correcting the day that the tubes were new never takes the wear below the kept rate" {
+  tab = open_job(fast_wear_job())
+  roll_over(tab, "2035-01-01")
+  tab.click("Setup")
+  tab.type("Tubes new on", "2024-01-01")
+  expect tab.texts(css("dialog [role=status]")).join("") == ""
+  tab.click("Save")
+  expect forecast_for(tab, "4-4") == "Won’t last | 8.0% a year | 87% | Apr 2030"
+
+  change_setup(tab, "Tubes new on", "2005-01-01")
+  expect forecast_for(tab, "4-4") == worn_fast
+}
+
+test "an obstructed tube keeps its rate, until an import erases its earlier reading" {
+  tab = open_job(fast_wear_job())
+  roll_over(tab, "2035-01-01")
+  import_lines(tab, "4,4,OBS")
+  expect forecast_for(tab, "4-4") == worn_fast
+  expect to_probe(tab) == [
+    "1-3 | 1 | Coverage", "2-1 | 1 | Coverage", "2-4 | 1 | Coverage",
+    "3-1 | 2 | Coverage", "3-4 | 2 | Coverage", "4-2 | 2 | Coverage",
+  ]
+
+  tab.click("Earlier inspection")
+  import_lines(tab, "4,4,OBS")
+  expect tab.texts(css("dialog td")) == ["4-4", "24%", "None"]
+  tab.click("Replace them")
+  expect forecast_for(tab, "4-4") == "Not inspected" and is_obstructed(tab, "4-4")
+}
+
+test "the higher of two readings that disagree is the one that wears on" {
+  tab = open_job(measured(short_sample_job(), [id(4, 4)], 33, 12))
+  expect forecast_for(tab, "4-4") == "Watch | 2.8% a year | 44% | Mar 2033"
+  expect tab.texts(css(".caveat")) == ["The readings disagree, so the higher one is used."]
+  roll_over(tab, "2035-01-01")
+  expect forecast_for(tab, "4-4") == "Won’t last | 2.8% a year | 55% | Mar 2033"
 }

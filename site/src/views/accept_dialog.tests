@@ -2,10 +2,10 @@ import json
 import test_tabs { BrowserTab, css, open_tab }
 import ../driving {
   change_setup, concerns, forecast, forecast_for, import_lines, open_job, open_job_file, pick,
-  roll_over, rows, save_from_another_tab, save_job_file, saved_text, to_probe, toggle_obstructed,
-  type_reading,
+  reopen_from_file, roll_over, rows, save_from_another_tab, save_job_file, saved_job, saved_text,
+  to_probe, toggle_obstructed, type_reading,
 }
-import ../rules/fixtures { accepted_job, id, sampled_job, short_sample_job }
+import ../rules/fixtures { accepted_job, fast_wear_job, id, sampled_job, short_sample_job }
 
 with test_tabs
 
@@ -182,4 +182,18 @@ test "damage has to be followed and plugged, within the limits, before a sample 
   expect tab.is_visible("Nothing’s left to probe.") and not tab.is_visible("Accept the sample")
   expect concerns(tab)[..2]
     == ["Pass 1 is 1 plug over its limit.", "The bundle is 1 plug over its limit."]
+}
+
+// Another digest would withdraw the acceptance of each saved job that has kept rates.
+test "a sample that's accepted after a rollover keeps its digest, and opens as accepted" {
+  tab = open_job(fast_wear_job())
+  roll_over(tab, "2035-01-01")
+  import_lines(tab, "1,3,7\n2,1,7\n2,4,7\n3,1,7\n3,4,7\n4,4,26")
+  accept(tab, "Inspection office")
+  expect tab.texts(css(".sidebar .findings p")) == ["12 open tubes aren’t known to be sound."]
+  expect saved_job(tab).acceptance?.digest
+    == "61cca98cbaa5d0b00ea25f83ade1ac0f1e04274e56b2d980206743304b3e67f3"
+
+  reopen_from_file(tab)
+  expect standing(tab) == accepted_title
 }

@@ -1,8 +1,8 @@
 import json
 import test_tabs { BrowserTab, css }
 import ../driving {
-  face, forecast, import_lines, is_obstructed, load_csv, open_import, open_job, reading_dates,
-  save_from_another_tab, saved_text, to_probe, tube, type_reading,
+  begin_import, face, forecast, import_lines, is_obstructed, load_csv, open_import, open_job,
+  reading_dates, save_from_another_tab, saved_job, saved_text, to_probe, tube, type_reading,
 }
 import ../rules/fixtures {
   four_years_on, id, measured, obstructed, short_sample_job, sound_job, three_tube_job,
@@ -28,6 +28,20 @@ test "one bad line imports nothing" {
   expect tab.is_visible("Line 2: this bundle has no tube 9-1.")
   tab.click("Cancel")
   expect face(tab, "1-1") == "8"
+}
+
+test "a file that isn't UTF-8 is refused, and leaves nothing to import" {
+  tab = open_job(short_sample_job())
+  begin_import(tab, "1,1,9")
+
+  // This is "1,1,9" in UTF-16, after a byte order mark.
+  load_csv(tab, [0xff, 0xfe, '1', 0, ',', 0, '1', 0, ',', 0, '9', 0])
+  expect tab.texts(css("dialog [role=alert]"))
+    == ["That file isn’t UTF-8 text. Save it as CSV first."]
+  expect tab.value("Readings") == ""
+  tab.click("Import")
+  expect tab.texts(css("dialog [role=alert]")) == ["There are no readings to import."]
+  expect saved_job(tab) == short_sample_job()
 }
 
 fn import_into_three_tubes(lines: Str) -> BrowserTab {

@@ -1,7 +1,7 @@
 import json
 import test_tabs { BrowserTab, css, wait }
 import ../driving {
-  change_setup, classes, face, forecast, is_obstructed, open_job, reading_dates,
+  change_setup, classes, face, forecast, forecast_for, is_obstructed, open_job, reading_dates,
   save_from_another_tab, saved_text, toggle_obstructed, tube, type_reading,
 }
 import ../rules/fixtures {
@@ -218,4 +218,13 @@ test "however a field is left, what was typed counts as painting it would, and n
     expect reading_dates(tab)[0] == "1 Jan 2023" and tab.is_disabled("Undo")
     wait(1s)
   }
+}
+
+test "a tube says so if it isn't wearing, was never measured, or is out of service" {
+  tab = open_job(measured(short_sample_job(), [id(3, 3)], 0, 0))
+  expect forecast_for(tab, "3-3") == "Will last | 0.0% a year | 0% | Not in sight"
+  tab.click("Show tube 3-2")
+  expect tab.texts(css(".caveat")) == ["Never measured, so it can’t be counted as sound."]
+  tab.type("State", "Plugged before")
+  expect tab.texts(css(".caveat")) == ["This tube is already out of service."]
 }

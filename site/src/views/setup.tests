@@ -1,4 +1,4 @@
-import test_tabs { BrowserTab, css }
+import test_tabs { css }
 import ../driving { change_setup, concerns, face, open_job, pick }
 import ../rules/fixtures { id, measure, sound_job }
 import ../rules/job { Job, Limits }
