@@ -5,8 +5,7 @@ import unittest
 
 sys.dont_write_bytecode = True
 
-from paper.case import A1, A4, LEAST_TYPE_POINTS, LETTER, RECORDS, PaperCase, bundle, job_of
-from paper.tube_map import TubeMap
+from paper.case import A1, A4, LETTER, RECORDS, PaperCase, bundle, job_of, text_of
 
 # No flip or turn of this bundle looks the same, and no plug's number reads the same backward.
 MARKED = {
@@ -38,17 +37,11 @@ class Printing(PaperCase):
         return front, rear
 
     def check_map(self, pages, tubes, end, first_side):
-        # A map that's parted from its title could be taken to the wrong end.
-        titled = [page for page in pages if any(run.text == f"{end} end map" for run in page.runs)]
-        self.assertEqual(len(titled), 1, f"one page should say {end} end map")
-        self.assertTrue(titled[0].discs, "the map should be on its title's page")
-        self.assertIn(f"tubes count from the {first_side}", " ".join(titled[0].text_lines()))
-
-        drawn = TubeMap(titled[0], 1 if first_side == "left" else -1)
+        drawn = self.map_titled(pages, f"{end} end map", 1 if first_side == "left" else -1)
+        self.assertIn(f"tubes count from the {first_side}", " ".join(drawn.page.text_lines()))
         self.assertEqual(drawn.tubes.keys(), tubes.keys())
         self.assertEqual(drawn.key.keys(), RECORDS.keys())
         self.assertEqual(drawn.key["Plug now"].tone, 0)
-        self.assertGreaterEqual(min(run.size for run in drawn.page.runs), LEAST_TYPE_POINTS)
         for place, kind in tubes.items():
             number = place if kind in ("Plug now", "Plugged before") else ()
             self.assertEqual(drawn.read(place), ([kind], number), f"{place} on the {end} map")
@@ -76,7 +69,7 @@ class Printing(PaperCase):
         tubes = bundle([10] * 6, lambda row, tube: "Plug now" if row == 6 and tube < 4 else "Will last")
         self.tab.open_job(job_of(tubes, partition=3))
         pages = self.print(A4)
-        text = "\n".join(pages[0].text_lines())
+        text = text_of(pages[:1])
         self.assertIn("Pass 4 is 1 plug over its limit.", text)
         self.assertIn("Pass 4 15 3 2 20.0% OVER 15.0%", text)
         self.assertIn("Bundle 60 3 6 5.0% Within 10.0%", text)

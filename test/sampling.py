@@ -6,8 +6,7 @@ import unittest
 
 sys.dont_write_bytecode = True
 
-from paper.case import A1, A4, LEAST_TYPE_POINTS, LETTER, PaperCase, bundle, job_of, numbers_of
-from paper.tube_map import TubeMap
+from paper.case import A1, A4, LETTER, PaperCase, bundle, job_of, numbers_of, text_of
 
 NOTICE = "Probe only: do not plug"
 MIXED = {
@@ -22,16 +21,6 @@ SMALL = bundle([9, 10, 11, 12, 11, 10], lambda *place: MIXED.get(place, "Will la
 
 def sampled(tubes, least):
     return job_of(tubes, partition=3) | {"limits": {"least_probed": least}}
-
-
-def text_of(pages):
-    return "\n".join(line for page in pages for line in page.text_lines())
-
-
-def map_titled(pages, title, direction):
-    [page] = [page for page in pages if any(run.text == title for run in page.runs)]
-    assert min(run.size for run in page.runs) >= LEAST_TYPE_POINTS, "some type is too small"
-    return TubeMap(page, direction)
 
 
 class ProbeSheet(PaperCase):
@@ -57,13 +46,13 @@ class ProbeSheet(PaperCase):
         self.preview("Save", "Rear end", "List and maps")
         pages = self.print(A4)
         self.assertNotRegex(text_of(pages), f"Probe sheet|probe map|{NOTICE}")
-        plugging = map_titled(pages, "Rear end map", -1)
+        plugging = self.map_titled(pages, "Rear end map", -1)
         self.assertEqual(plugging.squared(), [])
 
         self.preview("Back to the map", "Probe sheet")
         pages = self.print_probe_sheet(A4)
         self.assertEqual(self.listed(pages), [("6-10", "1", "Beside damage"), ("7-10", "1", "Beside damage")])
-        probing = map_titled(pages, "Rear end probe map", -1)
+        probing = self.map_titled(pages, "Rear end probe map", -1)
         self.assertEqual(probing.squared(), [(6, 10), (7, 10)])
         self.assertEqual(probing.tubes.keys(), plugging.tubes.keys())
         for place in probing.tubes:
@@ -74,7 +63,7 @@ class ProbeSheet(PaperCase):
         for end, direction in [("Front end", 1), ("Rear end", -1)]:
             self.preview(end, "Probe sheet")
             for paper in [A4, LETTER, A4[::-1], LETTER[::-1]]:
-                drawn = map_titled(self.print_probe_sheet(paper), f"{end} probe map", direction)
+                drawn = self.map_titled(self.print_probe_sheet(paper), f"{end} probe map", direction)
                 self.assertEqual(drawn.squared(), [(1, 3), (5, 10)])
                 for place in drawn.squared():
                     self.assertEqual(drawn.read(place), (["To probe"], ()))
@@ -89,7 +78,7 @@ class ProbeSheet(PaperCase):
         self.preview("Probe sheet")
         pages = self.print_probe_sheet(A1)
         self.assertEqual([row[0] for row in self.listed(pages)], numbers_of(tubes, "Not inspected"))
-        self.assertEqual(map_titled(pages, "Front end probe map", 1).squared(), list(tubes))
+        self.assertEqual(self.map_titled(pages, "Front end probe map", 1).squared(), list(tubes))
 
 
 class Obstructed(PaperCase):
@@ -99,11 +88,7 @@ class Obstructed(PaperCase):
         for _, record in job["records"]:
             record["readings"] = {"is_obstructed": True}
         self.tab.open_job(job)
-
-        # The run of numbers goes on over the page, past the page's number and the tag.
-        text = "\n".join(line for page in self.print(A1) for line in page.text_lines()[1:-1])
-        [run] = re.findall(r"Obstructed \(3600\):([-\d,\s]+)", text)
-        self.assertEqual(run.replace(",", " ").split(), numbers_of(tubes, "Not inspected"))
+        self.check_numbers(self.print(A1), "Obstructed", numbers_of(tubes, "Not inspected"))
 
 
 class AcceptedSample(PaperCase):
@@ -119,7 +104,7 @@ class AcceptedSample(PaperCase):
             pages = self.print(paper)
             self.check_list(pages, tubes)
             self.assertNotRegex(text_of(pages), "isn’t ready|passes every check")
-            maps = [map_titled(pages, "Front end map", 1), map_titled(pages, "Rear end map", -1)]
+            maps = [self.map_titled(pages, "Front end map", 1), self.map_titled(pages, "Rear end map", -1)]
             for page in [pages[0]] + [drawn.page for drawn in maps]:
                 text = " ".join(page.text_lines())
                 self.assertIn(f"Accepted on a sample by {name}", text)

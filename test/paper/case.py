@@ -6,6 +6,7 @@ import unittest
 
 from paper.browser import open_tab
 from paper.pdf import read_pages
+from paper.tube_map import TubeMap
 
 A4, LETTER, A1 = (8.27, 11.69), (8.5, 11), (23.39, 33.11)
 LEAST_TYPE_POINTS = 5
@@ -49,6 +50,10 @@ def numbers_of(tubes, kind):
     return [f"{row}-{tube}" for row, tube in tubes if tubes[row, tube] == kind]
 
 
+def text_of(pages):
+    return "\n".join(line for page in pages for line in page.text_lines())
+
+
 class PaperCase(unittest.TestCase):
     @classmethod
     def setUpClass(cls):
@@ -79,22 +84,31 @@ class PaperCase(unittest.TestCase):
         for disc in page.discs:
             self.assertTrue(disc.at.imag - disc.radius > bottom or disc.at.imag + disc.radius < top)
 
+    def map_titled(self, pages, title, direction):
+        # A map that's parted from its title could be taken to the wrong end.
+        titled = [page for page in pages if any(run.text == title for run in page.runs)]
+        self.assertEqual(len(titled), 1, f"one page should say {title}")
+        [page] = titled
+        self.assertTrue(page.discs, "the map should be on its title's page")
+        self.assertGreaterEqual(min(run.size for run in page.runs), LEAST_TYPE_POINTS)
+        return TubeMap(page, direction)
+
+    def check_numbers(self, pages, title, numbers, copies=1):
+        """Checks each run of tube numbers that has this title, and the count that it gives."""
+        # A run goes on over the page, past the page's number and the tag.
+        text = "\n".join(line for page in pages for line in page.text_lines()[1:-1])
+
+        # A number that's broken over two lines is read as two, and so is wrong.
+        runs = re.findall(title + r" \((\d+)\):([-\d,\s]+)", text)
+        printed = [(int(count), run.replace(",", " ").split()) for count, run in runs]
+        self.assertEqual(printed, [(len(numbers), numbers)] * copies)
+
     def check_rows(self, pages, tubes):
-        text = "\n".join(line for page in pages for line in page.text_lines())
-        listed = re.findall(r"^(\S+) \d 20% 40% 60% Won’t last$", text, re.M)
+        listed = re.findall(r"^(\S+) \d 20% 40% 60% Won’t last$", text_of(pages), re.M)
         self.assertEqual(listed, numbers_of(tubes, "Plug now"))
 
     def check_list(self, pages, tubes):
         self.check_rows(pages, tubes)
-
-        # A run of numbers goes on over the page, past the page's number and the tag.
-        text = "\n".join(line for page in pages for line in page.text_lines()[1:-1])
-        for title, kind, copies in [
-            ("Plugged before", "Plugged before", 1),
-            ("Left open, but not inspected", "Not inspected", 1),
-            ("Plug now", "Plug now", 2),
-        ]:
-            # A number that's broken over two lines is read as two, and so is wrong.
-            runs = re.findall(title + r" \(\d+\):([-\d,\s]+)", text)
-            numbers = [run.replace(",", " ").split() for run in runs]
-            self.assertEqual(numbers, [numbers_of(tubes, kind)] * copies)
+        self.check_numbers(pages, "Plugged before", numbers_of(tubes, "Plugged before"))
+        self.check_numbers(pages, "Left open, but not inspected", numbers_of(tubes, "Not inspected"))
+        self.check_numbers(pages, "Plug now", numbers_of(tubes, "Plug now"), copies=2)
