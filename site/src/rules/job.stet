@@ -5,8 +5,8 @@ import json { Json }
 import time { Date }
 import ./layout { Layout, TubeId }
 import ./wear {
-  FirstReadings, Inspection, Loss, LossLimit, Readings, Schedule, Verdict, rate_of, trend_of,
-  verdict_of,
+  FirstReadings, Inspection, Loss, LossLimit, Readings, Schedule, Verdict, deeper_of, is_at_least,
+  rate_of, trend_of, verdict_of,
 }
 
 part job/marks, job/revision, job/rollover

@@ -3,11 +3,11 @@ import csv
 import fields
 import time { Date }
 import ./heading { names_row_tube_and_loss }
-import ./job { Job, is_at_least }
+import ./job { Job }
 import ./layout { Layout, TubeId }
 import ./loss_cell { read_loss }
 import ./problem { Problem }
-import ./wear { Inspection, Loss }
+import ./wear { Inspection, Loss, deeper_of, is_at_least }
 
 // Reports write OBS for a tube that wouldn't take the probe. Cells are compared in lower case.
 const obstruction_code = "obs"
@@ -79,7 +79,7 @@ fn losses_of(lines: [Line], layout: Layout) -> Losses {
 
     // A probe reports each flaw, so a tube may be listed again, and its deepest flaw counts.
     edit deepest = results.get_or_insert(id, none)
-    if (loss else -1) > (deepest else -1) { deepest = loss }
+    deepest = deeper_of(deepest, loss)
   }
 
   results
@@ -221,8 +221,8 @@ fn overwrite_of(job: Job, inspection: Inspection, id: TubeId, to: Loss?) -> Over
   readings = job.record(id).readings
   from = try readings.at(inspection)
   is_harmless = match inspection {
-    :earlier => readings.has_earlier(to, job.schedule)
-    :latest => (to else -1) >= from
+    :earlier => readings.has_earlier(to, job.schedule.earlier, job.schedule)
+    :latest => deeper_of(from, to) == to
   }
 
   if is_harmless { return none }

@@ -36,7 +36,7 @@ test "a bad line is named" {
 test "no text that follows a reading can lower it" (loss: Loss, rest: Text) {
   results = read_results("1,1,{loss}\n{rest}", blank_job().layout) catch _ { return }
   job = imported(blank_job(), :latest, results, :unasked)
-  expect (job.record(id(1, 1)).readings.latest else -1) >= loss
+  expect job.record(id(1, 1)).readings.latest is some(kept) and kept >= loss
   expect results.losses.all((tube, _) => job.layout.has(tube))
 }
 

@@ -10,6 +10,19 @@ pub const watch_margin = 10
 pub type Loss = Int where 0 <= it <= 100, "Enter a whole percentage from 0 to 100."
 pub type LossLimit = Int where 1 <= it <= 100, "Enter a whole percentage from 1 to 100."
 
+// A missing reading is shallower than any other, even one of zero.
+pub fn deeper_of(first: Loss?, second: Loss?) -> Loss? {
+  claim result == first or result == second
+  claim is_at_least(result, first) and is_at_least(result, second)
+
+  max(first else return second, second else return first)
+}
+
+pub spec fn is_at_least(kept: Loss?, reading: Loss?) -> Bool {
+  loss = reading else return true
+  kept is some(depth) and depth >= loss
+}
+
 pub table Inspection | label: Str {
   earlier            | "Earlier"
   latest             | "Latest"
@@ -70,9 +83,10 @@ pub fn Readings.date_of(self, inspection: Inspection, schedule: Schedule) -> Dat
   if inspection == :earlier { @kept_from else schedule.earlier } else { schedule.latest }
 }
 
-// Whether to enter this loss for the earlier inspection would only repeat what's there.
-pub fn Readings.has_earlier(self, loss: Loss?, schedule: Schedule) -> Bool {
-  @earlier == loss and @date_of(:earlier, schedule) == schedule.earlier
+// An earlier reading is still the same one while it has the same loss and the same date. A mark, a
+// revised setup and an import all go by this.
+pub fn Readings.has_earlier(self, loss: Loss?, taken: Date, schedule: Schedule) -> Bool {
+  @earlier == loss and @date_of(:earlier, schedule) == taken
 }
 
 pub fn Readings.is_first(self) -> Bool { @earlier is none and @latest is not none }

@@ -37,14 +37,13 @@ pub fn Record.marked(self, mark: Mark, schedule: Schedule) -> Record {
   }
 
   match mark {
-    :reading(:earlier, loss) => Record {
-      ..self,
-      readings: Readings {
-        ..@readings,
-        earlier: loss,
-        kept_from: none,
-        kept_rate: if @readings.has_earlier(loss, schedule) { @readings.kept_rate } else { none },
-      },
+    :reading(:earlier, loss) => {
+      is_repeat = @readings.has_earlier(loss, schedule.earlier, schedule)
+      kept_rate = if is_repeat { @readings.kept_rate } else { none }
+      Record {
+        ..self,
+        readings: Readings { ..@readings, earlier: loss, kept_from: none, kept_rate },
+      }
     }
     :reading(:latest, loss) => Record {
       ..self,

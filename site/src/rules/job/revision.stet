@@ -45,9 +45,8 @@ pub fn Job.revised(self, described: Job) -> Job {
 
 // A reading that has no date of its own moves with the earlier inspection.
 pub fn Record.loses_its_rate(self, before: Schedule, after: Schedule) -> Bool {
-  @readings.kept_rate is not none
-    and @readings.kept_from is none
-    and before.earlier != after.earlier
+  taken = @readings.date_of(:earlier, before)
+  @readings.kept_rate is not none and not @readings.has_earlier(@readings.earlier, taken, after)
 }
 
 fn Job.with_setup(self, described: Job) -> Job {

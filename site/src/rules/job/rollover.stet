@@ -122,11 +122,6 @@ spec fn is_deepest(kept: Loss?, readings: Readings) -> Bool {
     and is_at_least(kept, readings.latest)
 }
 
-pub spec fn is_at_least(kept: Loss?, reading: Loss?) -> Bool {
-  loss = reading else return true
-  kept is some(depth) and depth >= loss
-}
-
 // A tube that was measured at its limit is still at it after a rollover, whatever it reads next.
 pub proof fn a_spent_tube_is_never_forgotten(
   job: Job,
@@ -145,10 +140,9 @@ pub proof fn a_spent_tube_is_never_forgotten(
 
 fn Record.rolled_over(self, schedule: Schedule, first: FirstReadings) -> Record {
   is_kept = @readings.latest is none and @readings.earlier is not none
-  is_latest_deeper = (@readings.latest else -1) >= (@readings.earlier else -1)
   Record {
     readings: Readings {
-      earlier: if is_latest_deeper { @readings.latest } else { @readings.earlier },
+      earlier: deeper_of(@readings.earlier, @readings.latest),
       kept_from: if is_kept { @readings.date_of(:earlier, schedule) } else { none },
       kept_rate: rate_of(@readings, schedule, first),
       is_obstructed: false,
