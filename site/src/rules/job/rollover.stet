@@ -1,4 +1,5 @@
-// Rolls a job over to its next inspection.
+// Rolls a job over to its next inspection. The claims of `at_next_inspection` are all that a
+// rollover promises.
 part of job
 
 // Moves on one inspection, to the dates and the rest of the setup that are described.
@@ -7,6 +8,7 @@ pub fn Job.at_next_inspection(self, described: Job) -> Job {
     identical(result, Job { ..described, records: result.records })
   }
 
+  // It's refused just when the new dates leave no room for a reading that has to be kept.
   claim fails == any id: TubeId {
     before = @record(id).readings
     described.layout.has(id)
@@ -14,13 +16,38 @@ pub fn Job.at_next_inspection(self, described: Job) -> Job {
       and leaves_no_room(described.schedule, before.date_of(:earlier, @schedule))
   }
 
-  // A tube that missed the inspection just ended keeps its reading, with that reading's own date.
+  // The new inspection starts with no reading and no obstruction, and the plugs have been fitted.
   claim every id: TubeId {
-    before = @record(id).readings
-    if succeeds and described.layout.has(id) and has_only_an_old_reading(before) {
-      after = result.record(id).readings
-      after.earlier == before.earlier
-        and after.date_of(:earlier, result.schedule) == before.date_of(:earlier, @schedule)
+    if succeeds {
+      after = result.record(id)
+      after.readings.latest is none and not after.readings.is_obstructed and after.plug != :planned
+    }
+  }
+
+  // A tube keeps its plug, its deepest reading and just the rate that it was being judged by. One
+  // that was never measured gains no reading.
+  claim every id: TubeId {
+    if succeeds and described.layout.has(id) {
+      (before, after) = (@record(id), result.record(id))
+      (after.plug == :open) == (before.plug == :open)
+        and is_deepest(after.readings.earlier, before.readings)
+        and after.readings.kept_rate == rate_of(before.readings, @schedule, @first_readings)
+    }
+  }
+
+  // A tube that missed the inspection just ended keeps its reading, with that reading's own date.
+  // Any other has the date that's described for the earlier inspection.
+  claim every id: TubeId {
+    if succeeds {
+      (before, after) = (@record(id).readings, result.record(id).readings)
+      taken = after.date_of(:earlier, result.schedule)
+      if described.layout.has(id) and has_only_an_old_reading(before) {
+        after.earlier == before.earlier
+          and after.kept_from == taken
+          and taken == before.date_of(:earlier, @schedule)
+      } else {
+        after.kept_from is none and taken == described.schedule.earlier
+      }
     }
   }
 
@@ -47,62 +74,32 @@ pub fn Job.at_next_inspection(self, described: Job) -> Job {
     }
   }
 
-  // A tube that was inspected takes the date of the inspection just ended.
-  claim every id: TubeId {
-    if succeeds and @record(id).readings.latest is not none {
-      result.record(id).readings.date_of(:earlier, result.schedule) == described.schedule.earlier
+  @with_records_rolled_over().with_setup(described)
+}
+
+// So a tube that was measured at its limit is still at it afterward, whatever it reads next.
+pub proof fn a_spent_tube_is_never_forgotten(
+  job: Job,
+  described: Job,
+  id: TubeId,
+  next: Loss?,
+  dates: Schedule,
+  first: FirstReadings,
+) {
+  require job.verdict_on(job.record(id).readings) == :spent and described.layout.has(id)
+
+  claim if job.at_next_inspection(described) returns rolled {
+    record = rolled.record(id).marked(:reading(:latest, next), dates)
+    if verdict_of(record.readings, dates, first, job.limits.wall_loss) returns verdict {
+      verdict == :spent
     }
   }
-
-  claim every id: TubeId {
-    if succeeds { not result.record(id).readings.is_obstructed }
-  }
-
-  // What's claimed of the records below holds for the new setup too.
-  claim every id: TubeId {
-    if succeeds and described.layout.has(id) { result.record(id) == @rolled_over().record(id) }
-  }
-
-  @rolled_over().with_setup(described)
 }
 
-spec fn has_only_an_old_reading(readings: Readings) -> Bool {
-  readings.earlier is not none and readings.latest is none
-}
-
-// The plugs have been fitted, and each tube's deepest reading so far becomes its earlier one.
-fn Job.rolled_over(self) -> Job {
-  claim every id: TubeId { result.record(id).readings.latest is none }
-  claim every id: TubeId { not result.record(id).readings.is_obstructed }
+fn Job.with_records_rolled_over(self) -> Job {
   claim every id: TubeId {
-    (result.record(id).plug == :open) == (@record(id).plug == :open)
+    result.record(id) == @record(id).rolled_over(@schedule, @first_readings)
   }
-
-  claim every id: TubeId { result.record(id).plug != :planned }
-
-  // A tube's deepest reading is kept, and one that was never measured gains none.
-  claim every id: TubeId {
-    is_deepest(result.record(id).readings.earlier, @record(id).readings)
-  }
-
-  // Just the tubes that were missed have a date of their own afterward, and it's the one they had.
-  claim every id: TubeId {
-    before = @record(id).readings
-    result.record(id).readings.kept_from
-      == if has_only_an_old_reading(before) {
-        some(before.date_of(:earlier, @schedule))
-      } else {
-        none
-      }
-  }
-
-  // Each tube keeps just the rate that it was being judged by.
-  claim every id: TubeId {
-    result.record(id).readings.kept_rate
-      == rate_of(@record(id).readings, @schedule, @first_readings)
-  }
-
-  claim identical(result, Job { ..self, records: result.records })
 
   var records = @records
   for _, edit record in records { record = record.rolled_over(@schedule, @first_readings) }
@@ -116,28 +113,6 @@ fn Job.rolled_over(self) -> Job {
   Job { ..self, records }
 }
 
-spec fn is_deepest(kept: Loss?, readings: Readings) -> Bool {
-  (kept == readings.earlier or kept == readings.latest)
-    and is_at_least(kept, readings.earlier)
-    and is_at_least(kept, readings.latest)
-}
-
-// A tube that was measured at its limit is still at it after a rollover, whatever it reads next.
-pub proof fn a_spent_tube_is_never_forgotten(
-  job: Job,
-  id: TubeId,
-  next: Loss?,
-  dates: Schedule,
-  first: FirstReadings,
-) {
-  require job.verdict_on(job.record(id).readings) == :spent
-
-  spec record = job.rolled_over().record(id).marked(:reading(:latest, next), dates)
-  claim if verdict_of(record.readings, dates, first, job.limits.wall_loss) returns verdict {
-    verdict == :spent
-  }
-}
-
 fn Record.rolled_over(self, schedule: Schedule, first: FirstReadings) -> Record {
   is_kept = @readings.latest is none and @readings.earlier is not none
   Record {
@@ -149,4 +124,14 @@ fn Record.rolled_over(self, schedule: Schedule, first: FirstReadings) -> Record 
     },
     plug: if @plug == :open { :open } else { :existing },
   }
+}
+
+spec fn has_only_an_old_reading(readings: Readings) -> Bool {
+  readings.earlier is not none and readings.latest is none
+}
+
+spec fn is_deepest(kept: Loss?, readings: Readings) -> Bool {
+  (kept == readings.earlier or kept == readings.latest)
+    and is_at_least(kept, readings.earlier)
+    and is_at_least(kept, readings.latest)
 }
