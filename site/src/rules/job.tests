@@ -1,5 +1,5 @@
 import ./fixtures {
-  blank_job, four_years_on, id, fast_wear_job, measure, obstructed, short_sample_job,
+  blank_job, fast_wear_job, four_years_on, id, measure, obstructed, short_sample_job,
   three_tube_job,
 }
 

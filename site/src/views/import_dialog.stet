@@ -4,10 +4,9 @@ import uploads
 import extra/data_table { column }
 import widgets/dialog
 import widgets/toasts
+import ../rules/importing { Answer, NeedsAnswer, Overwrite, imported, overwrites_of }
 import ../rules/problem { Problem }
-import ../rules/readings_table {
-  Answer, Overwrite, NeedsAnswer, imported, overwrites_of, read_results,
-}
+import ../rules/readings_table { read_results }
 import ../rules/wear { Inspection }
 import ../viewpoint
 import ../workspace
