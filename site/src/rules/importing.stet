@@ -15,12 +15,15 @@ pub type Answer = unasked | keep | replace(List<Overwrite>)
 
 pub data NeedsAnswer { overwrites: List<Overwrite> }
 
-pub fn imported(job: Job, inspection: Inspection, results: Results, answer: Answer) -> Job {
+// `kept` is how many tubes kept their old reading in place of the table's.
+pub data Imported { job: Job, kept: Size }
+
+pub fn imported(job: Job, inspection: Inspection, results: Results, answer: Answer) -> Imported {
   // No reading of either inspection is lowered or erased, unless that very change was agreed to.
   claim if succeeds {
     every id: TubeId {
       every which: Inspection {
-        to = result.record(id).readings.at(which)
+        to = result.job.record(id).readings.at(which)
         taken = job.record(id).readings.date_of(which, job.schedule)
         if job.record(id).readings.at(which) is some(from) and not is_at_least(to, from) {
           which == inspection
@@ -34,7 +37,7 @@ pub fn imported(job: Job, inspection: Inspection, results: Results, answer: Answ
   // Nor does an earlier reading lose its value, its date or its rate in any other way.
   claim if succeeds {
     every id: TubeId {
-      (before, after) = (job.record(id).readings, result.record(id).readings)
+      (before, after) = (job.record(id).readings, result.job.record(id).readings)
       taken = before.date_of(:earlier, job.schedule)
       is_agreed = inspection == :earlier
         and answer is :replace(agreed)
@@ -56,6 +59,10 @@ pub fn imported(job: Job, inspection: Inspection, results: Results, answer: Answ
     :replace(agreed) => not asked.all(it => agreed.has(it))
   }
 
+  claim if succeeds {
+    result.kept == if answer == :keep { asked.size } else { 0 }
+  }
+
   // A reading that's kept is left just as it was, and every other result is imported.
   claim if succeeds {
     every id in job.layout.ids() {
@@ -68,12 +75,14 @@ pub fn imported(job: Job, inspection: Inspection, results: Results, answer: Answ
 
       // Only the latest inspection's import marks a tube as obstructed.
       is_marked = inspection == :latest and results.obstructed.has(id)
-      result.record(id)
+      result.job.record(id)
         == if is_marked { measured.marked(:obstructed(true), job.schedule) } else { measured }
     }
   }
 
-  claim if succeeds { identical(result, Job { ..job, records: result.records }) }
+  claim if succeeds {
+    identical(result.job, Job { ..job, records: result.job.records })
+  }
 
   overwrites = overwrites_of(job, inspection, results.losses)
   var losses = copy results.losses
@@ -87,10 +96,10 @@ pub fn imported(job: Job, inspection: Inspection, results: Results, answer: Answ
 
   var next = with_losses(job, inspection, losses)
   if inspection == :latest { next.mark(results.obstructed, :obstructed(true)) }
-  next
+  Imported { job: next, kept: if answer == :keep { overwrites.size } else { 0 } }
 }
 
-pub fn overwrites_of(job: Job, inspection: Inspection, losses: Losses) -> List<Overwrite> {
+fn overwrites_of(job: Job, inspection: Inspection, losses: Losses) -> List<Overwrite> {
   claim every it: Overwrite {
     result.has(it)
       == (job.record(it.id).readings.at(inspection) == it.from

@@ -3,7 +3,7 @@ import ./readings_table { read_results }
 
 test "no text that follows a reading can lower it" (loss: Loss, rest: Text) {
   results = read_results("1,1,{loss}\n{rest}", blank_job().layout) catch _ { return }
-  job = imported(blank_job(), :latest, results, :unasked)
+  job = imported(blank_job(), :latest, results, :unasked).job
   expect job.record(id(1, 1)).readings.latest is some(kept) and kept >= loss
   expect results.losses.all((tube, _) => job.layout.has(tube))
 }
@@ -59,8 +59,9 @@ test "an import gives each listed tube its deepest flaw, and changes nothing els
 
 test "OBS marks a tube at the latest inspection, and is a blank at the earlier one" {
   results = read_results(each("3,1,OBS", "3,1, obs ", "3;1;Obs", "3\t1\t oBS"), blank_job().layout)
-  expect imported(blank_job(), :latest, results, :unasked) == obstructed(blank_job(), [id(3, 1)])
-  expect imported(blank_job(), :earlier, results, :unasked) == blank_job()
+  expect imported(blank_job(), :latest, results, :unasked).job
+    == obstructed(blank_job(), [id(3, 1)])
+  expect imported(blank_job(), :earlier, results, :unasked).job == blank_job()
 }
 
 table Cell | text: Str | loss: Loss? {
@@ -86,7 +87,7 @@ test "whatever a tube had and its lines say, it's obstructed just when the READM
   results = read_results(cells.map(cell => "1,1,{cell.text}").join("\n"), job.layout)
   overwrites = overwrites_of(job, inspection, results.losses)
   answer: Answer = if is_replaced { :replace(overwrites) } else { :keep }
-  after = imported(job, inspection, results, answer).record(id(1, 1)).readings
+  after = imported(job, inspection, results, answer).job.record(id(1, 1)).readings
 
   losses = cells.filter_map(cell => cell.loss)
   kept = if inspection == :earlier and had.loss is not none {
@@ -111,6 +112,6 @@ test "a kept reading that has the earlier inspection's date is repeated without 
 
   var described = missed.setup()
   described.schedule.earlier = new_year(2027)
-  job = imported(missed.revised(described), :earlier, results, :unasked)
+  job = imported(missed.revised(described), :earlier, results, :unasked).job
   expect job.record(id(4, 4)).readings.kept_rate?.gain == 24
 }

@@ -1,17 +1,15 @@
 // The form that takes an inspection's results from a file or the clipboard.
-import time { Date }
 import uploads
-import extra/data_table { column }
 import widgets/dialog
 import widgets/toasts
-import ../rules/importing { Answer, NeedsAnswer, Overwrite, imported, overwrites_of }
+import ../rules/importing { Answer, NeedsAnswer, Overwrite, imported }
 import ../rules/problem { Problem }
 import ../rules/readings_table { read_results }
 import ../rules/wear { Inspection }
 import ../viewpoint
 import ../workspace
 import ./format
-import ./tube_table { whole_list }
+import ./import_question { Question, wording_for }
 
 pub view ImportDialog(on.close) {
   var opened_on = workspace.saved_job
@@ -33,9 +31,16 @@ pub view ImportDialog(on.close) {
 
   fn take_results(answer: Answer) {
     results = read_results(@text, @opened_on.layout)
-    workspace.change_job(@opened_on, job => imported(job, @inspection, results, answer))
+
+    // The count comes from the job that's imported into, which another tab may just have changed.
+    var kept = 0
+    workspace.change_job(@opened_on, job => {
+      outcome = imported(job, @inspection, results, answer)
+      kept = outcome.kept
+      outcome.job
+    })
+
     viewpoint.show_layer(if @inspection == :earlier { :earlier } else { :latest })
-    kept = overwrites_of(workspace.saved_job, @inspection, results.losses).size
     toasts.show(summary(results.losses.size - kept, kept, @inspection), kind: :success)
     on.close()
   }
@@ -99,80 +104,9 @@ pub view ImportDialog(on.close) {
   </dialog.AlertDialog>
 }
 
-// Which readings an import keeps by default.
-table kept_kind(inspection: Inspection) -> Str {
-  :earlier => "existing"
-  :latest  => "deeper"
-}
-
 fn summary(taken: Int, kept: Int, inspection: Inspection) -> Text {
   start = "Imported the results for {taken.with_noun("tube", "tubes")}"
   if kept == 0 { return "{start}." }
-  kind = kept_kind(inspection)
+  kind = wording_for(inspection).kept_kind
   "{start}, and kept {kept.with_noun("{kind} reading", "{kind} readings")}."
-}
-
-live columns = [
-  column("tube", "Tube", has_data: false),
-  column("from", "Old", sortable: false),
-  column("to", "New", sortable: false),
-]
-
-fn heading(count: Int, inspection: Inspection) -> Text {
-  match inspection {
-    :earlier => "This import would change {count.with_noun("earlier reading", "earlier readings")}"
-    :latest => "This import would lower or erase {count.with_noun("reading", "readings")}"
-  }
-}
-
-// `date` is the one that the new readings would have.
-view Question(
-  overwrites: List<Overwrite>,
-  inspection: Inspection,
-  date: Date,
-  on.answer: Answer,
-  on.close,
-) {
-  live table = data_table.table(overwrites, it => it.id.label(), @columns, whole_list)
-
-  <dialog.AlertDialog
-    aria-label={
-      if inspection == :earlier { "Change these readings?" } else { "Lower these readings?" }
-    }
-    on.close={on.close()}
-  >
-    <form on.submit={on.answer(:keep)}>
-      <h2>{heading(overwrites.size, inspection)}</h2>
-      <p class="muted">
-        "Keep them or replace them. Either way, the rest of the table is imported."
-      </p>
-      <data_table.Table
-        table={@table}
-        label={
-          if inspection == :earlier {
-            "Readings that would change"
-          } else {
-            "Readings that would fall"
-          }
-        }
-        cards={false}
-        style.max-height="40vh"
-      >
-        view cell(overwrite, field) {
-          is_redated = overwrite.taken != date
-          match field {
-            "tube" => "{overwrite.id.label()}"
-            "from" => "{format.dated_loss(overwrite.from, if is_redated { overwrite.taken } else { none })}"
-            _ if overwrite.to is none => "None"
-            else => "{format.dated_loss(overwrite.to, if is_redated { date } else { none })}"
-          }
-        }
-      </data_table.Table>
-      <footer>
-        <button type="button" on.click={on.close()}>"Cancel"</button>
-        <button type="button" on.click={on.answer(:replace(overwrites))}>"Replace them"</button>
-        <button class="primary" autofocus>"Keep the {kept_kind(inspection)} readings"</button>
-      </footer>
-    </form>
-  </dialog.AlertDialog>
 }

@@ -82,8 +82,10 @@ test "Enter keeps the deeper readings, and says so" {
 test "a reading that another tab saves during the question isn't lowered by the answer" {
   tab = import_into_three_tubes("1,1,NDD\n1,3,26")
   var theirs = three_tube_job()
-  (tube, listed, kept) =
-    each((1, "1-1 90% 0%", "90 6 26"), (3, "1-1 80% 0% 1-3 90% 26%", "80 6 90"))
+  (tube, listed, kept, counts) = each(
+    (1, "1-1 90% 0%", "90 6 26", "1 tube, and kept 1 deeper reading"),
+    (3, "1-1 80% 0% 1-3 90% 26%", "80 6 90", "0 tubes, and kept 2 deeper readings"),
+  )
   theirs.mark([id(1, tube)], :reading(:latest, 90))
   save_from_another_tab(tab, theirs, is_heard: each(true, false))
   tab.click("Replace them")
@@ -91,7 +93,15 @@ test "a reading that another tab saves during the question isn't lowered by the 
   expect tab.texts(css("dialog td")).join(" ") == listed
 
   tab.click("Keep the deeper readings")
-  expect readings(tab) == kept
+  expect readings(tab) == kept and tab.is_visible("Imported the results for {counts}.")
+}
+
+test "the readings that are kept include one that another tab saved during the question" {
+  tab = import_into_three_tubes("1,1,NDD\n1,3,26")
+  save_from_another_tab(tab, measured(three_tube_job(), [id(1, 3)], 25, 90), is_heard: false)
+  tab.click("Keep the deeper readings")
+  expect readings(tab) == "80 6 90"
+  expect tab.is_visible("Imported the results for 0 tubes, and kept 2 deeper readings.")
 }
 
 test "an answer is refused if another tab has changed the setup since the question" {
