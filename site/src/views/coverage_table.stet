@@ -3,7 +3,7 @@ import fields
 import extra/data_table { column }
 import ../rules/coverage { Coverage }
 import ../rules/review { Review }
-import ./tube_table { whole_list }
+import ./tables { whole_list }
 
 data Row { part: Text, probed: Text, percent: Text, standing: Text }
 Row is fields.Fields

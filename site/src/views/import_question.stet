@@ -5,7 +5,7 @@ import widgets/dialog
 import ../rules/importing { Answer, Overwrite }
 import ../rules/wear { Inspection }
 import ./format
-import ./tube_table { whole_list }
+import ./tables { whole_list }
 
 // All the words that differ between the two inspections. `kept_kind` describes the readings that
 // are kept by default.

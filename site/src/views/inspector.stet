@@ -7,6 +7,7 @@ import ../rules/wear { Inspection, Loss, Verdict }
 import ../viewpoint
 import ../workspace
 import ./format
+import ./verdict_badge { VerdictBadge }
 import ./wear_chart { WearChart }
 
 pub view Inspector() {
@@ -120,8 +121,4 @@ view Figures(outlook: Outlook, verdict: Verdict) {
     <div><dt>"At the shutdown"</dt><dd>"{outlook.at_shutdown}%"</dd></div>
     <div><dt>"Reaches its limit"</dt><dd>{format.due(outlook.due, verdict)}</dd></div>
   </dl>
-}
-
-pub view VerdictBadge(verdict: Verdict) {
-  <span class="verdict-badge verdict-{verdict.name}">{verdict.label}</span>
 }

@@ -5,24 +5,21 @@ import ../rules/end_map { End, Spot, end_maps, printed_lens }
 import ../rules/job { Job, Share }
 import ../rules/listing { plugging_list }
 import ../rules/outlook { Reliance, reliance_of }
-import ../rules/paper { least_paper_for, least_points }
-import ../rules/plate { Plate }
 import ../rules/review { Review }
 import ../rules/survey { Tube }
 import ./coverage_table { CoverageTable }
 import ./findings { Findings }
 import ./format
 import ./legend { Legend }
+import ./sheets { MapSheet, Sheet, Sheets }
+import ./tables { entry_text, whole_list }
 import ./tube_numbers { TubeNumbers }
-import ./tube_table { cell_text, whole_list }
-import ./tubesheet { Tubesheet }
 
 pub view Printout(job: Job, tubes: List<Tube>, review: Review, accepter: Text?) {
   live maps = end_maps(job)
 
   <Sheets job={job} tubes={tubes}>
-    <section class="sheet">
-      <TitleBlock title="Plugging list" job={job}/>
+    <Sheet title="Plugging list" job={job}>
       <Findings review={review} accepter={accepter}/>
       if reliance_of(job, tubes) is some(reliance) { <RelianceNote reliance={reliance}/> }
       <CapacityTable job={job} review={review}/>
@@ -41,50 +38,10 @@ pub view Printout(job: Job, tubes: List<Tube>, review: Review, accepter: Text?) 
       <div class="signatures">
         <span>"Prepared by"</span><span>"Plugged by"</span><span>"Checked by"</span>
       </div>
-    </section>
-    <MapSheet job={job} review={review} accepter={accepter} end={:front} spots={@maps.front}/>
-    <MapSheet job={job} review={review} accepter={accepter} end={:rear} spots={@maps.rear}/>
+    </Sheet>
+    <PluggingMap job={job} review={review} accepter={accepter} end={:front} spots={@maps.front}/>
+    <PluggingMap job={job} review={review} accepter={accepter} end={:rear} spots={@maps.rear}/>
   </Sheets>
-}
-
-// A set of sheets. On paper, the tag and any notice head each of its pages.
-pub view Sheets(job: Job, tubes: List<Tube>, notice: Str = "", children: view(), ...div) {
-  live paper = least_paper_for(tubes)
-
-  <div class="printout light" ...>
-    <div class="running-head">
-      <p>{job.tag}</p>
-      if notice != "" { <p class="notice">{notice}</p> }
-    </div>
-    if @paper != :a4 {
-      <p class="alert warning paper-warning" role="alert">
-        "On A4, some type on these maps would be under {least_points} points, which is too small to read. Print them on {@paper.label} or larger paper, in portrait."
-      </p>
-    }
-    children()
-  </div>
-}
-
-pub view Bearings(end: End, children: view()) {
-  <p class="bearings">
-    "Drawn as you face the {end.name} tubesheet. Rows count from the top, and "
-    <b>"tubes count from the {end.first_tube_side}"</b>
-    ". Each plug shows its row over its tube."
-    children()
-  </p>
-}
-
-pub view TitleBlock(title: Str, job: Job) {
-  <header class="title-block">
-    <div><h2>{title}</h2><p><b>{job.tag}</b> " {job.service}"</p></div>
-    <p>
-      "Inspected {format.day(job.schedule.earlier)} and {format.day(job.schedule.latest)}"
-      <br/>
-      "To run until {format.day(job.schedule.shutdown)}"
-      <br/>
-      "Limits: {job.limits.wall_loss}% wall loss, {job.limits.velocity} m/s"
-    </p>
-  </header>
 }
 
 view RelianceNote(reliance: Reliance) {
@@ -168,7 +125,7 @@ view PluggingList(job: Job) {
       if field is "front" | "rear" {
         <span class="tick-box"></span>
       } else {
-        "{cell_text(entry, field)}"
+        "{entry_text(entry, field)}"
       }
     }
   </data_table.Table>
@@ -180,29 +137,25 @@ view Numbers(title: Str, tubes: List<Tube>) {
   }
 }
 
-view MapSheet(job: Job, review: Review, accepter: Text?, end: End, spots: List<Spot>) {
-  live tubes = spots.map(spot => spot.tube)
+view PluggingMap(job: Job, review: Review, accepter: Text?, end: End, spots: List<Spot>) {
+  live planned = spots.filter(spot => spot.tube.plug == :planned).map(spot => spot.tube)
 
-  <section class="sheet sheet-{end.name}">
-    <TitleBlock title="{end.label} map" job={job}/>
-    <Bearings end={end}>
+  <MapSheet
+    class="sheet-{end.name}"
+    title="{end.label} map"
+    job={job}
+    review={review}
+    end={end}
+    spots={spots}
+  >
+    view remark() {
       if accepter is some(name) {
         <b>" {format.accepted_by(name)}. {format.in_doubt(review.bundle.uninspected)}"</b>
       } else if not review.is_ready() {
         <b class="danger">" This plan isn’t ready: see the plugging list."</b>
       }
-    </Bearings>
-    <Tubesheet
-      role="img"
-      aria-label="{end.label} map"
-      job={job}
-      plate={Plate.around(@tubes)}
-      spots={spots}
-      passes={review.passes}
-      end={end}
-      lens={printed_lens}
-    />
+    }
     <Legend lens={printed_lens} limit={job.limits.wall_loss}/>
-    <Numbers title="Plug now" tubes={@tubes.filter(tube => tube.plug == :planned)}/>
-  </section>
+    <Numbers title="Plug now" tubes={@planned}/>
+  </MapSheet>
 }

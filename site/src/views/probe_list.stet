@@ -1,19 +1,14 @@
 // The tubes to probe next, and the coverage so far.
-import extra/data_table { column }
+import extra/data_table
 import ../rules/probing { Probe }
 import ../viewpoint
 import ../workspace
 import ./coverage_table { CoverageTable }
-
-live columns = [
-  column("number", "Tube", has_data: false),
-  column("pass", "Pass", sortable: false),
-  column("reason", "Reason", sortable: false),
-]
+import ./tables { probe_text }
 
 pub view ProbeList() {
   live probes = workspace.saved_review.to_probe
-  live table = data_table.table(@probes, probe => probe.id.label(), @columns)
+  live table = data_table.table(@probes, probe => probe.id.label(), tables.probe_columns)
 
   <section class="probe-list">
     <h2>"Tubes to probe ({@probes.size})"</h2>
@@ -32,8 +27,7 @@ pub view ProbeList() {
           >
             {probe.id.label()}
           </button>
-          "pass" => "{probe.pass}"
-          else => "{probe.reason.label}"
+          else => "{probe_text(probe, field)}"
         }
       }
     </data_table.Table>

@@ -2,14 +2,12 @@
 import extra/data_table { column }
 import ../rules/end_map { End, printed_lens, spots }
 import ../rules/job { Job }
-import ../rules/plate { Plate }
 import ../rules/probing { Probe }
 import ../rules/review { Review }
 import ../rules/survey { Tube }
 import ./legend { Legend }
-import ./printout { Bearings, Sheets, TitleBlock }
-import ./tube_table { whole_list }
-import ./tubesheet { Tubesheet }
+import ./sheets { MapSheet, Sheet, Sheets }
+import ./tables { probe_text, whole_list }
 
 const notice = "Probe only: do not plug"
 
@@ -17,26 +15,19 @@ pub view ProbeSheet(job: Job, tubes: List<Tube>, review: Review, end: End) {
   live to_probe = Set.of(review.to_probe.map(probe => probe.id))
 
   <Sheets class="probe-sheet" job={job} tubes={tubes} notice={notice}>
-    <section class="sheet">
-      <p class="notice">{notice}</p>
-      <TitleBlock title="Probe sheet" job={job}/>
+    <Sheet title="Probe sheet" job={job} notice={notice}>
       <ProbeTable probes={review.to_probe}/>
-    </section>
-    <section class="sheet">
-      <p class="notice">{notice}</p>
-      <TitleBlock title="{end.label} probe map" job={job}/>
-      <Bearings end={end}>" Probe each tube that’s in a square."</Bearings>
-      <Tubesheet
-        role="img"
-        aria-label="{end.label} probe map"
-        job={job}
-        plate={Plate.around(tubes)}
-        spots={spots(tubes, end)}
-        passes={review.passes}
-        end={end}
-        lens={printed_lens}
-        to_probe={@to_probe}
-      />
+    </Sheet>
+    <MapSheet
+      title="{end.label} probe map"
+      job={job}
+      review={review}
+      end={end}
+      spots={spots(tubes, end)}
+      to_probe={@to_probe}
+      notice={notice}
+    >
+      view remark() { " Probe each tube that’s in a square." }
       // "Plug now" would read as an order.
       <Legend
         lens={printed_lens}
@@ -44,16 +35,11 @@ pub view ProbeSheet(job: Job, tubes: List<Tube>, review: Review, end: End) {
         has_probes={true}
         planned_label="Plug planned"
       />
-    </section>
+    </MapSheet>
   </Sheets>
 }
 
-live columns = [
-  column("number", "Tube", has_data: false),
-  column("pass", "Pass", sortable: false),
-  column("reason", "Reason", sortable: false),
-  column("reading", "Wall loss, %", has_data: false),
-]
+live columns = tables.probe_columns + [column("reading", "Wall loss, %", has_data: false)]
 
 view ProbeTable(probes: List<Probe>) {
   live table = data_table.table(probes, probe => probe.id.label(), @columns, whole_list)
@@ -68,10 +54,8 @@ view ProbeTable(probes: List<Probe>) {
   >
     view cell(probe, field) {
       match field {
-        "number" => "{probe.id.label()}"
-        "pass" => "{probe.pass}"
-        "reason" => "{probe.reason.label}"
-        else => <span class="reading-box"></span>
+        "reading" => <span class="reading-box"></span>
+        else => "{probe_text(probe, field)}"
       }
     }
   </data_table.Table>

@@ -1,16 +1,12 @@
 // Every tube in a table, with the worst first.
-import extra/data_table { DataTable, FilterOption, Query, column }
+import extra/data_table { DataTable, FilterOption, column }
 import ../rules/job { Plug }
-import ../rules/layout { max_row_size, max_rows }
-import ../rules/listing { Entry, entry_of }
+import ../rules/listing { entry_of }
 import ../rules/wear { Verdict }
 import ../viewpoint
 import ../workspace
-import ./format
-import ./inspector { VerdictBadge }
-
-// For a table of tubes that has to show every row. One page holds the largest bundle.
-pub const whole_list = Query { page_size: max_rows * max_row_size }
+import ./tables { entry_text }
+import ./verdict_badge { VerdictBadge }
 
 live columns = [
   column("number", "Tube"),
@@ -51,23 +47,9 @@ pub view TubeTable() {
             {entry.number}
           </button>
           "verdict" => <VerdictBadge verdict={entry.verdict}/>
-          else => "{cell_text(entry, field)}"
+          else => "{entry_text(entry, field)}"
         }
       }
     </DataTable>
   </section>
-}
-
-pub fn cell_text(entry: Entry, field: Str) -> Text {
-  match field {
-    "number" => entry.number
-    "pass" => "{entry.pass}"
-    "earlier" => format.dated_loss(entry.earlier, entry.kept_from)
-    "latest" => format.loss(entry.latest)
-    "at_shutdown" => format.loss(entry.at_shutdown)
-    "due" => if entry.at_shutdown is none { "—" } else { format.due(entry.due, entry.verdict) }
-    "verdict" => entry.verdict.label
-    "plug" => entry.plug.label
-    else => panic("no column has this name")
-  }
 }
