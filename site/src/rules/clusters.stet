@@ -5,8 +5,8 @@ import ./survey { Place, Tube, neighbor_steps }
 
 pub const least_cluster_size = 3
 
-// `unknown_neighbors` are the open, uninspected tubes that touch it, which are the ones to probe
-// first.
+// `unknown_neighbors` are the open, uninspected tubes that touch it. They're only for its
+// description, and probing.stet decides which tubes to probe.
 pub data Cluster { key number: Int, tubes: List<Tube>, unknown_neighbors: List<Tube> }
 
 pub fn Cluster.name(self) -> Text { "C{@number}" }
@@ -24,8 +24,10 @@ pub fn Cluster.middle(self) -> Tube {
   @tubes.min_by(tube => tube.center.squared_distance_to(mean)) else panic("a cluster has tubes")
 }
 
-// An old plug counts, since it marks where a tube has already failed.
-fn is_damaged(tube: Tube) -> Bool {
+// An old plug counts, since it marks where a tube has already failed. Unlike `calls_for_probing` in
+// probing.stet, this counts a tube that only its old reading condemns, and doesn't count a tube
+// just for being marked to plug.
+fn can_join_a_cluster(tube: Tube) -> Bool {
   tube.verdict.needs_plug or tube.verdict == :watch or tube.plug == :existing
 }
 
@@ -35,7 +37,7 @@ pub fn clusters_of(tubes: [Tube]) -> List<Cluster> {
   var is_taken = List.filled(tubes.size, false)
   var patches = List<List<Int>>()
   for start, tube in tubes {
-    if is_taken[start] or not is_damaged(tube) { continue }
+    if is_taken[start] or not can_join_a_cluster(tube) { continue }
     patch = lattice.spread_from(start, edit is_taken)
     if patch.size >= least_cluster_size { patches.push(patch) }
   }
@@ -64,7 +66,7 @@ fn Lattice.spread_from(self, start: Int, edit is_taken: List<Bool>) -> List<Int>
   while waiting.pop() is some(index) {
     patch.push(index)
     for next in @neighbors(index) {
-      if is_taken[next] or not is_damaged(@tubes[next]) { continue }
+      if is_taken[next] or not can_join_a_cluster(@tubes[next]) { continue }
       is_taken[next] = true
       waiting.push(next)
     }

@@ -143,11 +143,12 @@ type Damage { tubes: [Tube], places: Set<Place> }
   }
 
 fn Damage.new(tubes: [Tube]) -> Damage {
-  Damage { tubes, places: Set.of(tubes.filter(marks_damage).map(tube => tube.place())) }
+  Damage { tubes, places: Set.of(tubes.filter(calls_for_probing).map(tube => tube.place())) }
 }
 
-// An old reading alone doesn't count, since that tube is itself listed to probe.
-fn marks_damage(tube: Tube) -> Bool {
+// Whether the tubes that touch this one have to be probed. Unlike `can_join_a_cluster` in
+// clusters.stet, any plug counts. An old reading alone doesn't, since that tube is itself listed.
+fn calls_for_probing(tube: Tube) -> Bool {
   tube.is_plugged() or (tube.is_probed() and (tube.verdict.needs_plug or tube.verdict == :watch))
 }
 

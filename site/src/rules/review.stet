@@ -191,7 +191,8 @@ pub fn Review.concerns(self) -> List<Concern> {
   claim if @flow is none { result.has(:no_flow) }
   claim every pass in @too_fast { result.has(:too_fast(pass)) }
 
-  // With a least of 100, the open tubes that hold a plan back are already counted above.
+  // The probing is a concern only in a sample. In a full inspection, it would count the same open
+  // tubes as those above.
   claim every pass in @passes {
     if @least_probed < 100 and pass.shortfall > 0 {
       result.has(:pass_short(pass.number, pass.shortfall))
@@ -218,6 +219,14 @@ pub fn Review.concerns(self) -> List<Concern> {
     }
   }
 
+  if @is_sampling() { @plugging_concerns() + @probing_concerns() } else { @plugging_concerns() }
+}
+
+// A least of 100 asks for a full inspection, and anything less for a sample.
+fn Review.is_sampling(self) -> Bool { @least_probed < 100 }
+
+// What's wrong with the tubes that are plugged, and with those that are left open.
+fn Review.plugging_concerns(self) -> List<Concern> {
   var concerns = List<Concern>()
   if @bundle.condemned > 0 { concerns.push(:condemned_open(@bundle.condemned)) }
   for pass in @passes {
@@ -228,8 +237,12 @@ pub fn Review.concerns(self) -> List<Concern> {
   if @flow is none { concerns.push(:no_flow) }
   for pass in @too_fast { concerns.push(:too_fast(pass)) }
   if @bundle.uninspected > 0 { concerns.push(:uninspected_open(@bundle.uninspected)) }
-  if @least_probed == 100 { return concerns }
+  concerns
+}
 
+// What the probing still lacks. Obstructions can leave a pass short with nothing left to probe.
+fn Review.probing_concerns(self) -> List<Concern> {
+  var concerns = List<Concern>()
   for pass in @passes {
     if pass.shortfall > 0 { concerns.push(:pass_short(pass.number, pass.shortfall)) }
   }
@@ -252,7 +265,8 @@ pub fn Review.is_ready(self) -> Bool {
   @concerns().is_empty()
 }
 
-// Whether the plan can be accepted on its sample. It still isn't ready.
+// Whether the plan can be accepted on its sample: the probing is done, and the uninspected tubes
+// are all that's wrong. It still isn't ready.
 pub fn Review.can_be_accepted(self) -> Bool {
   claim result
     == (@bundle.uninspected > 0
@@ -264,12 +278,7 @@ pub fn Review.can_be_accepted(self) -> Bool {
       and @too_fast.is_empty()
       and @passes.all(pass => pass.shortfall <= 0))
 
-  // Obstructions can leave a pass short with nothing to probe, and a least of 100 has no concern
-  // for that.
-  @to_probe.is_empty()
-    and @passes.all(pass => pass.shortfall <= 0)
-    and @bundle.uninspected > 0
-    and @concerns().all(concern => concern is :uninspected_open(_))
+  @probing_concerns().is_empty() and @plugging_concerns() is [:uninspected_open(_)]
 }
 
 pub fn Concern.sentence(self) -> Text {

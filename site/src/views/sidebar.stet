@@ -17,16 +17,20 @@ pub view Sidebar() {
     }
     <Findings review={workspace.review} accepter={workspace.accepter}>
       view remedy(concern) {
-        if concern is :condemned_open(count) {
-          <button class="small" on.click={workspace.plug_condemned()}>
+        match concern {
+          :condemned_open(count) => <button class="small" on.click={workspace.plug_condemned()}>
             if count == 1 { "Plug it" } else { "Plug them" }
           </button>
-        }
-        if workspace.review.can_be_accepted() {
-          <button class="small" on.click={@is_accepting = true}>"Accept the sample"</button>
-        }
-        if concern is :left_to_probe(_) {
-          <button class="small" on.click={viewpoint.show_layer(:latest)}>"Show on the map"</button>
+          :uninspected_open(_) if workspace.review.can_be_accepted() => <button
+            class="small"
+            on.click={@is_accepting = true}
+          >
+            "Accept the sample"
+          </button>
+          :left_to_probe(_) => <button class="small" on.click={viewpoint.show_layer(:latest)}>
+            "Show on the map"
+          </button>
+          else => {}
         }
       }
     </Findings>
