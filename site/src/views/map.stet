@@ -1,9 +1,5 @@
 // The map that the person works on.
-import browser
-import extra/zoomable { Zoom, Zoomable }
-import ../rules/clusters { Cluster }
 import ../rules/end_map { spots }
-import ../rules/framing { Span }
 import ../painting
 import ../rules/layout { Point, row_height }
 import ../rules/picking { Brush, tube_at }
@@ -11,9 +7,10 @@ import ../rules/plate { Plate, tube_radius }
 import ../rules/survey { Tube }
 import ../viewpoint
 import ../workspace
+import ./cluster_marks { ClusterName, ClusterOutline }
 import ./tubesheet { Tubesheet }
 
-live plate = Plate.around(workspace.tubes)
+pub live plate = Plate.around(workspace.tubes)
 
 // Turns the pointer's place on either end's map into a point as seen from the front.
 fn point_under(event: PointerEvent) -> Point {
@@ -66,48 +63,7 @@ fn hear_key(event: KeyEvent) -> Bool {
   true
 }
 
-// Space acts on the selected tube, so the keys never leave that out of sight.
-pub view FramedMap() {
-  var zoom = Zoom()
-
-  fn show_selected() {
-    tube = viewpoint.selected else return
-    if @zoom.scale == 1.0 { return }
-
-    frame = document.get_element_by_id("map-frame") else panic("the map is drawn in its frame")
-    (width, height) = (F64(frame.client_width), F64(frame.client_height))
-    side = min(width, height)
-    at = viewpoint.end.seen(tube.center)
-    moved = Zoom(
-      scale: @zoom.scale,
-      x: Span { frame: width, map: side }.middle_to_show(@plate, at.x, @zoom.x, @zoom.scale),
-      y: Span { frame: height, map: side }.middle_to_show(@plate, at.y, @zoom.y, @zoom.scale),
-    )
-
-    // A stroke can't go on once other tubes are under the pointer.
-    if moved != @zoom { painting.cancel() }
-    @zoom = moved
-  }
-
-  task follow_a_turn {
-    restart on viewpoint.end
-
-    show_selected()
-  }
-
-  <div class="map-frame" id="map-frame">
-    <Zoomable label="Tubesheet" fills={true} zoom={edit @zoom}>
-      <WorkingMap
-        on.key={
-          show_selected()
-          Window.scroll_into_view("map-frame")
-        }
-      />
-    </Zoomable>
-  </div>
-}
-
-view WorkingMap(on.key) {
+pub view WorkingMap(on.key) {
   var pointer_at: Point? = none
   live hovered: Tube? = if @pointer_at is some(point) {
     tube_at(workspace.tubes, point)
@@ -141,7 +97,7 @@ view WorkingMap(on.key) {
     on.pointerleave={@pointer_at = none}
   >
     view underlay() {
-      for cluster in viewpoint.clusters { <Outline cluster={cluster}/> }
+      for cluster in viewpoint.clusters { <ClusterOutline cluster={cluster}/> }
     }
     for cluster in viewpoint.clusters { <ClusterName cluster={cluster}/> }
     if viewpoint.selected is some(tube) { <Ring class="selection" tube={tube}/> }
@@ -173,26 +129,4 @@ view Footprint(middle: Tube) {
 view Ring(tube: Tube, ...circle) {
   at = viewpoint.end.seen(tube.center)
   <circle cx={at.x} cy={at.y} r={tube_radius + 3} .../>
-}
-
-// The name goes just above the last tube of the cluster's top row, away from the row numbers.
-view ClusterName(cluster: Cluster) {
-  corner = cluster.tubes.last_where(tube => tube.id.row == cluster.tubes[0].id.row) else return
-  at = viewpoint.end.seen(corner.center)
-
-  <g class="map-tag cluster-name" transform="translate({at.x} {at.y - 16})">
-    <rect x="-12" y="-7" width="24" height="14" rx="7"/>
-    <text>{cluster.name()}</text>
-  </g>
-}
-
-// Wide dots merge into a blob, and narrower ones on top of them leave just its edge.
-view Outline(cluster: Cluster) {
-  centers = cluster.tubes.map(tube => viewpoint.end.seen(tube.center))
-  dots = centers.map(at => "M{at.x} {at.y}h0").join("")
-
-  <g class="cluster-outline">
-    <path class="edge" d={dots}/>
-    <path class="inside" d={dots}/>
-  </g>
 }

@@ -5,7 +5,7 @@ import ../viewpoint { Layer }
 import ../workspace
 import ./format
 import ./legend { Legend }
-import ./map { FramedMap }
+import ./map_frame { FramedMap }
 import ./toolbox { Toolbox }
 
 pub view Stage() {
