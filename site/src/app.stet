@@ -5,7 +5,7 @@ import ./views/cluster_list { ClusterList }
 import ./views/probe_list { ProbeList }
 import ./views/tube_table { TubeTable }
 import ./commands
-import ./double_press
+import ./presses
 import ./views/help { HelpDialog }
 import ./viewpoint
 import ./workspace
@@ -19,7 +19,7 @@ view Page() {
   <div
     class="app"
     id="top"
-    on.mount={double_press.listen()}
+    on.mount={presses.listen()}
     on.keydown={commands.press(event)}
     class.previewing={viewpoint.is_previewing}
   >

@@ -1,4 +1,5 @@
 // Keeps the rest of a double click or tap from acting on whatever the first half uncovered.
+// presses.stet passes on each event before the page's own handlers hear it.
 import browser
 
 // A browser counts a mouse's clicks, but gives no count as a finger or a pen comes down. So that's
@@ -13,16 +14,7 @@ var recent_tap: (F64, F64)? = none
 var is_mouse = true
 var is_dropping = false
 
-// These hear each event before the page's own handlers do.
-pub fn listen() {
-  window.on_pointerdown(hear_pointer_down, capture: true)
-  window.on_mousedown(hear_mouse_down, capture: true)
-  window.on_mouseup(drop_if_stray, capture: true)
-  window.on_click(hear_click, capture: true)
-  window.on_dblclick(drop_if_stray, capture: true)
-}
-
-fn hear_pointer_down(event: browser.PointerEvent) {
+pub fn hear_pointer_down(event: browser.PointerEvent) {
   @is_mouse = event.pointer_type == "mouse"
   if @is_mouse { return }
   is_repeat =
@@ -30,11 +22,11 @@ fn hear_pointer_down(event: browser.PointerEvent) {
   begin_press(event, is_repeat)
 }
 
-fn hear_mouse_down(event: MouseEvent) {
+pub fn hear_mouse_down(event: MouseEvent) {
   if @is_mouse { begin_press(event, event.detail > 1) } else { drop_if_stray(event) }
 }
 
-fn hear_click(event: MouseEvent) {
+pub fn hear_click(event: MouseEvent) {
   // A click that a key made has no count.
   if event.detail == 0 { return }
   drop_if_stray(event)
@@ -64,7 +56,7 @@ fn begin_press(event: MouseEvent, is_repeat: Bool) {
   drop_if_stray(event)
 }
 
-fn drop_if_stray(event: MouseEvent) {
+pub fn drop_if_stray(event: MouseEvent) {
   if not @is_dropping { return }
   event.prevent_default()
   event.stop_propagation()

@@ -149,3 +149,15 @@ test "a double click on a dialog's button doesn't paint the tube behind it" {
   tab.click(tube("18-21"))
   expect face(tab, "18-21") == "20"
 }
+
+test "the right button doesn't finish the press that a double click left on the map" {
+  set_time_limit(120s)
+  tab = open_job(acceptable_job())
+  tab.resize(1050, 900)
+  for label in ["Zoom in", "Zoom in", "Latest inspection", "Paint loss"] { tab.click(label) }
+  bring_up(tab, :import_lines)
+  tab.double_click("Import")
+  wait(1s)
+  tab.right_click(tube("5-5"))
+  expect changes_since(tab, acceptable_job()) == ["1-2 7% open"] and face(tab, "5-5") == "6"
+}

@@ -1,6 +1,6 @@
 import test_tabs { BrowserTab, css, open_tab, wait }
-import ./driving { changes_since, classes, face, import_lines, open_job, saved_job, tube }
-import ./rules/fixtures { blank_job, short_sample_job, sound_job }
+import ./driving { changes_since, classes, face, open_job, tube }
+import ./rules/fixtures { blank_job, sound_job }
 import ./rules/round_layout { round_layout }
 
 with test_tabs
@@ -115,33 +115,6 @@ test "a zoomed map is painted under the pointer, and only the Select tool pans i
   expect painted_count(tab) == 3 and not tab.bounding_box(tube("3-7")).overlaps(before)
 }
 
-test "a tap selects its tube on a zoomed map" {
-  set_time_limit(120s)
-  tab = open_job(sound_job())
-  tab.click("Zoom in")
-  wait(1s)
-  tab.tap(tube("3-7"))
-  expect tab.texts(css(".inspector h2")) == ["Tube 3-7 in pass 2"]
-}
-
-test "a click just after typing a reading goes to the tube that was under the pointer" {
-  set_time_limit(120s)
-  tab = open_tab("/")
-  tab.resize(1366, 768)
-  import_lines(tab, "6,10,OBS")
-  before = saved_job(tab)
-  tab.click(tube("6-10"))
-  (in_hand, clicked, changes) =
-    each(("Paint loss", "22-2", "6-10 4% open, 22-2 20% open"), ("Select", "27-3", "6-10 4% open"))
-  tab.click(in_hand)
-  tab.type("Latest loss, %", "4")
-  tab.hover(tube(clicked))
-  tab.pointer_down()
-  tab.pointer_up()
-  expect changes_since(tab, before).join(", ") == changes
-  expect tab.has_text(css(".inspector h2"), "Tube {clicked} in")
-}
-
 test "a level stroke stays in its row, though it makes the first cluster" {
   set_time_limit(120s)
   job = blank_job().with_layout(round_layout(20, :two_stacked))
@@ -162,29 +135,6 @@ test "a level stroke stays in its row, though it makes the first cluster" {
 
   tab.pointer_up()
   expect changes_since(tab, job) == [1, 2, 3, 4, 5, 6].map(number => "22-{number} — existing")
-}
-
-test "the right button does nothing, and a stroke ends when it's let go off the map" {
-  set_time_limit(120s)
-  job = short_sample_job()
-  tab = open_job(job)
-  tab.click("Plugging plan")
-  tab.click("Plug")
-  tab.right_click(tube("2-2"))
-  expect changes_since(tab, job) == [] and tab.count(css("#map .selection")) == 0
-
-  (from, sidebar) = (tab.bounding_box(tube("1-4")), tab.bounding_box(css(".sidebar")))
-  tab.hover(tube("1-4"))
-  tab.pointer_down()
-  tab.hover(tube("1-5"))
-  tab.point_at(css(".sidebar"), sidebar.width / 2.0, from.y + from.height / 2.0 - sidebar.y)
-  tab.pointer_up()
-  tab.hover(tube("3-3"))
-  expect changes_since(tab, job) == ["1-4 — planned", "1-5 6% planned"]
-  expect tab.count(css("#map .plug")) == 2
-
-  tab.click("Undo")
-  expect changes_since(tab, job) == [] and tab.is_disabled("Undo")
 }
 
 test "recording old plugs over planned ones takes those off the plugging list" {

@@ -3,7 +3,8 @@ import browser
 import ../rules/job { Plug }
 import ../rules/outlook { Outlook, caveat_of, outlook_of }
 import ../rules/survey { Tube }
-import ../rules/wear { Inspection, Loss, Verdict }
+import ../rules/wear { Inspection, Verdict }
+import ../typing
 import ../viewpoint
 import ../workspace
 import ./format
@@ -54,30 +55,7 @@ view Details(tube: Tube) {
 }
 
 view ReadingField(tube: Tube, inspection: Inspection) {
-  var is_typed = false
   live reading = tube.readings.at(inspection)
-
-  fn enter(loss: Loss?) {
-    @is_typed = false
-    workspace.mark_tubes([tube.id], :reading(inspection, loss))
-  }
-
-  // A browser reports no change if the same text is typed again, yet that can redate a reading.
-  fn finish_typing(text: Str) {
-    if @is_typed and @reading is some(loss) and text == "{loss}" { enter(loss) }
-    @is_typed = false
-  }
-
-  fn listen(field: HTMLInputElement) {
-    // An `on.input` would stop the field from waiting for its `on.change`.
-    field.on_input(_ => @is_typed = true)
-
-    // A press on the map can take the field away before it has lost the focus.
-    window.on_pointerdown(
-      press => if press.target?.as<HTMLInputElement>() is none { finish_typing(field.value) },
-      capture: true,
-    )
-  }
 
   <div>
     <label>
@@ -86,10 +64,10 @@ view ReadingField(tube: Tube, inspection: Inspection) {
         inputmode="numeric"
         placeholder="None"
         value={@reading}
-        on.mount={listen(element)}
-        on.change={enter(value)}
-        on.keydown.enter={finish_typing(value)}
-        on.blur={finish_typing(value)}
+        on.mount={typing.watch(element, tube.id, inspection)}
+        on.change={typing.enter(tube.id, inspection, value)}
+        on.keydown.enter={typing.finish()}
+        on.blur={typing.finish()}
       />
     </label>
     if @reading is not none {

@@ -1,6 +1,7 @@
-// The map that the person works on.
+// The map that the person works on. presses.stet gives the order of its pointer's events.
 import ../rules/end_map { spots }
 import ../painting
+import ../presses
 import ../rules/layout { Point, row_height }
 import ../rules/picking { Brush, tube_at }
 import ../rules/plate { Plate, tube_radius }
@@ -15,37 +16,6 @@ pub live plate = Plate.around(workspace.tubes)
 // Turns the pointer's place on either end's map into a point as seen from the front.
 fn point_under(event: PointerEvent) -> Point {
   viewpoint.end.seen(@plate.point_at(event.x / event.width, event.y / event.height))
-}
-
-// A finger leaves the focus in a field until its tap is over. To select another tube before then
-// would take that field away, with a reading that isn't yet saved.
-var touched_at: Point? = none
-
-// A mouse's press waits for `mousedown`, since only that says if it's the rest of a double click.
-var pressed_mouse: Int? = none
-
-fn select_at(point: Point) {
-  if tube_at(workspace.tubes, point) is some(tube) { viewpoint.select(tube.id) }
-}
-
-fn hear_press(event: PointerEvent) {
-  @pressed_mouse = none
-  if event.button != 0 { return }
-
-  // The frame round the map would take a stroke for a pan.
-  if painting.tool != :select { event.stop_propagation() }
-  @touched_at = if event.touch or event.pen { point_under(event) } else { none }
-  if @touched_at is some(point) {
-    painting.press(event.id, point)
-  } else {
-    @pressed_mouse = event.id
-  }
-}
-
-fn hear_mouse_down(event: PointerEvent) {
-  pointer = @pressed_mouse.take() else return
-  select_at(point_under(event))
-  painting.press(pointer, point_under(event))
 }
 
 // Returns false for a key that the map has no use for.
@@ -85,14 +55,14 @@ pub view WorkingMap(on.key) {
     to_probe={viewpoint.to_probe}
     class.has-brush={painting.tool != :select}
     on.keydown={if hear_key(event) { on.key() }}
-    on.pointerdown={hear_press(event)}
-    on.mousedown={hear_mouse_down(event)}
+    on.pointerdown={presses.pointer_down(event, point_under(event))}
+    on.mousedown={presses.mouse_down(point_under(event))}
     on.pointermove={
       @pointer_at = point_under(event)
       painting.move(event.id, point_under(event))
     }
     on.pointerup={painting.release(event.id)}
-    on.mouseup={select_at(@touched_at.take() else return)}
+    on.mouseup={presses.mouse_up()}
     on.pointercancel={painting.cancel()}
     on.pointerleave={@pointer_at = none}
   >
