@@ -1,5 +1,5 @@
 import test_tabs { css, open_tab }
-import ./driving { classes, concerns, face, open_job, tube }
+import ./driving { begin_import, classes, concerns, face, import_lines, open_job, pick, rows, tube }
 import ./rules/fixtures { id, measure, new_year, sound_job }
 import ./rules/layout { Layout }
 
@@ -15,6 +15,47 @@ test "the first visit shows the sample, from either end" {
   expect from_front.starts_with("translate(-")
   tab.click("Rear end")
   expect tab.attribute(tube("12-4"), "transform") == from_front.replace("(-", "(")
+}
+
+test "the example in README.md runs as it's shown" {
+  set_time_limit(120s)
+  tab = open_tab("/")
+  pick(tab, "New exchanger…")
+  for (field, typed) in [
+    ("Tag", "E-1"), ("Tube-side flow, m³/h", "5"), ("Tube bore, mm", "20"),
+    ("Tubes in each row", "3 / 3"),
+    ("Tubes new on", "2015-01-01"), ("Earlier inspection on", "2023-01-01"),
+    ("Latest inspection on", "2027-01-01"), ("Next shutdown on", "2031-01-01"),
+    ("Plugged in a pass, %", "40"), ("Plugged in all, %", "40"),
+  ] {
+    tab.type(field, typed)
+  }
+
+  tab.click("Save")
+  import_lines(tab, "Row,Tube,Wall loss %\n1,1,4\n1,2,10\n1,3,20\n2,1,40\n2,2,NDD\n2,3,5")
+  begin_import(tab, "Row,Tube,Wall loss %\n1,1,6\n1,2,30\n1,3,30\n2,1,55\n2,2,3")
+  tab.type("Inspection", "Latest, 1 Jan 2027")
+  tab.click("Import")
+  expect rows(tab, ".tube-table td:is(:nth-child(1), :nth-child(5), :nth-child(7))", 3) == [
+    "2-1 | 73% | At limit",
+    "1-2 | 50% | Won’t last",
+    "2-3 | — | Not inspected",
+    "1-3 | 40% | Watch",
+    "1-1 | 8% | Will last",
+    "2-2 | 6% | Will last",
+  ]
+
+  tab.click("Plug them")
+  expect concerns(tab)
+    == ["1 open tube missed the latest inspection, and can’t be counted as sound."]
+  tab.click(tube("2-3"))
+  tab.type("Latest loss, %", "6")
+  tab.press("enter")
+  expect tab.is_visible("This plan passes every check")
+
+  tab.click("List and maps")
+  expect tab.is_visible("Plug 2 tubes at both ends: 4 plugs")
+  expect tab.texts(css(".plugging-list td:first-child")) == ["1-2", "2-1"]
 }
 
 test "each layer shows its own figure for a tube" {
